@@ -1,0 +1,54 @@
+// What counts as agreement between the three scorers.
+import ./feed { Account, has_one_play_per_position }
+import ./plays { Play }
+
+pub const scorer_count = 3
+
+// Each scorer's account of the same possession.
+pub type Accounts = [Account; scorer_count]
+
+pub type Status = agreed | unresolved
+
+// What the scoreboard should say about a possession.
+pub data Verdict { status: Status, plays: Set<Play> }
+
+pub spec fn two_scorers_back(accounts: Accounts, play: Play) -> Bool {
+  any one in 0..scorer_count {
+    any other in 0..scorer_count {
+      one != other and accounts[one].plays.has(play) and accounts[other].plays.has(play)
+    }
+  }
+}
+
+pub spec fn two_scorers_agree(accounts: Accounts) -> Bool {
+  any one in 0..scorer_count {
+    any other in 0..scorer_count {
+      one != other
+        and accounts[one].has_ended
+        and accounts[other].has_ended
+        and accounts[one].plays == accounts[other].plays
+    }
+  }
+}
+
+pub fn judge(accounts: Accounts) -> Verdict {
+  claim every play: Play { result.plays.has(play) == two_scorers_back(accounts, play) }
+  claim (result.status == :agreed) == two_scorers_agree(accounts)
+
+  // One shot never counts as both a two and a three.
+  claim if accounts.all(account => has_one_play_per_position(account.plays)) {
+    has_one_play_per_position(result.plays)
+  }
+
+  [a, b, c] = accounts
+  plays = shared_plays(a, b).union(shared_plays(a, c)).union(shared_plays(b, c))
+  status: Status = if agree(a, b) or agree(a, c) or agree(b, c) { :agreed } else { :unresolved }
+  Verdict { status, plays }
+}
+
+fn shared_plays(one: Account, other: Account) -> Set<Play> { one.plays.intersection(other.plays) }
+
+// Without the ends, two scorers would seem to agree on the first half of a possession.
+fn agree(one: Account, other: Account) -> Bool {
+  one.has_ended and other.has_ended and one.plays == other.plays
+}
