@@ -93,6 +93,22 @@ pub fn Feed.account(self, possession: Possession) -> Account {
   account
 }
 
+// Returns when the scorer ended this possession.
+pub fn Feed.ended_at(self, possession: Possession) -> MonotonicTime? {
+  @standing(possession).first_where(entry => entry.play is none)?.heard_at
+}
+
+// Returns when the scorer first logged something for a later possession.
+pub fn Feed.moved_on_at(self, possession: Possession) -> MonotonicTime? {
+  @by_possession
+    .filter_map((other, entries) => if other > possession {
+      entries.first()?.heard_at
+    } else {
+      none
+    })
+    .min()
+}
+
 pub spec fn has_one_play_per_position(plays: Set<Play>) -> Bool {
   every one in plays {
     every other in plays { one.position != other.position or one == other }
