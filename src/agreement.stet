@@ -52,3 +52,9 @@ fn shared_plays(one: Account, other: Account) -> Set<Play> { one.plays.intersect
 fn agree(one: Account, other: Account) -> Bool {
   one.has_ended and other.has_ended and one.plays == other.plays
 }
+
+// An agreed possession whose plays all keep their majority isn't corrected, even if no two accounts
+// match any longer.
+pub fn needs_correction(shown: Verdict, current: Verdict) -> Bool {
+  shown.plays != current.plays or (shown.status == :unresolved and current.status == :agreed)
+}

@@ -1,17 +1,33 @@
 // Posts, and the worker's copy of what they've put on the scoreboard.
 import json { Json }
 import ./agreement { Status, Verdict }
-import ./plays { Play, Possession }
+import ./plays { Play, Possession, last_possession }
 
-// Posts are numbered from 1, and the scoreboard takes each number once.
-pub data Post { number: Int, possession: Possession, status: Status, plays: List<Play> }
+// Posts are numbered from 1, and the scoreboard takes each number once. A post has all of its
+// possession's plays, so a correction replaces what it amends.
+pub data Post {
+  number: Int,
+  possession: Possession,
+  status: Status,
+  plays: List<Play>,
+  correction: Correction? = none,
+}
+
 pub Post is Json
+
+// Corrections have their own numbers, also from 1. `amends` is the number of the previous post
+// about the same possession.
+pub data Correction { number: Int, amends: Int, withdrawn: List<Play>, added: List<Play> }
 
 // What the scoreboard says about a possession, and the number of the post that said it.
 pub data Published { verdict: Verdict, post: Int }
 
 // Possession n is at `published[n - 1]`.
-pub type Board { pub readonly post_count: Size = 0, pub readonly published: List<Published> = [] }
+pub type Board {
+  pub readonly published: List<Published> = [],
+  pub readonly correction_count: Size = 0,
+}
+  claim @published.size <= last_possession
 
 pub data OutOfSequence { post: Int }
 
@@ -21,11 +37,16 @@ OutOfSequence is Shown {
 
 pub fn Board.new() -> Board { Board {} }
 
+pub fn Board.post_count(self) -> Int { @published.size + @correction_count }
+
 // Returns none if the game can have no more possessions.
 pub fn Board.next_possession(self) -> Possession? { Possession.of(@published.size + 1) }
 
 pub fn Board.can_take(self, post: Post) -> Bool {
-  post.number == @post_count + 1 and post.possession == @published.size + 1
+  if post.number != @post_count() + 1 { return false }
+  correction = post.correction else return post.possession == @published.size + 1
+  amended = @published.get(post.possession - 1) else return false
+  correction.number == @correction_count + 1 and correction.amends == amended.post
 }
 
 // Records a post that the scoreboard has stored.
@@ -34,22 +55,68 @@ pub fn Board.apply(edit self, post: Post) {
   claim if fails { identical(self, old self) }
 
   // No post can be applied twice.
-  claim if succeeds { @post_count == post.number and not @can_take(post) }
+  claim if succeeds { @post_count() == post.number and not @can_take(post) }
+
+  // Corrections are numbered without gaps.
+  claim if succeeds {
+    @correction_count == old @correction_count + (if post.correction is none { 0 } else { 1 })
+      and (post.correction?.number else @correction_count) == @correction_count
+  }
+
+  // A post replaces what was said about its possession, and leaves the others alone.
+  claim if succeeds {
+    @published[post.possession - 1].post == post.number
+      and @published[post.possession - 1].verdict.status == post.status
+      and @published[post.possession - 1].verdict.plays == Set.of(post.plays)
+  }
+
+  claim every index, earlier in old @published {
+    index == post.possession - 1 or identical(@published[index], earlier)
+  }
 
   if not @can_take(post) { fail OutOfSequence { post: post.number } }
 
-  @post_count += 1
   verdict = Verdict { status: post.status, plays: Set.of(post.plays) }
-  @published.push(Published { verdict, post: post.number })
+  if post.correction is none {
+    @published.push(Published { verdict, post: post.number })
+  } else {
+    @published[post.possession - 1] = Published { verdict, post: post.number }
+    @correction_count += 1
+  }
 }
 
-// Returns the post that publishes the next possession.
-pub fn Board.first_post(self, possession: Possession, verdict: Verdict) -> Post {
+// Returns the post that makes the scoreboard show this verdict. It's a correction if the possession
+// has been published.
+pub fn Board.post_for(self, possession: Possession, verdict: Verdict) -> Post {
+  claim if possession <= @published.size + 1 { @can_take(result) }
+  claim result.possession == possession and result.status == verdict.status
+  claim every play: Play { result.plays.has(play) == verdict.plays.has(play) }
+
+  // A correction names exactly the plays that it changes.
+  claim if result.correction is some(correction) {
+    every play: Play {
+      was_shown = @published[possession - 1].verdict.plays.has(play)
+      correction.withdrawn.has(play) == (was_shown and not verdict.plays.has(play))
+        and correction.added.has(play) == (verdict.plays.has(play) and not was_shown)
+    }
+  }
+
   Post {
-    number: @post_count + 1,
+    number: @post_count() + 1,
     possession,
     status: verdict.status,
     plays: in_order(verdict.plays),
+    correction: @correction_for(possession, verdict),
+  }
+}
+
+fn Board.correction_for(self, possession: Possession, verdict: Verdict) -> Correction? {
+  amended = try @published.get(possession - 1)
+  Correction {
+    number: @correction_count + 1,
+    amends: amended.post,
+    withdrawn: in_order(amended.verdict.plays.difference(verdict.plays)),
+    added: in_order(verdict.plays.difference(amended.verdict.plays)),
   }
 }
 

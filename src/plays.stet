@@ -2,7 +2,8 @@
 import json { Json }
 
 // Possessions are numbered through the game, which has about 200 of them.
-pub type Possession = Int where 1 <= it <= 999
+pub const last_possession = 999
+pub type Possession = Int where 1 <= it <= last_possession
 
 // A play's place in its possession. It's what tells a second free throw from a repeat of the first.
 pub type Position = Int where 1 <= it <= 99

@@ -1,8 +1,10 @@
 // Decides what to post next, from the three feeds, the scoreboard and the time. It keeps no queue
 // of posts, so a play that's retracted before its turn never goes out.
-import ./agreement { Accounts, judge, scorer_count, two_scorers_agree, two_scorers_back }
+import ./agreement {
+  Accounts, judge, needs_correction, scorer_count, two_scorers_agree, two_scorers_back,
+}
 import ./board { Board, Post }
-import ./feed { Entry, Feed }
+import ./feed { Entry, Feed, has_one_play_per_position }
 import ./plays { Play, Possession }
 
 pub type Scorer = Int where 0 <= it < scorer_count
@@ -41,9 +43,9 @@ pub fn Reconciler.deadline(self, board: Board) -> MonotonicTime? {
   (try signs.min()) + @hold
 }
 
-// Returns none if nothing is due.
+// Returns none if nothing is due. Corrections come first, since the scoreboard is wrong until then.
 pub fn Reconciler.next_post(self, board: Board, now: MonotonicTime) -> Post? {
-  // Possessions go out in order.
+  // Possessions go out in order, and corrections take the next number and name what they amend.
   claim if result is some(post) { board.can_take(post) }
 
   // A post has just the plays that two different scorers back.
@@ -53,20 +55,41 @@ pub fn Reconciler.next_post(self, board: Board, now: MonotonicTime) -> Post? {
     }
   }
 
-  // A possession is held until two scorers agree or its deadline passes, and no longer.
+  // One shot never counts as both a two and a three.
+  claim if result is some(post) { has_one_play_per_position(Set.of(post.plays)) }
+
+  // A possession is held until two scorers agree or its deadline passes.
   claim if result is some(post) {
     (post.status == :agreed) == two_scorers_agree(@accounts(post.possession))
   }
 
-  claim if result is some(post) and post.status == :unresolved { @is_overdue(board, now) }
+  claim if result is some(post) and post.correction is none and post.status == :unresolved {
+    @is_overdue(board, now)
+  }
+
+  // It's held no longer than that, whatever the third feed does.
   claim if result is none and board.next_possession() is some(next) {
     not two_scorers_agree(@accounts(next)) and not @is_overdue(board, now)
+  }
+
+  // No correction is left out.
+  claim if result is none {
+    every index, published in board.published {
+      every play: Play {
+        published.verdict.plays.has(play) == two_scorers_back(@accounts(index + 1), play)
+      }
+    }
+  }
+
+  for index, published in board.published {
+    verdict = judge(@accounts(index + 1))
+    if needs_correction(published.verdict, verdict) { return board.post_for(index + 1, verdict) }
   }
 
   possession = try board.next_possession()
   verdict = judge(@accounts(possession))
   if verdict.status == :unresolved and not @is_overdue(board, now) { return none }
-  board.first_post(possession, verdict)
+  board.post_for(possession, verdict)
 }
 
 fn Reconciler.is_overdue(self, board: Board, now: MonotonicTime) -> Bool {

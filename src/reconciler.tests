@@ -1,3 +1,4 @@
+import ./board { Correction }
 import ./feed { Event }
 import ./samples { assist, ends, layup, logs, retracts, three }
 
@@ -94,4 +95,160 @@ test "it takes two scorers to skip a possession" {
   game.hear([1], [logs(3, layup)])
   expect game.posts(after: hold - 1ms) == []
   expect game.posts(after: 1ms).map(post => post.possession) == [1, 2]
+}
+
+// ## Corrections
+
+test "a play that loses its majority is withdrawn, and its replacement is added" {
+  var game = Game.new()
+  game.hear([0, 1], [logs(1, layup), logs(1, assist), ends(1), ends(2)])
+  expect game.posts().size == 2
+
+  game.hear([0], [retracts(1)])
+  expect game.posts() == [
+    Post {
+      number: 3,
+      possession: 1,
+      status: :unresolved,
+      plays: [assist],
+      correction: Correction { number: 1, amends: 1, withdrawn: [layup], added: [] },
+    },
+  ]
+
+  game.hear([0, 1], [logs(1, three)])
+  expect game.posts() == [
+    Post {
+      number: 4,
+      possession: 1,
+      status: :agreed,
+      plays: [three, assist],
+      correction: Correction { number: 2, amends: 3, withdrawn: [], added: [three] },
+    },
+  ]
+}
+
+test "a retraction needs no correction while two others back the play" {
+  var game = Game.new()
+  game.hear([0, 1], [logs(1, layup), ends(1)])
+  expect game.posts().size == 1
+
+  game.hear([2], [logs(1, layup), logs(1, assist)])
+  game.hear([0], [retracts(1)])
+  expect game.posts() == []
+}
+
+test "a play that's retracted before its turn is never posted" {
+  var game = Game.new()
+  game.hear([0, 1], [logs(1, layup), ends(1), retracts(1)])
+  expect game.posts() == [Post { number: 1, possession: 1, status: :agreed, plays: [] }]
+}
+
+test "late agreement corrects an unresolved possession" {
+  var game = Game.new()
+  game.hear([0], [ends(1)])
+  expect game.posts(after: hold).size == 1
+
+  game.hear([2], [ends(1)])
+  correction = Correction { number: 1, amends: 1, withdrawn: [], added: [] }
+  expect game.posts() == [Post { number: 2, possession: 1, status: :agreed, plays: [], correction }]
+}
+
+test "a post is refused if it repeats, skips a number or amends the wrong post" {
+  first = Post { number: 1, possession: 1, status: :agreed, plays: [layup] }
+  correction = Correction { number: 1, amends: 1, withdrawn: [layup], added: [] }
+  second = Post { ..first, number: 2, plays: [], correction }
+  var board = Board.new()
+  board.apply(first)
+  expect board.can_take(second)
+  expect not board.can_take(
+    each(
+      first,
+      Post { ..first, number: 2 },
+      Post { ..first, number: 2, possession: 3 },
+      Post { ..second, number: 3 },
+      Post { ..second, possession: 2 },
+      Post { ..second, correction: Correction { ..correction, number: 2 } },
+      Post { ..second, correction: Correction { ..correction, amends: 2 } },
+    )
+  )
+}
+
+// ## A plain model
+
+// The ranges are small, so that scorers often speak of the same thing.
+type EarlyPossession = Int where 1 <= it <= 2
+type EarlyEntry = Int where 1 <= it <= 8
+type Voices = a | b | c | a_and_b | b_and_c
+type Sample = layup | three | assist
+
+type Step =
+  | log(Voices, EarlyPossession, Sample)
+  | end(Voices, EarlyPossession)
+  | retract(Voices, EarlyEntry)
+  | pause
+
+table scorers_in(voices: Voices) -> [Scorer] {
+  :a       => [0]
+  :b       => [1]
+  :c       => [2]
+  :a_and_b => [0, 1]
+  :b_and_c => [1, 2]
+}
+
+table play_of(sample: Sample) -> Play {
+  :layup  => layup
+  :three  => three
+  :assist => assist
+}
+
+// Looks back through a whole feed for the scorer's last word on this play's position.
+fn backs(events: [Event], possession: Int, play: Play) -> Bool {
+  for index, event in reverse events {
+    if events[index..].has(retracts(index + 1)) { continue }
+    :play(logged) = event else continue
+    if logged.possession == possession and logged.play.position == play.position {
+      return logged.play == play
+    }
+  }
+
+  false
+}
+
+test "the posts add up to the plays that two scorers back" (steps: List<Step>) {
+  var game = Game.new(), feeds: List<List<Event>> = [[], [], []]
+  var shown = List<List<Play>>(), posts = List<Post>()
+  for step in steps {
+    said: (Voices, Event)? = match step {
+      :log(voices, possession, sample) => (voices, logs(possession, play_of(sample)))
+      :end(voices, possession) => (voices, ends(possession))
+      :retract(voices, entry) => (voices, retracts(entry))
+      :pause => none
+    }
+
+    if said is some((voices, event)) {
+      game.hear(scorers_in(voices), [event])
+      for scorer in scorers_in(voices) { feeds[scorer].push(event) }
+    }
+
+    for post in game.posts(after: if said is none { hold } else { 0s }) {
+      if post.correction is some(correction) {
+        expect correction.number == posts.count(earlier => earlier.correction is not none) + 1
+        expect correction.amends
+          == posts.last_where(earlier => earlier.possession == post.possession)?.number
+        shown[post.possession - 1].retain(play => not correction.withdrawn.has(play))
+        shown[post.possession - 1].extend(correction.added)
+      } else {
+        expect post.possession == shown.size + 1
+        shown.push(post.plays)
+      }
+
+      posts.push(post)
+    }
+
+    for index, plays in shown {
+      expect plays.sorted_by(play => play.position) == [layup, three, assist].filter(
+        play => feeds.count(events => backs(events, index + 1, play)) >= 2
+      )
+    }
+  }
 }
