@@ -15,6 +15,16 @@ pub data Post {
 
 pub Post is Json
 
+Post is Shown {
+  fn text(self) -> LogLine {
+    if @correction is some(correction) {
+      "post {@number}: correction {correction.number} to possession {@possession}, {@status}"
+    } else {
+      "post {@number}: possession {@possession}, {@status}"
+    }
+  }
+}
+
 // Corrections have their own numbers, also from 1. `amends` is the number of the previous post
 // about the same possession.
 pub data Correction { number: Int, amends: Int, withdrawn: List<Play>, added: List<Play> }

@@ -4,7 +4,7 @@ import ./agreement {
   Accounts, judge, needs_correction, scorer_count, two_scorers_agree, two_scorers_back,
 }
 import ./board { Board, Post }
-import ./feed { Entry, Feed, has_one_play_per_position }
+import ./feed { Entry, Feed, MissingEntry, has_one_play_per_position }
 import ./plays { Play, Possession }
 
 pub type Scorer = Int where 0 <= it < scorer_count
@@ -18,7 +18,8 @@ pub fn Reconciler.new(hold: Duration) -> Reconciler {
 
 pub fn Reconciler.heard(self, scorer: Scorer) -> Int { @feeds[scorer].heard }
 
-pub fn Reconciler.record(edit self, scorer: Scorer, entry: Entry, now: MonotonicTime) {
+pub fn Reconciler.record(edit self, scorer: Scorer, entry: Entry, now: MonotonicTime)
+    fails MissingEntry {
   // A scorer can't speak for another.
   claim every other in 0..scorer_count {
     other == scorer or identical(@feeds[other], (old @feeds)[other])

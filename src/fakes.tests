@@ -1,0 +1,92 @@
+// The two services that README.md describes. The scoreboard reads only the JSON, and checks the
+// rules on every post that it's sent.
+import json
+import server/scenarios { FakeResponse, PeerRequest, Peers }
+import ./feed { Entry, Event }
+
+const page_size = 3
+
+// `points` is the running score of both teams together.
+pub shared type Services {
+  pub feeds: List<List<Entry>> = [[], [], []],
+  pub posts: List<Text> = [],
+  pub points: Int = 0,
+  pub corrections: Int = 0,
+  pub last_post_of: List<Int> = [],
+}
+
+pub Services is Peers {
+  fn respond(edit self, request: PeerRequest) -> FakeResponse {
+    after = request.query.get("after")?.to_int()
+    match (request.peer[..], request.route) {
+      ("scoring", ["GET", "games", "final", "feeds", feed]) => {
+        entries = @feeds[(feed.to_int() else panic("a feed has a number")) - 1]
+        page("entries", entries.map(entry => json.encode(entry)), after)
+      }
+      ("scoreboard", ["PUT", "games", "final", "posts", number]) => {
+        expect "{request.int_at("number")}" == number
+        FakeResponse { status: @store(request.int_at("number"), request.body) }
+      }
+      else => FakeResponse { status: 404 }
+    }
+  }
+}
+
+fn page(name: Str, items: [Text], after: Int?) -> FakeResponse {
+  start = min(after else panic("a page is asked for with `after`"), items.size)
+  FakeResponse {
+    body: json.object().raw_list(name, items[start..].first_items(page_size)).finish(),
+  }
+}
+
+// Adds these events to each of these feeds, which are numbered from 1.
+pub fn Services.log(edit self, feeds: [Int], events: [Event]) {
+  for feed in feeds {
+    edit entries = @feeds[feed - 1]
+    for event in events { entries.push(Entry { number: entries.size + 1, event }) }
+  }
+}
+
+fn Services.store(edit self, number: Int, body: Str) -> Int {
+  if @posts.get(number - 1) is some(stored) {
+    return if stored == body { 200 } else { 409 }
+  }
+
+  if number != @posts.size + 1 { return 409 }
+
+  @count(number, body) catch e { panic("the scoreboard can't read a post: {e}") }
+  @posts.push(body)
+  201
+}
+
+// The score is kept by adding and subtracting, so a post that counted twice would show.
+fn Services.count(edit self, number: Int, body: Str) fails json.Error {
+  post = json.parse(body)
+  possession = post.at("possession").int()
+  if post.at("correction").at("number").opt_int() is some(correction) {
+    @corrections += 1
+    expect correction == @corrections
+    expect post.at("correction").at("amends").int() == @last_post_of[possession - 1]
+    @last_post_of[possession - 1] = number
+    @points += points_in(post.at("correction").at("added"))
+    @points -= points_in(post.at("correction").at("withdrawn"))
+  } else {
+    expect possession == @last_post_of.size + 1
+    @last_post_of.push(number)
+    @points += points_in(post.at("plays"))
+  }
+}
+
+fn points_in(plays: json.Node) -> Int {
+  var points = 0
+  for play in plays.items() {
+    points += match play.at("action").text() {
+      "made_three" => 3
+      "made_two" => 2
+      "made_free_throw" => 1
+      else => 0
+    }
+  }
+
+  points
+}

@@ -1,0 +1,47 @@
+// Follows the scorers' feeds, each in a task of its own so that none waits for another.
+import error
+import tasks
+import ./agreement { scorer_count }
+import ./feed { MissingEntry }
+import ./outage { Outage }
+import ./reconciler { Reconciler, Scorer }
+import ./scoring { Scoring }
+
+const poll_interval = 500ms
+
+pub shared port Game = Reconciler { heard, record, deadline, next_post }
+
+// Woken whenever an entry is recorded.
+pub const news = tasks.Notify.new()
+
+// Runs until it's canceled.
+pub fn follow_all(scoring: Scoring) {
+  tasks.each_index(scorer_count, scorer => follow(scoring, scorer))
+}
+
+fn follow(scoring: Scoring, scorer: Scorer) {
+  var outage = Outage.new("feed {scorer + 1}")
+  while not tasks.is_canceled() {
+    heard = Game.heard(scorer)
+    read_page(scoring, scorer) catch e {
+      match e {
+        error.Error(failure) => outage.wait("{failure}", failure.wait())
+        MissingEntry(gap) => outage.wait("{gap}")
+      }
+
+      continue
+    }
+
+    outage.end()
+    if Game.heard(scorer) == heard { _ = tasks.sleep(poll_interval) }
+  }
+}
+
+// Nothing waits between a page's entries, so a play that's retracted on the same page is never
+// seen.
+fn read_page(scoring: Scoring, scorer: Scorer) {
+  for entry in scoring.entries(scorer, after: Game.heard(scorer)) {
+    Game.record(scorer, entry, Clock.monotonic())
+    news.wake_all()
+  }
+}

@@ -1,0 +1,27 @@
+// Paces the calls to a service that's failing, and logs when that starts and ends.
+import backoff
+import system
+import tasks
+
+pub type Outage { service: Text, failures: Int = 0, last_reason: Text = "" }
+
+pub fn Outage.new(service: Str) -> Outage { Outage { service } }
+
+// Waits before the next attempt. `at_least` is the wait that the service asked for.
+pub fn Outage.wait(edit self, reason: LogLine, at_least: Duration = 0s) {
+  if tasks.is_canceled() { return }  // The service isn't to blame for this failure.
+
+  if "{reason}" != @last_reason {
+    Log.line("{system.unquoted_line(@service)}: {reason}; trying again")
+    @last_reason = "{reason}"
+  }
+
+  @failures += 1
+  delay = backoff.with_jitter(backoff.delay_after(@failures, 200ms, 3s), Random.below(1 << 20))
+  _ = tasks.sleep(max(delay, at_least))
+}
+
+pub fn Outage.end(edit self) {
+  if @failures > 0 { Log.line("{system.unquoted_line(@service)}: working again") }
+  self = Outage.new(@service)
+}

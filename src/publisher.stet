@@ -1,0 +1,51 @@
+// Sends posts to the scoreboard, one at a time.
+import tasks
+import ./board { Board, Post }
+import ./follower { Game, news }
+import ./outage { Outage }
+import ./scoreboard { Scoreboard }
+
+// `unconfirmed` is a post that may have reached the scoreboard. It's sent again unchanged until
+// that's settled, even if the scorers have changed their minds.
+pub type Publisher {
+  scoreboard: Scoreboard,
+  board: Board,
+  unconfirmed: Post? = none,
+  outage: Outage,
+}
+
+pub fn Publisher.new(take scoreboard: Scoreboard) -> Publisher {
+  Publisher { scoreboard, board: Board.new(), outage: Outage.new("scoreboard") }
+}
+
+// Runs until it's canceled, and fails if the scoreboard refuses a post.
+pub fn Publisher.run(edit self) {
+  while not tasks.is_canceled() {
+    if @next_post() is some(post) { @send(post) } else { @wait_for_change() }
+  }
+}
+
+fn Publisher.next_post(self) -> Post? {
+  @unconfirmed else Game.next_post(@board, Clock.monotonic())
+}
+
+fn Publisher.wait_for_change(self) {
+  _ = news.wait(Game.deadline(@board).map(deadline => deadline - Clock.monotonic()) else forever)
+}
+
+fn Publisher.send(edit self, post: Post) {
+  // A post only counts as sent once the scoreboard has said that it's stored.
+  claim before Board.apply(_, applied) { Scoreboard.put(post: applied) returned :stored }
+
+  @unconfirmed = post
+  match @scoreboard.put(post) {
+    :stored => {
+      @outage.end()
+      @board.apply(post) catch _ { panic("each post is made to follow the last") }
+      @unconfirmed = none
+      Log.line("sent {post}")
+    }
+    :try_again(e) => @outage.wait("{e}", e.wait())
+    :refused(e) => fail e
+  }
+}
