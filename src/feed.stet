@@ -109,6 +109,15 @@ pub fn Feed.moved_on_at(self, possession: Possession) -> MonotonicTime? {
     .min()
 }
 
+// Returns the possessions that have a standing entry.
+pub fn Feed.possessions(self) -> List<Possession> {
+  @by_possession.filter_map((possession, entries) => if entries.is_empty() {
+    none
+  } else {
+    possession
+  })
+}
+
 pub spec fn has_one_play_per_position(plays: Set<Play>) -> Bool {
   every one in plays {
     every other in plays { one.position != other.position or one == other }

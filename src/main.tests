@@ -118,3 +118,81 @@ test "a bad command line or setting exits with 2" {
       == 2
   })
 }
+
+// ## Shutting down
+
+fn stop(worker: HostProcess) -> Int? {
+  worker.signal(:term)
+  worker.wait_for_exit(11s)
+}
+
+test "a worker with nothing left stops at once" {
+  with_services(() => {
+    set_peer_behavior("scoring", Behavior { path: "/games/final/feeds/3", response: :stall })
+    Peers.log([1, 2], [ends(1)])
+    worker = start_command("final")
+    expect_posts(1)
+    worker.signal(each(:term, :int, :hup))
+    expect worker.wait_for_exit(1s) == 0 and worker.stdout() == ""
+  })
+}
+
+test "on shutdown, what's due is sent, and what's held is reported" {
+  with_services(() => {
+    set_peer_behavior("scoreboard", Behavior { path: "/games/final/posts", response: :slow(2s) })
+    Peers.log([1, 2], [logs(1, layup), ends(1), logs(2, three), ends(2)])
+    Peers.log([1], [logs(3, layup), ends(3)])
+    worker = start_command("final")
+    wait(1s)
+    expect Peers.posts == []
+    expect stop(worker) == 0 and worker.stdout() == "held: possession 3\n"
+    expect Peers.posts.size == 2 and Peers.points == 5
+  })
+}
+
+test "what can't be sent within the grace period is reported" {
+  with_services(() => {
+    worker = start_command("final")
+    Peers.log([1, 2], [logs(1, layup), ends(1)])
+    expect_posts(1)
+
+    set_peer("scoreboard", each(:down, :stall, :status(503), :status(429)))
+    Peers.log([1, 2], [ends(2)])
+    wait(1s)
+    Peers.log([1, 2], [retracts(1), ends(3), logs(4, three)])
+    wait(2s)
+    expect stop(worker) == 1
+
+    [unconfirmed, correction, possession, held] =
+      worker.stdout().lines() else panic("{worker.stdout()}")
+    expect unconfirmed == `unconfirmed: {"number":2,"possession":2,"status":"agreed","plays":[]}`
+    expect correction.starts_with(`unsent: {"number":3,"possession":1,`)
+    expect possession == `unsent: {"number":4,"possession":3,"status":"agreed","plays":[]}`
+    expect held == "held: possession 4"
+  })
+}
+
+test "a post that's refused ends the worker, and is reported" {
+  with_services(() => {
+    set_peer_behavior("scoreboard", Behavior {
+      path: "/games/final/posts/1",
+      response: :status(403),
+    })
+
+    Peers.log([1, 2], [ends(1)])
+    run = run_command("final")
+    expect run.exit_code == 1 and run.stderr.contains("the scoreboard refused a post")
+    expect run.stdout
+      == `unconfirmed: {"number":1,"possession":1,"status":"agreed","plays":[]}` + "\n"
+  })
+}
+
+test "a report that can't be written exits with 3" {
+  with_services(() => {
+    Peers.log([1], [logs(1, layup)])
+    worker = start_command("final")
+    wait(1s)
+    worker.close_output()
+    expect stop(worker) == 3
+  })
+}

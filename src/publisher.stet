@@ -2,6 +2,7 @@
 import tasks
 import ./board { Board, Post }
 import ./follower { Game, news }
+import ./leftovers { Leftovers }
 import ./outage { Outage }
 import ./scoreboard { Scoreboard }
 
@@ -23,6 +24,21 @@ pub fn Publisher.run(edit self) {
   while not tasks.is_canceled() {
     if @next_post() is some(post) { @send(post) } else { @wait_for_change() }
   }
+}
+
+// Runs until nothing is due or it's canceled, and fails if the scoreboard refuses a post.
+pub fn Publisher.finish(edit self) {
+  while not tasks.is_canceled() { @send(@next_post() else return) }
+}
+
+// Returns all that the scoreboard isn't known to have.
+pub fn Publisher.leftovers(self) -> Leftovers {
+  var board = @board
+  if @unconfirmed is some(post) {
+    board.apply(post) catch _ { panic("each post is made to follow the last") }
+  }
+
+  Leftovers { unconfirmed: @unconfirmed, backlog: Game.backlog(board, Clock.monotonic()) }
 }
 
 fn Publisher.next_post(self) -> Post? {

@@ -96,3 +96,18 @@ pub fn Reconciler.next_post(self, board: Board, now: MonotonicTime) -> Post? {
 fn Reconciler.is_overdue(self, board: Board, now: MonotonicTime) -> Bool {
   @deadline(board) is some(deadline) and now >= deadline
 }
+
+// `posts` are due, in this order. `held` are the possessions that some scorer has begun, and that
+// would still be unpublished after those.
+pub data Backlog { posts: List<Post>, held: List<Possession> }
+
+pub fn Reconciler.backlog(self, take board: Board, now: MonotonicTime) -> Backlog {
+  var posts = List<Post>()
+  while @next_post(board, now) is some(post) {
+    board.apply(post) catch _ { panic("each post is made to follow the last") }
+    posts.push(post)
+  }
+
+  begun = Set.of(@feeds.flat_map(feed => feed.possessions())).keys().sorted()
+  Backlog { posts, held: begun.filter(possession => possession > board.published.size) }
+}
