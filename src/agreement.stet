@@ -58,3 +58,18 @@ fn agree(one: Account, other: Account) -> Bool {
 pub fn needs_correction(shown: Verdict, current: Verdict) -> Bool {
   shown.plays != current.plays or (shown.status == :unresolved and current.status == :agreed)
 }
+
+// Adds each of these plays whose position is free.
+pub fn Verdict.keeping(self, earlier: Set<Play>) -> Verdict {
+  claim result.status == @status
+  claim every play in @plays { result.plays.has(play) }
+  claim every play in result.plays { @plays.has(play) or earlier.has(play) }
+  claim if has_one_play_per_position(@plays) { has_one_play_per_position(result.plays) }
+
+  var plays = @plays
+  for play in earlier {
+    if not plays.any(other => other.position == play.position) { plays.add(play) }
+  }
+
+  Verdict { status: @status, plays }
+}

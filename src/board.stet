@@ -1,6 +1,7 @@
 // Posts, and the worker's copy of what they've put on the scoreboard.
 import json { Json }
 import ./agreement { Status, Verdict }
+import ./feed { has_one_play_per_position }
 import ./plays { Play, Possession, last_possession }
 
 // Posts are numbered from 1, and the scoreboard takes each number once. A post has all of its
@@ -38,6 +39,7 @@ pub type Board {
   pub readonly correction_count: Size = 0,
 }
   claim @published.size <= last_possession
+  claim every published in @published { has_one_play_per_position(published.verdict.plays) }
 
 pub data OutOfSequence { post: Int }
 
@@ -52,11 +54,19 @@ pub fn Board.post_count(self) -> Int { @published.size + @correction_count }
 // Returns none if the game can have no more possessions.
 pub fn Board.next_possession(self) -> Possession? { Possession.of(@published.size + 1) }
 
+pub spec fn Board.shows(self, possession: Int, play: Play) -> Bool {
+  @published.get(possession - 1) is some(published) and published.verdict.plays.has(play)
+}
+
 pub fn Board.can_take(self, post: Post) -> Bool {
-  if post.number != @post_count() + 1 { return false }
+  if post.number != @post_count() + 1 or has_clash(post.plays) { return false }
   correction = post.correction else return post.possession == @published.size + 1
   amended = @published.get(post.possession - 1) else return false
   correction.number == @correction_count + 1 and correction.amends == amended.post
+}
+
+fn has_clash(plays: [Play]) -> Bool {
+  plays.any(one => plays.any(other => one.position == other.position and one != other))
 }
 
 // Records a post that the scoreboard has stored.
@@ -98,7 +108,10 @@ pub fn Board.apply(edit self, post: Post) {
 // Returns the post that makes the scoreboard show this verdict. It's a correction if the possession
 // has been published.
 pub fn Board.post_for(self, possession: Possession, verdict: Verdict) -> Post {
-  claim if possession <= @published.size + 1 { @can_take(result) }
+  claim if possession <= @published.size + 1 and has_one_play_per_position(verdict.plays) {
+    @can_take(result)
+  }
+
   claim result.possession == possession and result.status == verdict.status
   claim every play: Play { result.plays.has(play) == verdict.plays.has(play) }
 

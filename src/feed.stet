@@ -25,6 +25,7 @@ pub data Standing { number: EntryNumber, play: Play?, heard_at: MonotonicTime }
 pub type Feed {
   pub readonly heard: Size = 0,
   by_possession: Map<Possession, List<Standing>> = Map(),
+  ever_logged: Set<LoggedPlay> = Set(),
 }
 
 pub data MissingEntry { number: Int }
@@ -62,8 +63,11 @@ pub fn Feed.record(edit self, entry: Entry, now: MonotonicTime) {
 
   @heard = entry.number
   match entry.event {
-    :play(logged) => @by_possession.get_or_insert(logged.possession, [])
-      .push(Standing { number: entry.number, play: logged.play, heard_at: now })
+    :play(logged) => {
+      @ever_logged.add(logged)
+      @by_possession.get_or_insert(logged.possession, [])
+        .push(Standing { number: entry.number, play: logged.play, heard_at: now })
+    }
     :end(end) => @by_possession.get_or_insert(end.possession, [])
       .push(Standing { number: entry.number, play: none, heard_at: now })
     :retraction(retraction) => for _, edit entries in @by_possession {
@@ -91,6 +95,11 @@ pub fn Feed.account(self, possession: Possession) -> Account {
   }
 
   account
+}
+
+// Whether the scorer logged this play, and has since retracted or replaced it.
+pub fn Feed.has_dropped(self, possession: Possession, play: Play) -> Bool {
+  @ever_logged.has(LoggedPlay { possession, play }) and not @account(possession).plays.has(play)
 }
 
 // Returns when the scorer ended this possession.

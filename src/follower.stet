@@ -9,7 +9,7 @@ import ./scoring { Scoring }
 
 const poll_interval = 500ms
 
-pub shared port Game = Reconciler { heard, record, deadline, next_post, backlog }
+pub shared port Game = Reconciler { heard, record, time_to_deadline, next_post, backlog }
 
 // Woken whenever an entry is recorded.
 pub const news = tasks.Notify.new()

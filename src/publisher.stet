@@ -22,13 +22,18 @@ pub fn Publisher.new(take scoreboard: Scoreboard) -> Publisher {
 // Runs until it's canceled, and fails if the scoreboard refuses a post.
 pub fn Publisher.run(edit self) {
   while not tasks.is_canceled() {
-    if @next_post() is some(post) { @send(post) } else { @wait_for_change() }
+    now = Clock.monotonic()
+    if @next_post(now) is some(post) {
+      @send(post)
+    } else {
+      _ = news.wait(Game.time_to_deadline(@board, now))
+    }
   }
 }
 
 // Runs until nothing is due or it's canceled, and fails if the scoreboard refuses a post.
 pub fn Publisher.finish(edit self) {
-  while not tasks.is_canceled() { @send(@next_post() else return) }
+  while not tasks.is_canceled() { @send(@next_post(Clock.monotonic()) else return) }
 }
 
 // Returns all that the scoreboard isn't known to have.
@@ -41,12 +46,8 @@ pub fn Publisher.leftovers(self) -> Leftovers {
   Leftovers { unconfirmed: @unconfirmed, backlog: Game.backlog(board, Clock.monotonic()) }
 }
 
-fn Publisher.next_post(self) -> Post? {
-  @unconfirmed else Game.next_post(@board, Clock.monotonic())
-}
-
-fn Publisher.wait_for_change(self) {
-  _ = news.wait(Game.deadline(@board).map(deadline => deadline - Clock.monotonic()) else forever)
+fn Publisher.next_post(self, now: MonotonicTime) -> Post? {
+  @unconfirmed else Game.next_post(@board, now)
 }
 
 fn Publisher.send(edit self, post: Post) {

@@ -1,16 +1,22 @@
 // Decides what to post next, from the three feeds, the scoreboard and the time. It keeps no queue
 // of posts, so a play that's retracted before its turn never goes out.
 import ./agreement {
-  Accounts, judge, needs_correction, scorer_count, two_scorers_agree, two_scorers_back,
+  Accounts, Verdict, judge, needs_correction, scorer_count, two_scorers_agree, two_scorers_back,
 }
 import ./board { Board, Post }
-import ./feed { Entry, Feed, MissingEntry, has_one_play_per_position }
+import ./feed { Account, Entry, Feed, MissingEntry, has_one_play_per_position }
 import ./plays { Play, Possession }
 
 pub type Scorer = Int where 0 <= it < scorer_count
 
+const scorers: [Scorer; scorer_count] = [0, 1, 2]
+
 // `hold` is how long a possession that's over may wait for agreement.
-pub type Reconciler { feeds: [Feed; scorer_count], hold: Duration }
+pub type Reconciler { feeds: [Feed; scorer_count], hold: Duration, takeover: Takeover? = none }
+
+// The scoreboard was read at `at`, and had this many possessions. They rest on entries that this
+// run may not have read, so a feed is behind until it has been read to its end since then.
+data Takeover { possessions: Size, at: MonotonicTime, is_behind: [Bool; scorer_count] }
 
 pub fn Reconciler.new(hold: Duration) -> Reconciler {
   Reconciler { feeds: [Feed.new(), Feed.new(), Feed.new()], hold }
@@ -28,15 +34,93 @@ pub fn Reconciler.record(edit self, scorer: Scorer, entry: Entry, now: Monotonic
   @feeds[scorer].record(entry, now)
 }
 
+// Call this on reading the scoreboard, which may have another run's posts.
+pub fn Reconciler.take_over(edit self, board: Board, now: MonotonicTime) {
+  @takeover = Takeover {
+    possessions: board.published.size,
+    at: now,
+    is_behind: [true; scorer_count],
+  }
+}
+
+// Notes that a feed had nothing more when it was asked. Returns true if it was behind until now.
+pub fn Reconciler.reach_end(edit self, scorer: Scorer, asked_at: MonotonicTime) -> Bool {
+  edit takeover = @takeover else return false
+  asked_at >= takeover.at and replace(edit takeover.is_behind[scorer], false)
+}
+
+fn Reconciler.is_behind(self, scorer: Scorer, possession: Possession) -> Bool {
+  @takeover is some(takeover) and possession <= takeover.possessions and takeover.is_behind[scorer]
+}
+
+fn Reconciler.is_any_behind(self, possession: Possession) -> Bool {
+  @is_behind(0, possession) or @is_behind(1, possession) or @is_behind(2, possession)
+}
+
+// A feed that's behind backs nothing, since what's been read of it may be retracted further on.
+fn Reconciler.account(self, scorer: Scorer, possession: Possession) -> Account {
+  if @is_behind(scorer, possession) { Account {} } else { @feeds[scorer].account(possession) }
+}
+
 fn Reconciler.accounts(self, possession: Possession) -> Accounts {
-  [@feeds[0].account(possession), @feeds[1].account(possession), @feeds[2].account(possession)]
+  [@account(0, possession), @account(1, possession), @account(2, possession)]
+}
+
+// Returns what should be shown in place of `shown`.
+fn Reconciler.review(self, possession: Possession, shown: Verdict, now: MonotonicTime) -> Verdict {
+  claim (result.status == :agreed) == two_scorers_agree(@accounts(possession))
+  claim has_one_play_per_position(result.plays)
+  claim every play: Play {
+    if two_scorers_back(@accounts(possession), play) {
+      result.plays.has(play)
+    } else {
+      not result.plays.has(play) or (@is_any_behind(possession) and shown.plays.has(play))
+    }
+  }
+
+  verdict = judge(@accounts(possession))
+  if not @is_any_behind(possession) { return verdict }
+
+  verdict.keeping(shown.plays.filter(play => @may_still_stand(possession, play, now)))
+}
+
+// A published play stays while feeds that are behind could give it a majority, or else a restart
+// would wipe the scoreboard.
+fn Reconciler.may_still_stand(
+  self,
+  possession: Possession,
+  play: Play,
+  now: MonotonicTime,
+) -> Bool {
+  possible_backers = scorers.count(scorer => {
+    @is_behind(scorer, possession) or @account(scorer, possession).plays.has(play)
+  })
+
+  possible_backers >= 2 and not @has_lapsed(possession, play, now)
+}
+
+// A feed that stays behind can't hold up a retraction for longer than `hold`.
+fn Reconciler.has_lapsed(self, possession: Possession, play: Play, now: MonotonicTime) -> Bool {
+  @catch_up_deadline() is some(deadline) and now >= deadline and scorers.any(scorer => {
+    not @is_behind(scorer, possession) and @feeds[scorer].has_dropped(possession, play)
+  })
+}
+
+fn Reconciler.catch_up_deadline(self) -> MonotonicTime? { (try @takeover).at + @hold }
+
+// Returns how long it is until a post could fall due with no news from any feed.
+pub fn Reconciler.time_to_deadline(self, board: Board, now: MonotonicTime) -> Duration {
+  [@deadline(board), @catch_up_deadline()]
+      .filter_map(deadline => if deadline is some(at) and at > now { at - now } else { none })
+      .min()
+    else forever
 }
 
 // Returns when the next possession goes out even without agreement, or none if it isn't over.
 //
 // It's over once one scorer ends it, or two go on to later ones. It takes two, or one mistyped
 // number would close every possession up to it before they'd been played.
-pub fn Reconciler.deadline(self, board: Board) -> MonotonicTime? {
+fn Reconciler.deadline(self, board: Board) -> MonotonicTime? {
   possession = try board.next_possession()
   var signs = @feeds.filter_map(feed => feed.ended_at(possession))
   departures = @feeds.filter_map(feed => feed.moved_on_at(possession)).sorted()
@@ -49,10 +133,16 @@ pub fn Reconciler.next_post(self, board: Board, now: MonotonicTime) -> Post? {
   // Possessions go out in order, and corrections take the next number and name what they amend.
   claim if result is some(post) { board.can_take(post) }
 
-  // A post has just the plays that two different scorers back.
+  // A post has just the plays that two different scorers back. While a feed is behind, a correction
+  // may also leave up a play that's there already.
   claim if result is some(post) {
     every play: Play {
-      post.plays.has(play) == two_scorers_back(@accounts(post.possession), play)
+      if two_scorers_back(@accounts(post.possession), play) {
+        post.plays.has(play)
+      } else {
+        not post.plays.has(play)
+          or (@is_any_behind(post.possession) and board.shows(post.possession, play))
+      }
     }
   }
 
@@ -77,13 +167,17 @@ pub fn Reconciler.next_post(self, board: Board, now: MonotonicTime) -> Post? {
   claim if result is none {
     every index, published in board.published {
       every play: Play {
-        published.verdict.plays.has(play) == two_scorers_back(@accounts(index + 1), play)
+        if two_scorers_back(@accounts(index + 1), play) {
+          published.verdict.plays.has(play)
+        } else {
+          not published.verdict.plays.has(play) or @is_any_behind(index + 1)
+        }
       }
     }
   }
 
   for index, published in board.published {
-    verdict = judge(@accounts(index + 1))
+    verdict = @review(index + 1, published.verdict, now)
     if needs_correction(published.verdict, verdict) { return board.post_for(index + 1, verdict) }
   }
 

@@ -153,7 +153,7 @@ test "late agreement corrects an unresolved possession" {
   expect game.posts() == [Post { number: 2, possession: 1, status: :agreed, plays: [], correction }]
 }
 
-test "a post is refused if it repeats, skips a number or amends the wrong post" {
+test "a post is refused if it repeats, skips a number, clashes or amends the wrong post" {
   first = Post { number: 1, possession: 1, status: :agreed, plays: [layup] }
   correction = Correction { number: 1, amends: 1, withdrawn: [layup], added: [] }
   second = Post { ..first, number: 2, plays: [], correction }
@@ -166,11 +166,71 @@ test "a post is refused if it repeats, skips a number or amends the wrong post" 
       Post { ..first, number: 2 },
       Post { ..first, number: 2, possession: 3 },
       Post { ..second, number: 3 },
+      Post { ..second, plays: [layup, three] },
       Post { ..second, possession: 2 },
       Post { ..second, correction: Correction { ..correction, number: 2 } },
       Post { ..second, correction: Correction { ..correction, amends: 2 } },
     )
   )
+}
+
+// ## Taking over from another run
+
+// An earlier run published a layup. This one has read none of the feeds yet.
+fn restarted_game() -> Game {
+  var game = Game.new()
+  game.board.apply(Post { number: 1, possession: 1, status: :agreed, plays: [layup] })
+  game.reconciler.take_over(game.board, game.now)
+  game
+}
+
+// These feeds have these events, and no more.
+fn Game.catch_up(edit self, readers: [Scorer], events: [Event]) {
+  @hear(readers, events)
+  for scorer in readers { expect @reconciler.reach_end(scorer, @now) }
+}
+
+test "a restart withdraws nothing just because a feed can't be read" {
+  var game = restarted_game()
+  expect game.posts(after: 1h) == []
+
+  game.catch_up([0], [logs(1, layup), ends(1)])
+  game.catch_up([1], [ends(1)])
+  expect game.posts(after: 1h) == []
+}
+
+test "a restart doesn't replay old mistakes" {
+  var game = restarted_game()
+  game.hear([0, 1], [logs(1, three), ends(1)])
+  expect game.posts() == []
+
+  game.catch_up([0, 1], [logs(1, layup)])
+  game.catch_up([2], [])
+  expect game.posts() == []
+}
+
+test "after a restart, two scorers can correct and publish without the third" {
+  var game = restarted_game()
+  game.catch_up([0, 1], [logs(1, layup), ends(1), logs(1, three), ends(2)])
+  expect game.posts().map(post => (post.possession, post.plays)) == [(1, [three]), (2, [])]
+}
+
+test "after a restart, a retraction waits for the third feed, but only for so long" {
+  var game = restarted_game()
+  game.catch_up([0], [logs(1, layup), ends(1), retracts(1)])
+  game.catch_up([1], [logs(1, layup), ends(1)])
+  expect game.reconciler.time_to_deadline(game.board, game.now) == hold
+  expect game.posts(after: hold - 1ms) == []
+  expect game.posts(after: 1ms).map(post => post.plays) == [[]]
+
+  game.catch_up([2], [logs(1, layup), ends(1)])
+  expect game.posts().map(post => post.plays) == [[layup]]
+}
+
+test "a feed that was asked before the scoreboard was read is still behind" {
+  var game = restarted_game()
+  for scorer in scorers { expect not game.reconciler.reach_end(scorer, game.now - 1ms) }
+  expect game.posts() == []
 }
 
 // ## A plain model
