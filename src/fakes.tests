@@ -23,6 +23,7 @@ pub Services is Peers {
         entries = @feeds[(feed.to_int() else panic("a feed has a number")) - 1]
         page("entries", entries.map(entry => json.encode(entry)), after)
       }
+      ("scoreboard", ["GET", "games", "final", "posts"]) => page("posts", @posts, after)
       ("scoreboard", ["PUT", "games", "final", "posts", number]) => {
         expect "{request.int_at("number")}" == number
         FakeResponse { status: @store(request.int_at("number"), request.body) }
@@ -46,6 +47,8 @@ pub fn Services.log(edit self, feeds: [Int], events: [Event]) {
     for event in events { entries.push(Entry { number: entries.size + 1, event }) }
   }
 }
+
+pub fn Services.forget_posts(edit self) { self = Services { feeds: @feeds } }
 
 fn Services.store(edit self, number: Int, body: Str) -> Int {
   if @posts.get(number - 1) is some(stored) {

@@ -9,9 +9,17 @@ import ./scoring { Scoring }
 
 const poll_interval = 500ms
 
-pub shared port Game = Reconciler { heard, record, time_to_deadline, next_post, backlog }
+pub shared port Game = Reconciler {
+  heard,
+  record,
+  take_over,
+  reach_end,
+  time_to_deadline,
+  next_post,
+  backlog,
+}
 
-// Woken whenever an entry is recorded.
+// Woken whenever an entry is recorded or a feed catches up.
 pub const news = tasks.Notify.new()
 
 // Runs until it's canceled.
@@ -23,6 +31,7 @@ fn follow(scoring: Scoring, scorer: Scorer) {
   var outage = Outage.new("feed {scorer + 1}")
   while not tasks.is_canceled() {
     heard = Game.heard(scorer)
+    asked_at = Clock.monotonic()
     read_page(scoring, scorer) catch e {
       match e {
         error.Error(failure) => outage.wait("{failure}", failure.wait())
@@ -33,7 +42,10 @@ fn follow(scoring: Scoring, scorer: Scorer) {
     }
 
     outage.end()
-    if Game.heard(scorer) == heard { _ = tasks.sleep(poll_interval) }
+    if Game.heard(scorer) == heard {
+      if Game.reach_end(scorer, asked_at) { news.wake_all() }
+      _ = tasks.sleep(poll_interval)
+    }
   }
 }
 

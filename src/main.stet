@@ -5,7 +5,7 @@ import cli
 import error
 import io
 import settings
-import sockets
+import sockets { SignalQueue }
 import tasks
 import ./follower { Game }
 import ./publisher { Publisher }
@@ -37,34 +37,41 @@ fn services(game: Str) -> (Scoring, Scoreboard) {
   (scoring.at(scoring_url, game), scoreboard.at(scoreboard_url, game))
 }
 
-// Works until it's canceled or a post is refused, reports what's left, and returns the exit code.
-fn work(feeds: Scoring, take destination: Scoreboard, grace: Duration) -> u8 {
+fn follow_until_signal(feeds: Scoring, signals: SignalQueue) {
+  _ = tasks.race(() => follower.follow_all(feeds), () => signals.next())
+}
+
+fn print_report(report: Str) {
+  if report != "" {
+    tasks.limit_waits(time_to_report, () => io.write_stdout(report))
+  }
+}
+
+// Works until a signal comes or a post is refused, reports what's left, and returns the exit code.
+fn work(feeds: Scoring, take destination: Scoreboard, grace: Duration, signals: SignalQueue) -> u8 {
   var publisher = Publisher.new(destination)
   {
-    tasks.cancel_when(() => publisher.run(), () => follower.follow_all(feeds))
-    tasks.uncanceled(grace, () => publisher.finish())
+    tasks.cancel_when(() => publisher.run(), () => follow_until_signal(feeds, signals))
+    tasks.limit_waits(grace, () => publisher.finish())
   } catch e {
     Log.line("courtside: the scoreboard refused a post: {e}")
   }
 
   leftovers = publisher.leftovers()
-  tasks.uncanceled(time_to_report, () => io.write_stdout(leftovers.report())) catch e {
-    return io.report(3, "courtside: the report of what's unsent was lost: {e}")
+  print_report(leftovers.report()) catch e {
+    io.print_error(leftovers.report().trim_end())
+    return io.report(3, "courtside: the report above couldn't be printed: {e}")
   }
 
-  if leftovers.has_posts() { 1 } else { 0 }
+  if leftovers.is_all_sent() { 0 } else { 1 }
 }
 
 fn main() -> u8 {
   options = cli.read<Options>("courtside") catch e { return cli.report(e) }
   (feeds, destination) = services(options.game) catch e { return io.report(2, "courtside: {e}") }
 
-  with Game = Reconciler.new(options.hold) {
-    (exit_code, _) = sockets.until_signal(
-      [:term, :int, :hup],
-      options.grace + time_to_report,
-      () => work(feeds, destination, options.grace),
-    )
-    exit_code
-  }
+  // `until_signal` would carry on if it couldn't catch the signals, and then there'd be no report.
+  sockets.receive_signals([:term, :int, :hup], signals => {
+    with Game = Reconciler.new(options.hold) { work(feeds, destination, options.grace, signals) }
+  })
 }

@@ -1,7 +1,7 @@
 // These tests run the real main against the fake services, on a simulated network and clock.
 import server/scenarios {
   Behavior, HostProcess, Peers, becomes_true, checkpoint, peer_address, run_command, set_peer,
-  set_peer_behavior, start_command, wait,
+  set_peer_behavior, set_peer_deadline, start_command, wait,
 }
 import ./fakes { Services }
 import ./samples { assist, ends, layup, logs, retracts, three }
@@ -139,10 +139,11 @@ test "a worker with nothing left stops at once" {
 
 test "on shutdown, what's due is sent, and what's held is reported" {
   with_services(() => {
-    set_peer_behavior("scoreboard", Behavior { path: "/games/final/posts", response: :slow(2s) })
+    worker = start_command("final")
+    wait(1s)
+    set_peer("scoreboard", :slow(2s))
     Peers.log([1, 2], [logs(1, layup), ends(1), logs(2, three), ends(2)])
     Peers.log([1], [logs(3, layup), ends(3)])
-    worker = start_command("final")
     wait(1s)
     expect Peers.posts == []
     expect stop(worker) == 0 and worker.stdout() == "held: possession 3\n"
@@ -187,12 +188,144 @@ test "a post that's refused ends the worker, and is reported" {
   })
 }
 
-test "a report that can't be written exits with 3" {
+test "a report that can't be printed goes to standard error" {
   with_services(() => {
     Peers.log([1], [logs(1, layup)])
     worker = start_command("final")
     wait(1s)
     worker.close_output()
-    expect stop(worker) == 3
+    expect stop(worker) == 3 and worker.stderr().starts_with("held: possession 1\n")
+  })
+}
+
+test "a closed output doesn't matter when there's nothing to report" {
+  with_services(() => {
+    worker = start_command("final")
+    wait(1s)
+    worker.close_output()
+    expect stop(worker) == 0
+  })
+}
+
+test "a scoreboard that was never read is reported" {
+  with_services(() => {
+    set_peer("scoreboard", :down)
+    Peers.log([1, 2], [ends(1)])
+    worker = start_command("final")
+    wait(1s)
+    expect stop(worker) == 1
+    expect worker.stdout().starts_with("unknown: ") and worker.stdout().count("unsent: ") == 1
+  })
+}
+
+// ## Restarts and other workers
+
+test "a restarted worker carries on the numbering, and repeats nothing" {
+  with_services(() => {
+    first = start_command("final")
+    for possession in 1..=4 {
+      Peers.log([1, 2], [logs(possession, layup), ends(possession)])
+    }
+
+    expect_posts(4)
+    Peers.log([1], [retracts(1)])
+    expect_posts(5)
+    first.signal(:kill)
+
+    // One of the two scorers behind those baskets is now slow to read.
+    set_peer_behavior("scoring", Behavior { path: "/games/final/feeds/2", response: :slow(1s) })
+    Peers.log([1], [retracts(3)])
+    Peers.log([1, 3], [logs(5, three), ends(5)])
+    second = start_command("final")
+    wait(10s)
+    expect stop(second) == 0
+    expect Peers.posts.size == 7 and Peers.corrections == 2 and Peers.points == 7
+  })
+}
+
+test "a scoreboard that has lost its posts gets them again with the next one" {
+  with_services(() => {
+    _ = start_command("final")
+    Peers.log([1, 2], [logs(1, layup), ends(1)])
+    expect_posts(1)
+    Peers.forget_posts()
+    Peers.log([1, 2], [logs(2, three), ends(2)])
+    expect_posts(2)
+    expect Peers.points == 5
+  })
+}
+
+test "nothing is added to a scoreboard whose posts are out of sequence" {
+  with_services(() => {
+    Peers.posts.push(`{"number":1,"possession":2,"status":"agreed","plays":[]}`)
+    Peers.log([1, 2], [ends(1)])
+    since = checkpoint()
+    worker = start_command("final")
+    wait(1s)
+    expect stop(worker) == 1 and worker.stderr().contains("post 1 doesn't follow")
+    expect since.outgoing_calls("PUT").is_empty()
+  })
+}
+
+// A two is changed to a three, a basket is retracted for good, and one stands. That's 5 points.
+fn play_eventful_game() {
+  Peers.log([1, 2], [logs(1, layup), ends(1), logs(2, layup), ends(2)])
+  wait(1s)
+  Peers.log([1], [retracts(1), retracts(3)])
+  Peers.log([2, 3], [logs(3, layup), logs(3, layup), ends(3)])
+  wait(1s)
+  Peers.log([1, 3], [logs(1, three), ends(1)])
+  wait(1s)
+}
+
+// The fake scoreboard has checked the order and the numbers of the posts as they came.
+fn expect_final_score() {
+  worker = start_command("final --hold 2s")
+  wait(5s)
+  expect stop(worker) == 0 and worker.stdout() == ""
+  expect Peers.points == 5 and Peers.last_post_of.size == 3
+}
+
+test "two workers at once, with flaky services, count each basket once" {
+  with_services(() => {
+    set_peer_deadline("scoreboard", 2s)
+    set_peer("scoring", :flaky(20))
+    set_peer("scoreboard", :flaky(30))
+    simulate(only: [], () => {
+      workers = [start_command("final --hold 2s"), start_command("final --hold 1s")]
+      play_eventful_game()
+      for worker in workers { expect stop(worker) is some(0 | 1) }
+    })
+
+    set_peer("scoring", :ok)
+    set_peer("scoreboard", :ok)
+    wait(2s)
+    expect_final_score()
+  })
+}
+
+fn reports_unsent(output: Str) -> Bool {
+  output.lines().any(line => line.cut(':').0 is "unknown" | "unconfirmed" | "unsent")
+}
+
+test "whatever fails, the next run ends with the right score" {
+  with_services(() => {
+    set_peer_deadline("scoreboard", 2s)
+    since = checkpoint()
+    simulate(() => {
+      worker = start_command("final --hold 2s")
+      play_eventful_game()
+      match stop(worker) {
+        some(0) => expect not reports_unsent(worker.stdout())
+        some(1) => expect reports_unsent(worker.stdout())
+        some(3) => expect reports_unsent(worker.stderr()) or worker.stderr().contains("held: ")
+        // SIGTERM can come before the program has begun.
+        some(143) => expect since.outgoing_calls("").is_empty()
+        exit_code => expect exit_code == 137  // It was killed.
+      }
+    })
+
+    wait(2s)
+    expect_final_score()
   })
 }

@@ -11,6 +11,7 @@ import ./scoreboard { Scoreboard }
 pub type Publisher {
   scoreboard: Scoreboard,
   board: Board,
+  is_board_known: Bool = false,
   unconfirmed: Post? = none,
   outage: Outage,
 }
@@ -23,17 +24,13 @@ pub fn Publisher.new(take scoreboard: Scoreboard) -> Publisher {
 pub fn Publisher.run(edit self) {
   while not tasks.is_canceled() {
     now = Clock.monotonic()
-    if @next_post(now) is some(post) {
-      @send(post)
-    } else {
-      _ = news.wait(Game.time_to_deadline(@board, now))
-    }
+    if not @step(now) { _ = news.wait(Game.time_to_deadline(@board, now)) }
   }
 }
 
 // Runs until nothing is due or it's canceled, and fails if the scoreboard refuses a post.
 pub fn Publisher.finish(edit self) {
-  while not tasks.is_canceled() { @send(@next_post(Clock.monotonic()) else return) }
+  while not tasks.is_canceled() and @step(Clock.monotonic()) {}
 }
 
 // Returns all that the scoreboard isn't known to have.
@@ -43,11 +40,26 @@ pub fn Publisher.leftovers(self) -> Leftovers {
     board.apply(post) catch _ { panic("each post is made to follow the last") }
   }
 
-  Leftovers { unconfirmed: @unconfirmed, backlog: Game.backlog(board, Clock.monotonic()) }
+  backlog = Game.backlog(board, Clock.monotonic())
+  Leftovers { is_board_known: @is_board_known, unconfirmed: @unconfirmed, backlog }
 }
 
-fn Publisher.next_post(self, now: MonotonicTime) -> Post? {
-  @unconfirmed else Game.next_post(@board, now)
+// Makes one attempt at whatever is next. Returns false, without waiting, if there's nothing to do.
+fn Publisher.step(edit self, now: MonotonicTime) -> Bool {
+  if not @is_board_known {
+    @read_board()
+  } else {
+    post = @unconfirmed else Game.next_post(@board, now) else return false
+    @send(post)
+  }
+
+  true
+}
+
+fn Publisher.read_board(edit self) {
+  @board = @scoreboard.read() catch e { return @outage.wait("{e}", e.wait()) }
+  @is_board_known = true
+  Game.take_over(@board, Clock.monotonic())
 }
 
 fn Publisher.send(edit self, post: Post) {
@@ -61,6 +73,12 @@ fn Publisher.send(edit self, post: Post) {
       @board.apply(post) catch _ { panic("each post is made to follow the last") }
       @unconfirmed = none
       Log.line("sent {post}")
+    }
+    :conflict => {
+      // Another worker got there first, or an earlier run's last post arrived late.
+      @unconfirmed = none
+      @is_board_known = false
+      @outage.wait("its posts have changed, and have to be read again")
     }
     :try_again(e) => @outage.wait("{e}", e.wait())
     :refused(e) => fail e

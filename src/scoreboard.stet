@@ -1,8 +1,8 @@
 // The scoreboard service, which keeps a numbered list of posts for each game.
 import error
-import json
+import json { Json }
 import web
-import ./board { Post }
+import ./board { Board, Post }
 
 pub type Scoreboard { api: web.Client, game: Text }
 
@@ -10,14 +10,32 @@ pub fn at(url: Url, game: Str) -> Scoreboard {
   Scoreboard { api: web.Client { site: web.site(url), timeout: 5s }, game }
 }
 
-// After `try_again`, the post may or may not have been stored.
-pub type Delivery = stored | try_again(error.Error) | refused(error.Error)
+data Page is Json { posts: List<Post> }
+
+// Fails unless all of the posts can be read, and each follows from those before it.
+pub fn Scoreboard.read(self) -> Board {
+  var board = Board.new()
+  loop {
+    page = @api.get_json<Page>("/games/{@game}/posts?after={board.post_count()}")
+    if page.posts.is_empty() { return board }
+    for post in page.posts {
+      board.apply(post) catch e { fail error.other("{e}") }
+    }
+  }
+}
+
+// `conflict` means that the post's number is taken by another post, or isn't the next. After
+// `try_again`, the post may or may not have been stored.
+pub type Delivery = stored | conflict | try_again(error.Error) | refused(error.Error)
 
 // The post's number is its address, so sending it again can't store it twice.
 pub fn Scoreboard.put(self, post: Post) -> Delivery {
   body = json.encode(post)
   call = web.Request { method: "PUT", body: :json(body) }
-  match web.verdict(call, @api.send("/games/{@game}/posts/{post.number}", call)) {
+  sent = @api.send("/games/{@game}/posts/{post.number}", call)
+  if sent.status() == 409 { return :conflict }
+
+  match web.verdict(call, sent) {
     :done(_) => :stored
     :retry(e) | :busy(e) | :outcome_unknown(e) => :try_again(e)
     :give_up(e, _) => :refused(e)
