@@ -1,0 +1,119 @@
+#!/usr/bin/env python3
+# Runs the built worker over real sockets, through a game with as many possessions as are allowed.
+# One feed hangs, some of the scoreboard's replies are lost, and the worker is killed at half time.
+# An argument sets the number of plays in each possession, up to 99.
+import http.server
+import json
+import os
+import subprocess
+import sys
+import threading
+import time
+import urllib.parse
+
+POSSESSIONS = 999
+HALF_TIME = 500
+PLAYS = int(sys.argv[1]) if len(sys.argv) > 1 else 4
+PAGE = 500
+
+feeds = {"1": [], "2": []}
+posts = []
+lock = threading.Lock()
+
+
+def log(feed, **event):
+    feeds[feed].append({"number": len(feeds[feed]) + 1, "event": event})
+
+
+def log_possessions(first, last):
+    for possession in range(first, last + 1):
+        for feed in feeds:
+            for position in range(1, PLAYS + 1):
+                play = {"position": position, "team": "home", "player": "23", "action": "made_two"}
+                log(feed, type="play", possession=possession, play=play)
+            log(feed, type="end", possession=possession)
+
+
+class Services(http.server.BaseHTTPRequestHandler):
+    def do_GET(self):
+        url = urllib.parse.urlparse(self.path)
+        after = int(urllib.parse.parse_qs(url.query)["after"][0])
+        name = url.path.split("/")[-1]
+        if name == "posts":
+            self.reply(200, {"posts": posts[after:after + PAGE]})
+        elif name in feeds:
+            self.reply(200, {"entries": feeds[name][after:after + PAGE]})
+        else:
+            time.sleep(60)
+
+    def do_PUT(self):
+        post = json.loads(self.rfile.read(int(self.headers["Content-Length"])))
+        number = int(self.path.split("/")[-1])
+        with lock:
+            if number != len(posts) + 1:
+                return self.reply(200 if posts[number - 1:number] == [post] else 409, {})
+            posts.append(post)
+        if number % 100 != 0:
+            self.reply(201, {})
+
+    def reply(self, status, value):
+        body = json.dumps(value).encode()
+        self.send_response(status)
+        self.send_header("Content-Length", str(len(body)))
+        self.end_headers()
+        self.wfile.write(body)
+
+    def log_message(self, *_):
+        pass
+
+
+def wait_for_posts(worker, count):
+    deadline = time.monotonic() + 300
+    while len(posts) < count:
+        assert worker.poll() is None, f"the worker exited with {worker.returncode}"
+        assert time.monotonic() < deadline, f"only {len(posts)} of {count} posts came"
+        time.sleep(0.02)
+
+
+def start_worker():
+    url = f"http://127.0.0.1:{server.server_port}"
+    settings = {**os.environ, "SCORING_URL": url, "SCOREBOARD_URL": url}
+    command = [os.environ["PROGRAM"], "final", "--hold", "10m"]
+    return subprocess.Popen(command, env=settings, stdout=subprocess.PIPE, text=True)
+
+
+server = http.server.ThreadingHTTPServer(("127.0.0.1", int(os.environ["PORT"])), Services)
+threading.Thread(target=server.serve_forever, daemon=True).start()
+
+log_possessions(1, HALF_TIME)
+worker = start_worker()
+try:
+    wait_for_posts(worker, HALF_TIME)
+    worker.kill()
+    worker.wait()
+
+    log_possessions(HALF_TIME + 1, POSSESSIONS)
+    worker = start_worker()
+    wait_for_posts(worker, POSSESSIONS)
+
+    # One retraction withdraws a play that this run published. A play from the first half could
+    # still be backed by the feed that hangs, so it takes two to withdraw that at once.
+    log("1", type="retraction", entry=len(feeds["1"]) - 1)
+    wait_for_posts(worker, POSSESSIONS + 1)
+    for feed in feeds:
+        log(feed, type="retraction", entry=1)
+    wait_for_posts(worker, POSSESSIONS + 2)
+
+    worker.terminate()
+    report, _ = worker.communicate(timeout=30)
+    assert (worker.returncode, report) == (0, ""), (worker.returncode, report)
+finally:
+    worker.kill()
+
+published, corrections = posts[:POSSESSIONS], [post["correction"] for post in posts[POSSESSIONS:]]
+assert [post["possession"] for post in posts] == [*range(1, POSSESSIONS + 1), POSSESSIONS, 1]
+assert all(post["status"] == "agreed" and len(post["plays"]) == PLAYS for post in published)
+assert [
+    (each["number"], each["amends"], [play["position"] for play in each["withdrawn"]], each["added"])
+    for each in corrections
+] == [(1, POSSESSIONS, [PLAYS], []), (2, 1, [1], [])]
