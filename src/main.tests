@@ -194,7 +194,7 @@ test "a report that can't be printed goes to standard error" {
     worker = start_command("final")
     wait(1s)
     worker.close_output()
-    expect stop(worker) == 3 and worker.stderr().starts_with("held: possession 1\n")
+    expect stop(worker) == 3 and worker.stderr().lines().has("held: possession 1")
   })
 }
 
@@ -238,7 +238,7 @@ test "a restarted worker carries on the numbering, and repeats nothing" {
     Peers.log([1, 3], [logs(5, three), ends(5)])
     second = start_command("final")
     wait(10s)
-    expect stop(second) == 0
+    expect stop(second) == 0 and second.stderr().contains("the next post is number 6")
     expect Peers.posts.size == 7 and Peers.corrections == 2 and Peers.points == 7
   })
 }

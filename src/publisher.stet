@@ -60,6 +60,7 @@ fn Publisher.read_board(edit self) {
   @board = @scoreboard.read() catch e { return @outage.wait("{e}", e.wait()) }
   @is_board_known = true
   Game.take_over(@board, Clock.monotonic())
+  Log.line("scoreboard: read, and the next post is number {@board.post_count() + 1}")
 }
 
 fn Publisher.send(edit self, post: Post) {

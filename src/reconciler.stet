@@ -191,8 +191,8 @@ fn Reconciler.is_overdue(self, board: Board, now: MonotonicTime) -> Bool {
   @deadline(board) is some(deadline) and now >= deadline
 }
 
-// `posts` are due, in this order. `held` are the possessions that some scorer has begun, and that
-// would still be unpublished after those.
+// `posts` are due, in this order. `held` are the possessions that would still be waiting after
+// those: to be published, or for a feed to catch up before they're corrected.
 pub data Backlog { posts: List<Post>, held: List<Possession> }
 
 pub fn Reconciler.backlog(self, take board: Board, now: MonotonicTime) -> Backlog {
@@ -203,5 +203,19 @@ pub fn Reconciler.backlog(self, take board: Board, now: MonotonicTime) -> Backlo
   }
 
   begun = Set.of(@feeds.flat_map(feed => feed.possessions())).keys().sorted()
-  Backlog { posts, held: begun.filter(possession => possession > board.published.size) }
+  unpublished = begun.filter(possession => possession > board.published.size)
+  Backlog { posts, held: @awaiting_catch_up(board) + unpublished }
+}
+
+// Returns the possessions that will be corrected unless a feed catches up in time.
+fn Reconciler.awaiting_catch_up(self, board: Board) -> List<Possession> {
+  deadline = @catch_up_deadline() else return []
+  var waiting = List<Possession>()
+  for index, published in board.published {
+    if needs_correction(published.verdict, @review(index + 1, published.verdict, deadline)) {
+      waiting.push(index + 1)
+    }
+  }
+
+  waiting
 }

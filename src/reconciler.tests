@@ -220,8 +220,10 @@ test "after a restart, a retraction waits for the third feed, but only for so lo
   game.catch_up([0], [logs(1, layup), ends(1), retracts(1)])
   game.catch_up([1], [logs(1, layup), ends(1)])
   expect game.reconciler.time_to_deadline(game.board, game.now) == hold
+  expect game.reconciler.backlog(game.board, game.now) == Backlog { posts: [], held: [1] }
   expect game.posts(after: hold - 1ms) == []
   expect game.posts(after: 1ms).map(post => post.plays) == [[]]
+  expect game.reconciler.backlog(game.board, game.now) == Backlog { posts: [], held: [] }
 
   game.catch_up([2], [logs(1, layup), ends(1)])
   expect game.posts().map(post => post.plays) == [[layup]]
