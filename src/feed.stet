@@ -1,6 +1,6 @@
 // One scorer's feed, and what that scorer stands by after their repeats and retractions.
 import json { Json }
-import ./plays { Play, Possession }
+import ./plays { Play, Possession, last_position }
 
 pub type EntryNumber = Int where it >= 1
 
@@ -25,7 +25,7 @@ pub data Standing { number: EntryNumber, play: Play?, heard_at: MonotonicTime }
 pub type Feed {
   pub readonly heard: Size = 0,
   by_possession: Map<Possession, List<Standing>> = Map(),
-  ever_logged: Set<LoggedPlay> = Set(),
+  logged: Set<LoggedPlay> = Set(),
 }
 
 pub data MissingEntry { number: Int }
@@ -64,7 +64,7 @@ pub fn Feed.record(edit self, entry: Entry, now: MonotonicTime) {
   @heard = entry.number
   match entry.event {
     :play(logged) => {
-      @ever_logged.add(logged)
+      @logged.add(logged)
       @by_possession.get_or_insert(logged.possession, [])
         .push(Standing { number: entry.number, play: logged.play, heard_at: now })
     }
@@ -84,11 +84,12 @@ pub fn Feed.account(self, possession: Possession) -> Account {
   // Nobody backs two versions of one play.
   claim has_one_play_per_position(result.plays)
 
-  var account = Account {}
-  for entry in @standing(possession) {
+  var account = Account {}, is_filled = [false; last_position]
+  for entry in reverse @standing(possession) {
+    invariant every play in account.plays { is_filled[play.position - 1] }
+
     if entry.play is some(play) {
-      account.plays.retain(earlier => earlier.position != play.position)
-      account.plays.add(play)
+      if not replace(edit is_filled[play.position - 1], true) { account.plays.add(play) }
     } else {
       account.has_ended = true
     }
@@ -97,9 +98,9 @@ pub fn Feed.account(self, possession: Possession) -> Account {
   account
 }
 
-// Whether the scorer logged this play, and has since retracted or replaced it.
-pub fn Feed.has_dropped(self, possession: Possession, play: Play) -> Bool {
-  @ever_logged.has(LoggedPlay { possession, play }) and not @account(possession).plays.has(play)
+// It's true even if the scorer has since retracted or replaced the play.
+pub fn Feed.ever_logged(self, possession: Possession, play: Play) -> Bool {
+  @logged.has(LoggedPlay { possession, play })
 }
 
 // Returns when the scorer ended this possession.

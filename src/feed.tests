@@ -9,7 +9,9 @@ fn feed_of(events: [Event]) -> Feed {
   feed
 }
 
-fn backed(events: [Event]) -> List<Play> { feed_of(events).account(1).plays.keys() }
+fn backed(events: [Event]) -> List<Play> {
+  feed_of(events).account(1).plays.keys().sorted_by(play => play.position)
+}
 
 test "an account has the plays and the end of its own possession" {
   feed = feed_of([logs(1, layup), logs(1, assist), ends(1), logs(2, three)])

@@ -6,7 +6,8 @@ pub const last_possession = 999
 pub type Possession = Int where 1 <= it <= last_possession
 
 // A play's place in its possession. It's what tells a second free throw from a repeat of the first.
-pub type Position = Int where 1 <= it <= 99
+pub const last_position = 99
+pub type Position = Int where 1 <= it <= last_position
 
 pub type Team = home | away
 

@@ -78,31 +78,33 @@ fn Reconciler.review(self, possession: Possession, shown: Verdict, now: Monotoni
     }
   }
 
-  verdict = judge(@accounts(possession))
+  accounts = @accounts(possession)
+  verdict = judge(accounts)
   if not @is_any_behind(possession) { return verdict }
 
-  verdict.keeping(shown.plays.filter(play => @may_still_stand(possession, play, now)))
+  // A published play stays while feeds that are behind could give it a majority, or else a restart
+  // would wipe the scoreboard.
+  in_doubt = shown.plays.difference(verdict.plays).filter(play => {
+    scorers.count(scorer => @is_behind(scorer, possession) or accounts[scorer].plays.has(play)) >= 2
+      and not @has_lapsed(accounts, possession, play, now)
+  })
+
+  verdict.keeping(in_doubt)
 }
 
-// A published play stays while feeds that are behind could give it a majority, or else a restart
-// would wipe the scoreboard.
-fn Reconciler.may_still_stand(
+// Whether a scorer has dropped this play, and the feeds that are behind have had their time.
+fn Reconciler.has_lapsed(
   self,
+  accounts: Accounts,
   possession: Possession,
   play: Play,
   now: MonotonicTime,
 ) -> Bool {
-  possible_backers = scorers.count(scorer => {
-    @is_behind(scorer, possession) or @account(scorer, possession).plays.has(play)
-  })
-
-  possible_backers >= 2 and not @has_lapsed(possession, play, now)
-}
-
-// A feed that stays behind can't hold up a retraction for longer than `hold`.
-fn Reconciler.has_lapsed(self, possession: Possession, play: Play, now: MonotonicTime) -> Bool {
-  @catch_up_deadline() is some(deadline) and now >= deadline and scorers.any(scorer => {
-    not @is_behind(scorer, possession) and @feeds[scorer].has_dropped(possession, play)
+  deadline = @catch_up_deadline() else return false
+  now >= deadline and scorers.any(scorer => {
+    not @is_behind(scorer, possession)
+      and @feeds[scorer].ever_logged(possession, play)
+      and not accounts[scorer].plays.has(play)
   })
 }
 
@@ -110,10 +112,9 @@ fn Reconciler.catch_up_deadline(self) -> MonotonicTime? { (try @takeover).at + @
 
 // Returns how long it is until a post could fall due with no news from any feed.
 pub fn Reconciler.time_to_deadline(self, board: Board, now: MonotonicTime) -> Duration {
-  [@deadline(board), @catch_up_deadline()]
-      .filter_map(deadline => if deadline is some(at) and at > now { at - now } else { none })
-      .min()
-    else forever
+  deadlines = [@deadline(board), @catch_up_deadline()].filter_map(deadline => deadline)
+  soonest = deadlines.filter(deadline => deadline > now).min() else return forever
+  soonest - now
 }
 
 // Returns when the next possession goes out even without agreement, or none if it isn't over.

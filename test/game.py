@@ -1,19 +1,17 @@
 #!/usr/bin/env python3
-# Runs the built worker over real sockets, through a game with as many possessions as are allowed.
+# Runs the built worker over real sockets, through the largest game that's allowed.
 # One feed hangs, some of the scoreboard's replies are lost, and the worker is killed at half time.
-# An argument sets the number of plays in each possession, up to 99.
 import http.server
 import json
 import os
 import subprocess
-import sys
 import threading
 import time
 import urllib.parse
 
 POSSESSIONS = 999
 HALF_TIME = 500
-PLAYS = int(sys.argv[1]) if len(sys.argv) > 1 else 4
+PLAYS = 99
 PAGE = 500
 
 feeds = {"1": [], "2": []}
