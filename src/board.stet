@@ -77,6 +77,11 @@ pub fn Board.apply(edit self, post: Post) {
   // No post can be applied twice.
   claim if succeeds { @post_count() == post.number and not @can_take(post) }
 
+  // A possession is published once, in its turn.
+  claim if succeeds and post.correction is none {
+    post.possession == old @published.size + 1 and post.possession == @published.size
+  }
+
   // Corrections are numbered without gaps.
   claim if succeeds {
     @correction_count == old @correction_count + (if post.correction is none { 0 } else { 1 })

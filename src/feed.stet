@@ -81,6 +81,8 @@ pub fn Feed.account(self, possession: Possession) -> Account {
   // A scorer backs only what they logged and haven't retracted.
   claim every play in result.plays { @standing(possession).any(entry => entry.play == play) }
 
+  claim result.has_ended == @standing(possession).any(entry => entry.play is none)
+
   // Nobody backs two versions of one play.
   claim has_one_play_per_position(result.plays)
 

@@ -131,8 +131,17 @@ fn Reconciler.deadline(self, board: Board) -> MonotonicTime? {
 
 // Returns none if nothing is due. Corrections come first, since the scoreboard is wrong until then.
 pub fn Reconciler.next_post(self, board: Board, now: MonotonicTime) -> Post? {
-  // Possessions go out in order, and corrections take the next number and name what they amend.
   claim if result is some(post) { board.can_take(post) }
+
+  // Possessions go out in order, and corrections take the next number and name what they amend.
+  claim if result is some(post) {
+    if post.correction is some(correction) {
+      correction.number == board.correction_count + 1
+        and correction.amends == board.published[post.possession - 1].post
+    } else {
+      post.possession == board.published.size + 1
+    }
+  }
 
   // A post has just the plays that two different scorers back. While a feed is behind, a correction
   // may also leave up a play that's there already.
