@@ -19,3 +19,22 @@
 5. Corrections are numbered without gaps, and name what they amend.
 6. No basket counts twice, whether a post is retried or the worker is restarted.
 7. On shutdown, everything is either sent or reported as unsent.
+
+## Other rules
+- A game has no end marker, since a retraction can come at any time. The worker runs until it's stopped.
+- Each copy of a repeated play stands until it's retracted. Retracting a later play at a position brings
+  back the earlier one. Retracting a retraction, or an entry that's still to come, does nothing.
+- A stalled feed goes on backing what it had logged.
+- An agreed possession stays agreed while its plays don't change, even if no two accounts still match.
+- Corrections go out before new possessions.
+- A feed that fails, skips an entry or sends one that can't be read is logged and asked again. Its
+  entries are never skipped. A quiet feed is asked twice a second, and any call gets 5 seconds.
+- A post whose fate is unknown is sent again unchanged. If the scorers have changed their minds
+  meanwhile, a correction follows it.
+- Nothing is posted until the scoreboard has been read. After a 409 it's read again, and that's the only
+  way that a running worker learns of posts that it didn't make, or that were lost.
+- Any other refusal of a post, such as a 400 or a 403, stops the worker with its report.
+- After the scoreboard is read, a feed has no say about the possessions already there until it has been
+  read to its end. Meanwhile a play stays up if such feeds could give it a majority. But once `--hold`
+  has passed, a play that a scorer has dropped is withdrawn unless two others are seen to back it.
+- A shutdown doesn't bring a deadline forward, and a second signal doesn't cut the grace period short.
