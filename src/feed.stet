@@ -27,6 +27,8 @@ pub type Feed {
   by_possession: Map<Possession, List<Standing>> = Map(),
   logged: Set<LoggedPlay> = Set(),
 }
+  // A possession's entries are kept in the order that the scorer logged them.
+  claim every _, entries in @by_possession { is_in_order(entries, @heard) }
 
 pub data MissingEntry { number: Int }
 
@@ -34,7 +36,11 @@ MissingEntry is Shown {
   fn text(self) -> LogLine { "entry {@number} is missing" }
 }
 
-pub fn Feed.new() -> Feed { Feed {} }
+pub fn Feed.new() -> Feed {
+  claim result.is_blank()
+
+  Feed {}
+}
 
 // Returns the entries that stand for this possession, oldest first.
 pub fn Feed.standing(self, possession: Possession) -> [Standing] {
@@ -46,7 +52,7 @@ pub fn Feed.standing(self, possession: Possession) -> [Standing] {
 pub fn Feed.record(edit self, entry: Entry, now: MonotonicTime) {
   claim fails == (entry.number > old @heard + 1)
   claim if entry.number == old @heard + 1 {
-    @heard == entry.number
+    @heard == entry.number and @follows(old self, entry, now)
   } else {
     identical(self, old self)
   }
@@ -76,19 +82,32 @@ pub fn Feed.record(edit self, entry: Entry, now: MonotonicTime) {
   }
 }
 
-// A scorer backs the latest play that stands at each position.
 pub fn Feed.account(self, possession: Possession) -> Account {
   // A scorer backs only what they logged and haven't retracted.
   claim every play in result.plays { @standing(possession).any(entry => entry.play == play) }
 
-  claim result.has_ended == @standing(possession).any(entry => entry.play is none)
+  // They back the latest play that stands at each position.
+  claim every play: Play { result.plays.has(play) == @backs(possession, play) }
+
+  claim result.has_ended == @has_ended(possession)
 
   // Nobody backs two versions of one play.
   claim has_one_play_per_position(result.plays)
 
   var account = Account {}, is_filled = [false; last_position]
-  for entry in reverse @standing(possession) {
+  entries = @standing(possession)
+  for at, entry in reverse entries {
     invariant every play in account.plays { is_filled[play.position - 1] }
+    invariant every position in 1..=last_position {
+      is_filled[position - 1] == any i in at..entries.size { entries[i].play?.position == position }
+    }
+
+    invariant every play: Play {
+      account.plays.has(play) == any i in at..entries.size {
+        entries[i].play == play
+          and every j in i + 1..entries.size { entries[j].play?.position != play.position }
+      }
+    }
 
     if entry.play is some(play) {
       if not replace(edit is_filled[play.position - 1], true) { account.plays.add(play) }
@@ -128,6 +147,56 @@ pub fn Feed.possessions(self) -> List<Possession> {
   } else {
     possession
   })
+}
+
+// ## The terms that the claims use
+
+pub spec fn Feed.is_blank(self) -> Bool {
+  @heard == 0 and every possession: Possession {
+    @standing(possession).is_empty() and every play: Play { not @ever_logged(possession, play) }
+  }
+}
+
+// Whether this is the `earlier` feed with one more entry. A play or an end stands for its own
+// possession, a retraction removes the entry that it names, and nothing else changes.
+pub spec fn Feed.follows(self, earlier: Feed, entry: Entry, now: MonotonicTime) -> Bool {
+  every possession: Possession {
+    stood = earlier.standing(possession)
+    stands = @standing(possession)
+    is_right = match entry.event {
+      :play(logged) if logged.possession == possession =>
+        stands == stood + [Standing { number: entry.number, play: logged.play, heard_at: now }]
+      :end(end) if end.possession == possession =>
+        stands == stood + [Standing { number: entry.number, play: none, heard_at: now }]
+      :retraction(retraction) => stands == stood.filter(each => each.number != retraction.entry)
+      else => stands == stood
+    }
+
+    is_right and every play: Play {
+      @ever_logged(possession, play)
+        == (earlier.ever_logged(possession, play)
+          or entry.event == :play(LoggedPlay { possession, play }))
+    }
+  }
+}
+
+// Whether this play stands, and no play that stands at its position has a higher entry number.
+pub spec fn Feed.backs(self, possession: Possession, play: Play) -> Bool {
+  any entry in @standing(possession) {
+    entry.play == play and every other in @standing(possession) {
+      other.play?.position != play.position or other.number <= entry.number
+    }
+  }
+}
+
+pub spec fn Feed.has_ended(self, possession: Possession) -> Bool {
+  any entry in @standing(possession) { entry.play is none }
+}
+
+spec fn is_in_order(entries: [Standing], heard: Int) -> Bool {
+  every i in 0..entries.size {
+    entries[i].number <= heard and every j in 0..i { entries[j].number < entries[i].number }
+  }
 }
 
 pub spec fn has_one_play_per_position(plays: Set<Play>) -> Bool {
