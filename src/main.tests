@@ -46,6 +46,20 @@ test "an agreed play is posted, and corrected after a retraction" {
   })
 }
 
+test "no feed is enough alone, and any two are" {
+  with_services(() => {
+    (first, second) = each((1, 2), (2, 3), (3, 1))
+    _ = start_command("final")
+    Peers.log([first], [logs(1, layup), ends(1), logs(1, layup), ends(1)])
+    wait(2s)
+    expect Peers.posts == []
+
+    Peers.log([second], [logs(1, layup), ends(1)])
+    expect_posts(1)
+    expect Peers.points == 2
+  })
+}
+
 test "a possession is marked unresolved at its deadline, with no news to wake the worker" {
   with_services(() => {
     Peers.log([2], [logs(1, layup), logs(1, layup), ends(1)])

@@ -1,5 +1,7 @@
 // Decides what to post next, from the three feeds, the scoreboard and the time. It keeps no queue
 // of posts, so a play that's retracted before its turn never goes out.
+part rules
+
 import ./agreement {
   Accounts, Verdict, judge, needs_correction, scorer_count, two_scorers_agree, two_scorers_back,
 }
@@ -19,6 +21,9 @@ pub type Reconciler { feeds: [Feed; scorer_count], hold: Duration, takeover: Tak
 data Takeover { possessions: Size, at: MonotonicTime, is_behind: [Bool; scorer_count] }
 
 pub fn Reconciler.new(hold: Duration) -> Reconciler {
+  claim result.hold == hold and result.takeover is none
+  claim every feed in result.feeds { feed.is_blank() }
+
   Reconciler { feeds: [Feed.new(), Feed.new(), Feed.new()], hold }
 }
 
@@ -31,11 +36,32 @@ pub fn Reconciler.record(edit self, scorer: Scorer, entry: Entry, now: Monotonic
     other == scorer or identical(@feeds[other], (old @feeds)[other])
   }
 
+  // The entry goes to that scorer's feed, if it's the next one.
+  spec earlier = old @feeds[scorer]
+  claim fails == (entry.number > earlier.heard + 1)
+  claim if entry.number == earlier.heard + 1 {
+    @feeds[scorer].heard == entry.number and @feeds[scorer].follows(earlier, entry, now)
+  } else {
+    identical(@feeds[scorer], earlier)
+  }
+
+  claim identical(self, Reconciler { ..old self, feeds: @feeds })
+
   @feeds[scorer].record(entry, now)
 }
 
 // Call this on reading the scoreboard, which may have another run's posts.
 pub fn Reconciler.take_over(edit self, board: Board, now: MonotonicTime) {
+  // Each feed loses its say about what's on the scoreboard, and about nothing else.
+  claim every scorer: Scorer {
+    every possession: Possession {
+      @has_say(scorer, possession) == (possession > board.published.size)
+    }
+  }
+
+  claim @takeover?.at == now
+  claim identical(self, Reconciler { ..old self, takeover: @takeover })
+
   @takeover = Takeover {
     possessions: board.published.size,
     at: now,
@@ -45,6 +71,19 @@ pub fn Reconciler.take_over(edit self, board: Board, now: MonotonicTime) {
 
 // Notes that a feed had nothing more when it was asked. Returns true if it was behind until now.
 pub fn Reconciler.reach_end(edit self, scorer: Scorer, asked_at: MonotonicTime) -> Bool {
+  // This feed gets its say back if it was asked since the scoreboard was read, and no other does.
+  claim every other: Scorer {
+    every possession: Possession {
+      @has_say(other, possession)
+        == ((old self).has_say(other, possession)
+          or (other == scorer and old @takeover is some(takeover) and asked_at >= takeover.at))
+    }
+  }
+
+  claim result or identical(self, old self)
+  claim @takeover?.at == old @takeover?.at
+  claim identical(self, Reconciler { ..old self, takeover: @takeover })
+
   edit takeover = @takeover else return false
   asked_at >= takeover.at and replace(edit takeover.is_behind[scorer], false)
 }
@@ -54,24 +93,48 @@ fn Reconciler.is_behind(self, scorer: Scorer, possession: Possession) -> Bool {
 }
 
 fn Reconciler.is_any_behind(self, possession: Possession) -> Bool {
+  claim result == not every scorer: Scorer { @has_say(scorer, possession) }
+
   @is_behind(0, possession) or @is_behind(1, possession) or @is_behind(2, possession)
 }
 
 // A feed that's behind backs nothing, since what's been read of it may be retracted further on.
 fn Reconciler.account(self, scorer: Scorer, possession: Possession) -> Account {
+  claim every play: Play { result.plays.has(play) == @backs(scorer, possession, play) }
+  claim result.has_ended == @has_ended(scorer, possession)
+  claim has_one_play_per_position(result.plays)
+
   if @is_behind(scorer, possession) { Account {} } else { @feeds[scorer].account(possession) }
 }
 
 fn Reconciler.accounts(self, possession: Possession) -> Accounts {
-  [@account(0, possession), @account(1, possession), @account(2, possession)]
+  // Each account is from its own scorer's feed.
+  claim every scorer: Scorer {
+    every play: Play {
+      result[scorer].plays.has(play) == @backs(scorer, possession, play)
+    }
+  }
+
+  claim every play: Play {
+    two_scorers_back(result, play) == @two_back(possession, play)
+  }
+
+  claim two_scorers_agree(result) == @two_agree(possession)
+  claim every account in result { has_one_play_per_position(account.plays) }
+
+  accounts = [@account(0, possession), @account(1, possession), @account(2, possession)]
+  proof equal_if_same_plays(accounts[0].plays, accounts[1].plays)
+  proof equal_if_same_plays(accounts[0].plays, accounts[2].plays)
+  proof equal_if_same_plays(accounts[1].plays, accounts[2].plays)
+  accounts
 }
 
 // Returns what should be shown in place of `shown`.
 fn Reconciler.review(self, possession: Possession, shown: Verdict, now: MonotonicTime) -> Verdict {
-  claim (result.status == :agreed) == two_scorers_agree(@accounts(possession))
+  claim (result.status == :agreed) == @two_agree(possession)
   claim has_one_play_per_position(result.plays)
   claim every play: Play {
-    if two_scorers_back(@accounts(possession), play) {
+    if @two_back(possession, play) {
       result.plays.has(play)
     } else {
       not result.plays.has(play) or (@is_any_behind(possession) and shown.plays.has(play))
@@ -147,7 +210,7 @@ pub fn Reconciler.next_post(self, board: Board, now: MonotonicTime) -> Post? {
   // may also leave up a play that's there already.
   claim if result is some(post) {
     every play: Play {
-      if two_scorers_back(@accounts(post.possession), play) {
+      if @two_back(post.possession, play) {
         post.plays.has(play)
       } else {
         not post.plays.has(play)
@@ -160,9 +223,7 @@ pub fn Reconciler.next_post(self, board: Board, now: MonotonicTime) -> Post? {
   claim if result is some(post) { has_one_play_per_position(Set.of(post.plays)) }
 
   // A possession is held until two scorers agree or its deadline passes.
-  claim if result is some(post) {
-    (post.status == :agreed) == two_scorers_agree(@accounts(post.possession))
-  }
+  claim if result is some(post) { (post.status == :agreed) == @two_agree(post.possession) }
 
   claim if result is some(post) and post.correction is none and post.status == :unresolved {
     @is_overdue(board, now)
@@ -170,14 +231,14 @@ pub fn Reconciler.next_post(self, board: Board, now: MonotonicTime) -> Post? {
 
   // It's held no longer than that, whatever the third feed does.
   claim if result is none and board.next_possession() is some(next) {
-    not two_scorers_agree(@accounts(next)) and not @is_overdue(board, now)
+    not @two_agree(next) and not @is_overdue(board, now)
   }
 
   // No correction is left out.
   claim if result is none {
     every index, published in board.published {
       every play: Play {
-        if two_scorers_back(@accounts(index + 1), play) {
+        if @two_back(index + 1, play) {
           published.verdict.plays.has(play)
         } else {
           not published.verdict.plays.has(play) or @is_any_behind(index + 1)

@@ -1,0 +1,41 @@
+// The rules that the reconciler's claims are stated in. They read the feeds themselves, and call
+// none of the code that chooses a post, so that one slip can't change both.
+part of reconciler
+
+// A feed has no say about what was on the scoreboard until it has been read to its end since.
+spec fn Reconciler.has_say(self, scorer: Scorer, possession: Possession) -> Bool {
+  takeover = @takeover else return true
+  possession > takeover.possessions or not takeover.is_behind[scorer]
+}
+
+spec fn Reconciler.backs(self, scorer: Scorer, possession: Possession, play: Play) -> Bool {
+  @has_say(scorer, possession) and @feeds[scorer].backs(possession, play)
+}
+
+spec fn Reconciler.has_ended(self, scorer: Scorer, possession: Possession) -> Bool {
+  @has_say(scorer, possession) and @feeds[scorer].has_ended(possession)
+}
+
+spec fn Reconciler.two_back(self, possession: Possession, play: Play) -> Bool {
+  two_scorers(scorer => @backs(scorer, possession, play))
+}
+
+// Whether two different scorers have ended this possession, and back exactly the same plays.
+spec fn Reconciler.two_agree(self, possession: Possession) -> Bool {
+  @pair_agrees(0, 1, possession) or @pair_agrees(0, 2, possession) or @pair_agrees(1, 2, possession)
+}
+
+spec fn Reconciler.pair_agrees(self, one: Scorer, other: Scorer, possession: Possession) -> Bool {
+  @has_ended(one, possession) and @has_ended(other, possession) and every play: Play {
+    @backs(one, possession, play) == @backs(other, possession, play)
+  }
+}
+
+// Whether this is true of two different scorers.
+spec fn two_scorers(is_true: fn(Scorer) -> Bool) -> Bool {
+  (is_true(0) and is_true(1)) or (is_true(0) and is_true(2)) or (is_true(1) and is_true(2))
+}
+
+proof fn equal_if_same_plays(one: Set<Play>, other: Set<Play>) {
+  claim (one == other) == every play: Play { one.has(play) == other.has(play) }
+}
