@@ -124,16 +124,24 @@ pub fn Feed.ever_logged(self, possession: Possession, play: Play) -> Bool {
   @logged.has(LoggedPlay { possession, play })
 }
 
-// Returns when the scorer ended this possession.
+// Returns when the scorer first ended this possession.
 pub fn Feed.ended_at(self, possession: Possession) -> MonotonicTime? {
-  @standing(possession).first_where(entry => entry.play is none)?.heard_at
+  claim every time: MonotonicTime {
+    (result is some(at) and at <= time) == @had_ended_by(possession, time)
+  }
+
+  @standing(possession).filter(entry => entry.play is none).map(entry => entry.heard_at).min()
 }
 
 // Returns when the scorer first logged something for a later possession.
 pub fn Feed.moved_on_at(self, possession: Possession) -> MonotonicTime? {
+  claim every time: MonotonicTime {
+    (result is some(at) and at <= time) == @had_moved_on_by(possession, time)
+  }
+
   @by_possession
     .filter_map((other, entries) => if other > possession {
-      entries.first()?.heard_at
+      entries.min_by(entry => entry.heard_at)?.heard_at
     } else {
       none
     })
@@ -191,6 +199,18 @@ pub spec fn Feed.backs(self, possession: Possession, play: Play) -> Bool {
 
 pub spec fn Feed.has_ended(self, possession: Possession) -> Bool {
   any entry in @standing(possession) { entry.play is none }
+}
+
+// Whether an end of this possession stands, and was heard by this time.
+pub spec fn Feed.had_ended_by(self, possession: Possession, time: MonotonicTime) -> Bool {
+  any entry in @standing(possession) { entry.play is none and entry.heard_at <= time }
+}
+
+// Whether an entry for a later possession stands, and was heard by this time.
+pub spec fn Feed.had_moved_on_by(self, possession: Possession, time: MonotonicTime) -> Bool {
+  any later: Possession {
+    later > possession and any entry in @standing(later) { entry.heard_at <= time }
+  }
 }
 
 spec fn is_in_order(entries: [Standing], heard: Int) -> Bool {

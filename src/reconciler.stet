@@ -2,6 +2,7 @@
 // of posts, so a play that's retracted before its turn never goes out.
 part rules
 
+import arrays
 import ./agreement {
   Accounts, Verdict, judge, needs_correction, scorer_count, two_scorers_agree, two_scorers_back,
 }
@@ -181,15 +182,37 @@ pub fn Reconciler.time_to_deadline(self, board: Board, now: MonotonicTime) -> Du
 }
 
 // Returns when the next possession goes out even without agreement, or none if it isn't over.
-//
-// It's over once one scorer ends it, or two go on to later ones. It takes two, or one mistyped
-// number would close every possession up to it before they'd been played.
 fn Reconciler.deadline(self, board: Board) -> MonotonicTime? {
-  possession = try board.next_possession()
-  var signs = @feeds.filter_map(feed => feed.ended_at(possession))
-  departures = @feeds.filter_map(feed => feed.moved_on_at(possession)).sorted()
-  if departures.get(1) is some(second) { signs.push(second) }
-  (try signs.min()) + @hold
+  claim every now: MonotonicTime {
+    (result is some(deadline) and deadline <= now)
+      == (board.next_possession() is some(next) and @has_run_out(next, now))
+  }
+
+  (try @over_at(try board.next_possession())) + @hold
+}
+
+// A possession is over once one scorer ends it, or two go on to later ones. It takes two, or one
+// mistyped number would close every possession up to it before they'd been played.
+fn Reconciler.over_at(self, possession: Possession) -> MonotonicTime? {
+  claim every time: MonotonicTime {
+    (result is some(at) and at <= time) == @was_over_by(possession, time)
+  }
+
+  [a, b, c] = arrays.map(@feeds, feed => feed.moved_on_at(possession))
+  two_moved_on = earliest([when_both(a, b), when_both(a, c), when_both(b, c)])
+  earliest([earliest(@feeds.map(feed => feed.ended_at(possession))), two_moved_on])
+}
+
+fn earliest(times: [MonotonicTime?]) -> MonotonicTime? {
+  claim every time: MonotonicTime {
+    (result is some(at) and at <= time) == times.any(each => each is some(at) and at <= time)
+  }
+
+  times.filter_map(time => time).min()
+}
+
+fn when_both(one: MonotonicTime?, other: MonotonicTime?) -> MonotonicTime? {
+  max(try one, try other)
 }
 
 // Returns none if nothing is due. Corrections come first, since the scoreboard is wrong until then.
@@ -226,12 +249,12 @@ pub fn Reconciler.next_post(self, board: Board, now: MonotonicTime) -> Post? {
   claim if result is some(post) { (post.status == :agreed) == @two_agree(post.possession) }
 
   claim if result is some(post) and post.correction is none and post.status == :unresolved {
-    @is_overdue(board, now)
+    @has_run_out(post.possession, now)
   }
 
   // It's held no longer than that, whatever the third feed does.
   claim if result is none and board.next_possession() is some(next) {
-    not @two_agree(next) and not @is_overdue(board, now)
+    not @two_agree(next) and not @has_run_out(next, now)
   }
 
   // No correction is left out.

@@ -31,6 +31,17 @@ spec fn Reconciler.pair_agrees(self, one: Scorer, other: Scorer, possession: Pos
   }
 }
 
+// A possession is over once one scorer has ended it, or two have gone on to later ones.
+spec fn Reconciler.was_over_by(self, possession: Possession, time: MonotonicTime) -> Bool {
+  @feeds.any(feed => feed.had_ended_by(possession, time))
+    or two_scorers(scorer => @feeds[scorer].had_moved_on_by(possession, time))
+}
+
+// Whether this possession has been over for `hold`.
+spec fn Reconciler.has_run_out(self, possession: Possession, now: MonotonicTime) -> Bool {
+  any time: MonotonicTime { @was_over_by(possession, time) and time + @hold <= now }
+}
+
 // Whether this is true of two different scorers.
 spec fn two_scorers(is_true: fn(Scorer) -> Bool) -> Bool {
   (is_true(0) and is_true(1)) or (is_true(0) and is_true(2)) or (is_true(1) and is_true(2))
