@@ -132,28 +132,55 @@ fn Reconciler.accounts(self, possession: Possession) -> Accounts {
 
 // Returns what should be shown in place of `shown`.
 fn Reconciler.review(self, possession: Possession, shown: Verdict, now: MonotonicTime) -> Verdict {
+  proved require has_one_play_per_position(shown.plays)
+
   claim (result.status == :agreed) == @two_agree(possession)
   claim has_one_play_per_position(result.plays)
   claim every play: Play {
-    if @two_back(possession, play) {
-      result.plays.has(play)
-    } else {
-      not result.plays.has(play) or (@is_any_behind(possession) and shown.plays.has(play))
-    }
+    result.plays.has(play)
+      == (@two_back(possession, play)
+        or (shown.plays.has(play) and @may_stay(possession, play, now)))
   }
 
   accounts = @accounts(possession)
   verdict = judge(accounts)
   if not @is_any_behind(possession) { return verdict }
 
-  // A published play stays while feeds that are behind could give it a majority, or else a restart
-  // would wipe the scoreboard.
-  in_doubt = shown.plays.difference(verdict.plays).filter(play => {
-    scorers.count(scorer => @is_behind(scorer, possession) or accounts[scorer].plays.has(play)) >= 2
-      and not @has_lapsed(accounts, possession, play, now)
-  })
+  unbacked = shown.plays.difference(verdict.plays)
+  in_doubt = unbacked.filter(play => @is_in_doubt(accounts, possession, play, now))
+  prove every play: Play { verdict.plays.has(play) == @two_back(possession, play) }
+  prove every play: Play {
+    in_doubt.has(play)
+      == (shown.plays.has(play)
+        and not verdict.plays.has(play)
+        and @may_stay(possession, play, now))
+  }
+
+  // A play in doubt never competes with one that has a majority, as that would take four scorers.
+  prove every play in in_doubt {
+    every other in verdict.plays { other.position != play.position }
+  }
 
   verdict.keeping(in_doubt)
+}
+
+// A published play stays while feeds that are behind could give it a majority, or else a restart
+// would wipe the scoreboard.
+fn Reconciler.is_in_doubt(
+  self,
+  accounts: Accounts,
+  possession: Possession,
+  play: Play,
+  now: MonotonicTime,
+) -> Bool {
+  proved require every scorer: Scorer {
+    accounts[scorer].plays.has(play) == @backs(scorer, possession, play)
+  }
+
+  claim result == @may_stay(possession, play, now)
+
+  scorers.count(scorer => @is_behind(scorer, possession) or accounts[scorer].plays.has(play)) >= 2
+    and not @has_lapsed(accounts, possession, play, now)
 }
 
 // Whether a scorer has dropped this play, and the feeds that are behind have had their time.
@@ -242,6 +269,13 @@ pub fn Reconciler.next_post(self, board: Board, now: MonotonicTime) -> Post? {
     }
   }
 
+  // Such a play is left up exactly when it gets the benefit of the doubt.
+  claim if result is some(post) {
+    every play: Play {
+      post.plays.has(play) == @should_show(board, post.possession, play, now)
+    }
+  }
+
   // One shot never counts as both a two and a three.
   claim if result is some(post) { has_one_play_per_position(Set.of(post.plays)) }
 
@@ -266,6 +300,23 @@ pub fn Reconciler.next_post(self, board: Board, now: MonotonicTime) -> Post? {
         } else {
           not published.verdict.plays.has(play) or @is_any_behind(index + 1)
         }
+      }
+    }
+  }
+
+  claim if result is none {
+    every index, published in board.published {
+      every play: Play {
+        published.verdict.plays.has(play) == @should_show(board, index + 1, play, now)
+      }
+    }
+  }
+
+  // A feed that never comes back can't keep up a play that a scorer has dropped.
+  claim if result is none and @is_catch_up_over(now) {
+    every index, published in board.published {
+      every play in published.verdict.plays {
+        @two_back(index + 1, play) or not @is_dropped(index + 1, play)
       }
     }
   }

@@ -42,6 +42,37 @@ spec fn Reconciler.has_run_out(self, possession: Possession, now: MonotonicTime)
   any time: MonotonicTime { @was_over_by(possession, time) and time + @hold <= now }
 }
 
+// Whether a scorer who has a say logged this play, and has since retracted or replaced it.
+spec fn Reconciler.is_dropped(self, possession: Possession, play: Play) -> Bool {
+  any scorer: Scorer {
+    @has_say(scorer, possession)
+      and @feeds[scorer].ever_logged(possession, play)
+      and not @feeds[scorer].backs(possession, play)
+  }
+}
+
+// Whether `hold` has passed since the scoreboard was read.
+spec fn Reconciler.is_catch_up_over(self, now: MonotonicTime) -> Bool {
+  @takeover is some(takeover) and takeover.at + @hold <= now
+}
+
+// Whether a play that's on the scoreboard gets the benefit of the doubt.
+spec fn Reconciler.may_stay(self, possession: Possession, play: Play, now: MonotonicTime) -> Bool {
+  two_scorers(scorer => @backs(scorer, possession, play) or not @has_say(scorer, possession))
+    and not (@is_dropped(possession, play) and @is_catch_up_over(now))
+}
+
+spec fn Reconciler.should_show(
+  self,
+  board: Board,
+  possession: Possession,
+  play: Play,
+  now: MonotonicTime,
+) -> Bool {
+  @two_back(possession, play)
+    or (board.shows(possession, play) and @may_stay(possession, play, now))
+}
+
 // Whether this is true of two different scorers.
 spec fn two_scorers(is_true: fn(Scorer) -> Bool) -> Bool {
   (is_true(0) and is_true(1)) or (is_true(0) and is_true(2)) or (is_true(1) and is_true(2))
