@@ -120,14 +120,9 @@ pub fn Board.post_for(self, possession: Possession, verdict: Verdict) -> Post {
   claim result.possession == possession and result.status == verdict.status
   claim every play: Play { result.plays.has(play) == verdict.plays.has(play) }
 
-  // A correction names exactly the plays that it changes.
-  claim if result.correction is some(correction) {
-    every play: Play {
-      was_shown = @published[possession - 1].verdict.plays.has(play)
-      correction.withdrawn.has(play) == (was_shown and not verdict.plays.has(play))
-        and correction.added.has(play) == (verdict.plays.has(play) and not was_shown)
-    }
-  }
+  claim (result.correction is none) == (possession > @published.size)
+  claim @is_change_named(result)
+  claim if has_one_play_per_position(verdict.plays) { lists_each_position_once(result) }
 
   Post {
     number: @post_count() + 1,
@@ -150,6 +145,33 @@ fn Board.correction_for(self, possession: Possession, verdict: Verdict) -> Corre
 
 fn in_order(plays: Set<Play>) -> List<Play> {
   claim every play: Play { result.has(play) == plays.has(play) }
+  claim if has_one_play_per_position(plays) { is_rising(result) }
 
   plays.keys().sorted_by(play => play.position)
+}
+
+// Whether a correction names exactly the plays that it changes.
+pub spec fn Board.is_change_named(self, post: Post) -> Bool {
+  correction = post.correction else return true
+  every play: Play {
+    was_shown = @shows(post.possession, play)
+    correction.withdrawn.has(play) == (was_shown and not post.plays.has(play))
+      and correction.added.has(play) == (post.plays.has(play) and not was_shown)
+  }
+}
+
+// A scoreboard that adds up a list would count a play twice if it were there twice.
+pub spec fn lists_each_position_once(post: Post) -> Bool {
+  is_rising(post.plays)
+    and if post.correction is some(correction) {
+      is_rising(correction.withdrawn) and is_rising(correction.added)
+    } else {
+      true
+    }
+}
+
+spec fn is_rising(plays: [Play]) -> Bool {
+  every i in 0..plays.size {
+    every j in 0..i { plays[j].position < plays[i].position }
+  }
 }

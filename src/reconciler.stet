@@ -6,7 +6,7 @@ import arrays
 import ./agreement {
   Accounts, Verdict, judge, needs_correction, scorer_count, two_scorers_agree, two_scorers_back,
 }
-import ./board { Board, Post }
+import ./board { Board, Post, lists_each_position_once }
 import ./feed { Account, Entry, Feed, MissingEntry, has_one_play_per_position }
 import ./plays { Play, Possession }
 
@@ -279,6 +279,19 @@ pub fn Reconciler.next_post(self, board: Board, now: MonotonicTime) -> Post? {
   // One shot never counts as both a two and a three.
   claim if result is some(post) { has_one_play_per_position(Set.of(post.plays)) }
 
+  // No basket is listed twice, and a correction names exactly the plays that it changes.
+  claim if result is some(post) {
+    lists_each_position_once(post) and board.is_change_named(post)
+  }
+
+  // A correction always changes something.
+  claim if result is some(post) and post.correction is some(correction) {
+    not correction.withdrawn.is_empty()
+      or not correction.added.is_empty()
+      or (board.published[post.possession - 1].verdict.status == :unresolved
+        and post.status == :agreed)
+  }
+
   // A possession is held until two scorers agree or its deadline passes.
   claim if result is some(post) { (post.status == :agreed) == @two_agree(post.possession) }
 
@@ -304,12 +317,9 @@ pub fn Reconciler.next_post(self, board: Board, now: MonotonicTime) -> Post? {
     }
   }
 
-  claim if result is none {
-    every index, published in board.published {
-      every play: Play {
-        published.verdict.plays.has(play) == @should_show(board, index + 1, play, now)
-      }
-    }
+  // Nor does one wait behind a new possession. That includes one for late agreement.
+  claim if result?.correction is none {
+    every index in 0..board.published.size { @is_up_to_date(board, index + 1, now) }
   }
 
   // A feed that never comes back can't keep up a play that a scorer has dropped.

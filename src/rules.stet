@@ -73,6 +73,19 @@ spec fn Reconciler.should_show(
     or (board.shows(possession, play) and @may_stay(possession, play, now))
 }
 
+// Whether a possession shows the right plays, and isn't left unresolved though two scorers agree.
+spec fn Reconciler.is_up_to_date(
+  self,
+  board: Board,
+  possession: Possession,
+  now: MonotonicTime,
+) -> Bool {
+  published = board.published.get(possession - 1) else return false
+  (published.verdict.status == :agreed or not @two_agree(possession)) and every play: Play {
+    published.verdict.plays.has(play) == @should_show(board, possession, play, now)
+  }
+}
+
 // Whether this is true of two different scorers.
 spec fn two_scorers(is_true: fn(Scorer) -> Bool) -> Bool {
   (is_true(0) and is_true(1)) or (is_true(0) and is_true(2)) or (is_true(1) and is_true(2))
