@@ -203,6 +203,18 @@ fn Reconciler.catch_up_deadline(self) -> MonotonicTime? { (try @takeover).at + @
 
 // Returns how long it is until a post could fall due with no news from any feed.
 pub fn Reconciler.time_to_deadline(self, board: Board, now: MonotonicTime) -> Duration {
+  claim result > 0s
+  claim every later: MonotonicTime {
+    if now <= later and later - now < result {
+      @is_catch_up_over(later) == @is_catch_up_over(now)
+        and if board.next_possession() is some(next) {
+          @has_run_out(next, later) == @has_run_out(next, now)
+        } else {
+          true
+        }
+    }
+  }
+
   deadlines = [@deadline(board), @catch_up_deadline()].filter_map(deadline => deadline)
   soonest = deadlines.filter(deadline => deadline > now).min() else return forever
   soonest - now
@@ -340,6 +352,19 @@ pub fn Reconciler.next_post(self, board: Board, now: MonotonicTime) -> Post? {
   verdict = judge(@accounts(possession))
   if verdict.status == :unresolved and not @is_overdue(board, now) { return none }
   board.post_for(possession, verdict)
+}
+
+// A worker with nothing to post can sleep for `time_to_deadline`, and be late with nothing.
+pub proof fn nothing_falls_due_in_sleep(
+  reconciler: Reconciler,
+  board: Board,
+  now: MonotonicTime,
+  later: MonotonicTime,
+) {
+  require reconciler.next_post(board, now) is none
+  require now <= later, later - now < reconciler.time_to_deadline(board, now)
+
+  claim reconciler.next_post(board, later) is none
 }
 
 fn Reconciler.is_overdue(self, board: Board, now: MonotonicTime) -> Bool {
