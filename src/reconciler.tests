@@ -1,6 +1,8 @@
+import random
 import ./board { Correction }
 import ./feed { Event }
-import ./samples { assist, ends, layup, logs, retracts, three }
+import ./model { Heard, Model }
+import ./samples { assist, draw_move, ends, layup, logs, retracts, three }
 
 const hold = 30s
 
@@ -312,5 +314,89 @@ test "the posts add up to the plays that two scorers back" (steps: List<Step>) {
         play => feeds.count(events => backs(events, index + 1, play)) >= 2
       )
     }
+  }
+}
+
+// ## Games with restarts, compared post for post
+
+// A game beside its model. `logged` is all that the scorers have said, and the worker is given a
+// feed's entries at once only while it `is_live`.
+type Twins {
+  game: Game,
+  model: Model,
+  logged: List<List<Event>> = [[], [], []],
+  is_live: [Bool; 3] = [true; 3],
+}
+
+fn Twins.log(edit self, scorer: Scorer, events: [Event]) {
+  @logged[scorer].extend(events)
+  if @is_live[scorer] { @read(scorer, events.size) }
+}
+
+fn Twins.read(edit self, scorer: Scorer, count: Size) {
+  for event in @logged[scorer][@model.feeds[scorer].size..].first_items(count) {
+    @game.hear([scorer], [event])
+    @model.feeds[scorer].push(Heard { event, at: @game.now })
+  }
+}
+
+fn Twins.catch_up(edit self, scorer: Scorer) {
+  @read(scorer, @logged[scorer].size)
+  @is_live[scorer] = true
+  expect @game.reconciler.reach_end(scorer, @game.now) == @model.is_behind[scorer]
+  @model.is_behind[scorer] = false
+}
+
+fn Twins.read_scoreboard(edit self) {
+  @game.reconciler.take_over(@game.board, @game.now)
+  @model.read_scoreboard(@game.now)
+}
+
+fn Twins.restart(edit self) {
+  @game.reconciler = Reconciler.new(hold)
+  @model.feeds = [[], [], []]
+  @is_live = [false; 3]
+  @read_scoreboard()
+}
+
+fn Twins.expect_same_posts(edit self, after: Duration = 0s) {
+  expect @game.posts(after) == @model.post_all(@game.now)
+}
+
+test "each post has the model's plays and status, and goes out when the model's does" (seed: u64) {
+  var rng = random.new(seed)
+  game = Game.new()
+  var twins = Twins { game, model: Model { hold, read_at: game.now } }
+  for _ in 0..60 {
+    scorer = rng.below(3)
+    match rng.below(20) {
+      0 => twins.restart()
+      1 => twins.read_scoreboard()  // As it does after a conflict.
+      2 => twins.is_live[scorer] = false
+      3 | 4 => twins.read(scorer, 1 + rng.below(3))
+      5..=8 => twins.catch_up(scorer)
+      9..=12 => {
+        twins.expect_same_posts(after: [hold / 2, hold][rng.below(2)] - 1us)
+        twins.expect_same_posts(after: 1us)
+      }
+      else => {
+        (speakers, events) = draw_move(edit rng)
+        for speaker in speakers { twins.log(speaker, events) }
+      }
+    }
+
+    // Several things may happen before the scoreboard takes the next post.
+    if rng.below(4) > 0 { twins.expect_same_posts() }
+  }
+
+  // Once every feed is back, no restart has left a mark on the score.
+  for scorer in scorers { twins.catch_up(scorer) }
+  twins.expect_same_posts()
+  for index, published in twins.game.board.published {
+    expect published.verdict.plays == Set.of(
+      [layup, three, assist].filter(
+        play => twins.logged.count(events => backs(events, index + 1, play)) >= 2
+      )
+    )
   }
 }
