@@ -9,6 +9,9 @@
 - **What if scorers agree late?** The spec only asks for a correction after a retraction. One is also
   issued when a play gains a majority, or an unresolved possession becomes agreed. Otherwise the
   score would stay wrong.
+- **Is a held correction a failure?** If the worker stops just after reading the scoreboard, a
+  retraction that it has read may still be waiting for a feed to be read to its end. It's reported as
+  `held`, and the exit code is 0, though the scoreboard may be wrong until the next run.
 
 ## Rules that must always hold
 1. A play is published only when two different scorers back it, however often one repeats it.
@@ -36,5 +39,9 @@
 - Any other refusal of a post, such as a 400 or a 403, stops the worker with its report.
 - After the scoreboard is read, a feed has no say about the possessions already there until it has been
   read to its end. Meanwhile a play stays up if such feeds could give it a majority. But once `--hold`
-  has passed, a play that a scorer has dropped is withdrawn unless two others are seen to back it.
+  has passed since that reading, a play that a scorer with a say has dropped is withdrawn unless two
+  others are seen to back it.
+- At shutdown, a published possession is reported as held if the entries that were read would correct
+  it, but some feed has no say yet. A play that's merely in a feed that couldn't be read isn't reported.
+- A deadline counts from when this run read the entry, so a restart begins it again.
 - A shutdown doesn't bring a deadline forward, and a second signal doesn't cut the grace period short.

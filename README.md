@@ -26,7 +26,7 @@ After a signal, the worker goes on sending for up to `--grace` (10s). Then it pr
 | `unknown: …` | The scoreboard couldn't be read, so the other lines may be out of date |
 | `unconfirmed: POST` | This was sent, but the scoreboard didn't say that it's stored |
 | `unsent: POST` | This was due, and wasn't sent |
-| `held: possession N` | This is still waiting for the scorers, so no post was due |
+| `held: possession N` | This, or a correction to it, is still waiting for the scorers or their feeds, so no post was due |
 
 It exits with 0 if every post that was due is stored, and otherwise with 1. A bad argument or setting
 gives 2, and 3 means that standard output failed, so the report went to standard error.

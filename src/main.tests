@@ -232,6 +232,23 @@ test "a scoreboard that was never read is reported" {
   })
 }
 
+test "a retraction is reported even if the scoreboard is only read during the shutdown" {
+  with_services(() => {
+    Peers.log([1, 2], [logs(1, layup), ends(1)])
+    first = start_command("final")
+    expect_posts(1)
+    expect stop(first) == 0
+
+    Peers.log([1], [retracts(1)])
+    set_peer("scoreboard", :down)
+    second = start_command("final")
+    wait(2s)
+    set_peer("scoreboard", :ok)
+    expect stop(second) == 0
+    expect second.stdout() == "held: possession 1\n"
+  })
+}
+
 // ## Restarts and other workers
 
 test "a restarted worker carries on the numbering, and repeats nothing" {

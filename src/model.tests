@@ -32,8 +32,15 @@ pub fn Model.read_scoreboard(edit self, now: MonotonicTime) {
 
 pub fn Model.published_count(self) -> Int { @posts.count(post => post.correction is none) }
 
-pub fn Model.latest_post(self, possession: Int) -> Post {
+fn Model.latest_post(self, possession: Int) -> Post {
   @posts.last_where(post => post.possession == possession) else panic("it has been published")
+}
+
+// Returns the possessions that a scorer has begun, and that the scoreboard doesn't have.
+pub fn Model.unpublished(self) -> List<Int> {
+  begun =
+    scorers.flat_map(scorer => @standing(scorer).filter_map(heard => possession_of(heard.event)))
+  Set.of(begun).keys().sorted().filter(possession => possession > @published_count())
 }
 
 // Returns the posts that are due, and adds them to the scoreboard.
@@ -83,13 +90,13 @@ fn Model.with_say(self, possession: Int) -> List<Int> {
   scorers.filter(scorer => possession > @inherited or not @is_behind[scorer])
 }
 
-pub fn Model.majority(self, possession: Int) -> List<Play> {
+fn Model.majority(self, possession: Int) -> List<Play> {
   known_plays.filter(play => {
     @with_say(possession).count(scorer => @backed(scorer, possession).has(play)) >= 2
   })
 }
 
-pub fn Model.status(self, possession: Int) -> Status {
+fn Model.status(self, possession: Int) -> Status {
   ended = @with_say(possession).filter(scorer => {
     @standing(scorer).any(heard => heard.event is :end(end) and end.possession == possession)
   })

@@ -387,15 +387,29 @@ pub fn Reconciler.backlog(self, take board: Board, now: MonotonicTime) -> Backlo
   Backlog { posts, held: @awaiting_catch_up(board) + unpublished }
 }
 
-// Returns the possessions that will be corrected unless a feed catches up in time.
+// Returns the published possessions whose correction is only waiting for a feed that's behind:
+// either for its time to run out, or for it to be read to its end.
 fn Reconciler.awaiting_catch_up(self, board: Board) -> List<Possession> {
   deadline = @catch_up_deadline() else return []
   var waiting = List<Possession>()
   for index, published in board.published {
-    if needs_correction(published.verdict, @review(index + 1, published.verdict, deadline)) {
+    shown = published.verdict
+    if needs_correction(shown, @review(index + 1, shown, deadline))
+        or needs_correction(shown, @review_as_read(index + 1, shown)) {
       waiting.push(index + 1)
     }
   }
 
   waiting
+}
+
+// Like `review`, but every feed has its say. A play that no scorer is seen to have dropped stays,
+// since its backers' entries may be unread.
+fn Reconciler.review_as_read(self, possession: Possession, shown: Verdict) -> Verdict {
+  accounts = arrays.map(@feeds, feed => feed.account(possession))
+  undropped = shown.plays.filter(play => scorers.all(scorer => {
+    accounts[scorer].plays.has(play) or not @feeds[scorer].ever_logged(possession, play)
+  }))
+
+  judge(accounts).keeping(undropped)
 }

@@ -231,6 +231,15 @@ test "after a restart, a retraction waits for the third feed, but only for so lo
   expect game.posts().map(post => post.plays) == [[layup]]
 }
 
+test "a correction that rests on feeds that are behind is held, but an unread feed holds nothing" {
+  var game = restarted_game()
+  game.hear([0], [logs(1, layup), ends(1)])
+  expect game.reconciler.backlog(game.board, game.now) == Backlog { posts: [], held: [] }
+
+  game.hear([0, 1], [each(retracts(1), logs(1, three), logs(1, assist))])
+  expect game.reconciler.backlog(game.board, game.now) == Backlog { posts: [], held: [1] }
+}
+
 test "a feed that was asked before the scoreboard was read is still behind" {
   var game = restarted_game()
   for scorer in scorers { expect not game.reconciler.reach_end(scorer, game.now - 1ms) }
@@ -363,6 +372,23 @@ fn Twins.expect_same_posts(edit self, after: Duration = 0s) {
   expect @game.posts(after) == @model.post_all(@game.now)
 }
 
+// What would be reported if the worker stopped now.
+fn Twins.expect_whole_backlog(self) {
+  backlog = @game.reconciler.backlog(@game.board, @game.now)
+  var model = copy @model
+  expect backlog.posts == model.post_all(@game.now)
+
+  published = model.published_count()
+  expect backlog.held.filter(possession => possession > published) == model.unpublished()
+  if model.is_behind == [false; 3] { expect backlog.held == model.unpublished() }
+
+  // If the feeds that are behind have nothing more, each correction that they'd bring is reported.
+  if scorers.all(scorer => model.feeds[scorer].size == @logged[scorer].size) {
+    model.is_behind = [false; 3]
+    expect model.post_all(@game.now).all(post => backlog.held.has(post.possession))
+  }
+}
+
 test "each post has the model's plays and status, and goes out when the model's does" (seed: u64) {
   var rng = random.new(seed)
   game = Game.new()
@@ -384,6 +410,8 @@ test "each post has the model's plays and status, and goes out when the model's 
         for speaker in speakers { twins.log(speaker, events) }
       }
     }
+
+    twins.expect_whole_backlog()
 
     // Several things may happen before the scoreboard takes the next post.
     if rng.below(4) > 0 { twins.expect_same_posts() }
