@@ -50,6 +50,12 @@ pub fn Services.log(edit self, feeds: [Int], events: [Event]) {
 
 pub fn Services.forget_posts(edit self) { self = Services { feeds: @feeds } }
 
+// Sends a post by hand, as an operator might from a shutdown report. Returns the status.
+pub fn Services.resend(edit self, body: Str) -> Int {
+  number = json.parse(body).at("number").int() catch e { panic("a report has a bad post: {e}") }
+  @store(number, body)
+}
+
 fn Services.store(edit self, number: Int, body: Str) -> Int {
   if @posts.get(number - 1) is some(stored) {
     return if stored == body { 200 } else { 409 }

@@ -1,10 +1,14 @@
 // These tests run the real main against the fake services, on a simulated network and clock.
+import json
+import random { Rng }
 import server/scenarios {
-  Behavior, HostProcess, Peers, becomes_true, checkpoint, peer_address, run_command, set_peer,
-  set_peer_behavior, set_peer_deadline, start_command, wait,
+  Behavior, HostProcess, PeerResponse, Peers, becomes_true, checkpoint, peer_address, run_command,
+  set_peer, set_peer_behavior, set_peer_deadline, start_command, wait,
 }
+import ./board { Post }
 import ./fakes { Services }
-import ./samples { assist, ends, layup, logs, retracts, three }
+import ./model { Heard, Model }
+import ./samples { assist, draw_move, ends, layup, logs, retracts, three }
 
 with scenarios
 with Peers = Services {}
@@ -358,5 +362,86 @@ test "whatever fails, the next run ends with the right score" {
 
     wait(2s)
     expect_final_score()
+  })
+}
+
+// ## Drawn games, cut short by a signal
+
+// Steps come every 2 s and a feed is read within 0.5 s. With a hold of 5 s, no deadline falls at a
+// step or in the grace period, so the model can tell just what was due.
+const step_time = 2s
+const drawn_hold = 5s
+
+fn start_drawn_worker() -> HostProcess { start_command("final --hold {drawn_hold} --grace 400ms") }
+
+fn draw_scoreboard(edit rng: Rng) {
+  responses: [PeerResponse] = [:ok, :ok, :down, :status(503), :stall, :late(0s)]
+  set_peer("scoreboard", responses[rng.below(responses.size)], optional: true)
+}
+
+fn has_read_scoreboard(worker: HostProcess) -> Bool { worker.stderr().contains("scoreboard: read") }
+
+fn reported(worker: HostProcess, label: Str) -> List<Text> {
+  worker.stdout().lines().filter_map(line => line.strip_prefix(label))
+}
+
+fn as_posts(bodies: [Text]) -> List<Post> { bodies.map(body => json.decode<Post>(body)) }
+
+// `model` has the feeds' entries. Unless `has_caught_up`, some feeds may have had no say.
+fn expect_whole_report(worker: HostProcess, take model: Model, has_caught_up: Bool) {
+  now = Clock.monotonic()
+  exit_code = stop(worker)
+  expect exit_code == if reports_unsent(worker.stdout()) { 1 } else { 0 }
+  expect reported(worker, "unknown: ").is_empty() == has_read_scoreboard(worker)
+  if not has_read_scoreboard(worker) { return }
+
+  // The scoreboard takes each reported post, and checks its numbers. Only the first may be a
+  // repeat.
+  for body in reported(worker, "unconfirmed: ") { expect Peers.resend(body) is 200 | 201 }
+  model.posts = as_posts(Peers.posts)
+  unsent = reported(worker, "unsent: ")
+  for body in unsent { expect Peers.resend(body) == 201 }
+
+  held = reported(worker, "held: possession ").map(number => number.to_int() else panic("{number}"))
+  if has_caught_up {
+    expect as_posts(unsent) == model.post_all(now)
+    expect held == model.unpublished()
+  } else {
+    model.posts.append(as_posts(unsent))
+    expect model.post_all(now)
+      .all(post => post.correction is not none and held.has(post.possession))
+    expect model.unpublished().all(possession => held.has(possession))
+  }
+}
+
+test "what's stored and what's reported are together all that was due" (seed: u64) {
+  with_services(() => {
+    var rng = random.new(seed), worker = start_drawn_worker(), has_caught_up = false
+    var model = Model { hold: drawn_hold, read_at: Clock.monotonic() }
+    for _ in 0..=rng.below(12) {
+      if rng.below(3) == 0 { draw_scoreboard(edit rng) }
+      if rng.below(6) == 0 {
+        worker.signal(:kill)
+        worker = start_drawn_worker()
+        for edit feed in model.feeds {
+          for edit heard in feed { heard.at = Clock.monotonic() }
+        }
+      }
+
+      for _ in 0..rng.below(4) {
+        (speakers, events) = draw_move(edit rng)
+        Peers.log(speakers.map(speaker => speaker + 1), events)
+        for speaker in speakers {
+          model.feeds[speaker].append(events.map(event => Heard { event, at: Clock.monotonic() }))
+        }
+      }
+
+      wait(step_time / 2)
+      has_caught_up = has_read_scoreboard(worker)
+      wait(step_time / 2)
+    }
+
+    if rng.below(2) == 0 { draw_scoreboard(edit rng) }
+    expect_whole_report(worker, model, has_caught_up)
   })
 }
