@@ -32,6 +32,7 @@
 - Corrections go out before new possessions.
 - A feed that fails, skips an entry or sends one that can't be read is logged and asked again. Its
   entries are never skipped. A quiet feed is asked twice a second, and any call gets 5 seconds.
+- A service's `Retry-After` is obeyed, except that a shutdown tries the scoreboard again at once.
 - A post whose fate is unknown is sent again unchanged. If the scorers have changed their minds
   meanwhile, a correction follows it.
 - Nothing is posted until the scoreboard has been read. After a 409 it's read again, and that's the only

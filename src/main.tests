@@ -67,8 +67,9 @@ test "no feed is enough alone, and any two are" {
 test "a possession is marked unresolved at its deadline, with no news to wake the worker" {
   with_services(() => {
     Peers.log([2], [logs(1, layup), logs(1, layup), ends(1)])
-    _ = start_command("final --hold 10s")
-    wait(9s)
+    (command, hold) = each(("final --hold 10s", 10s), ("final", 30s))
+    _ = start_command(command)
+    wait(hold - 1s)
     expect Peers.posts == []
 
     expect_posts(1)
@@ -127,6 +128,22 @@ test "a basket counts once though the scoreboard's replies are lost" {
     set_peer("scoreboard", :ok)
     expect_posts(3, within: 5s)
     expect Peers.points == 3 and Peers.corrections == 1
+  })
+}
+
+test "a service that asks for a wait gets it" {
+  with_services(() => {
+    busy = Behavior { response: :status(429), headers: [("Retry-After", "8")] }
+    service = each("scoring", "scoreboard")
+    set_peer_behavior(service, busy)
+    Peers.log([1, 2], [ends(1)])
+    _ = start_command("final")
+    wait(1s)
+    set_peer(service, :ok)
+    wait(6s)
+    expect Peers.posts == []
+
+    expect_posts(1)
   })
 }
 
@@ -191,6 +208,22 @@ test "what can't be sent within the grace period is reported" {
   })
 }
 
+test "a scoreboard that comes back late in the grace period still gets its post" {
+  with_services(() => {
+    worker = start_command("final")
+    wait(1s)
+    set_peer("scoreboard", :down)
+    Peers.log([1, 2], [logs(1, layup), ends(1)])
+    wait(1s)
+    worker.signal(:term)
+    wait(1s)
+    worker.signal(:int)  // A second signal doesn't cut it short.
+    wait(5.5s)
+    set_peer("scoreboard", :ok)
+    expect worker.wait_for_exit(4s) == 0 and worker.stdout() == "" and Peers.points == 2
+  })
+}
+
 test "a post that's refused ends the worker, and is reported" {
   with_services(() => {
     set_peer_behavior("scoreboard", Behavior {
@@ -238,18 +271,13 @@ test "a scoreboard that was never read is reported" {
 
 test "a retraction is reported even if the scoreboard is only read during the shutdown" {
   with_services(() => {
-    Peers.log([1, 2], [logs(1, layup), ends(1)])
-    first = start_command("final")
-    expect_posts(1)
-    expect stop(first) == 0
-
+    publish_layup()
     Peers.log([1], [retracts(1)])
     set_peer("scoreboard", :down)
-    second = start_command("final")
+    worker = start_command("final")
     wait(2s)
     set_peer("scoreboard", :ok)
-    expect stop(second) == 0
-    expect second.stdout() == "held: possession 1\n"
+    expect stop(worker) == 0 and worker.stdout() == "held: possession 1\n"
   })
 }
 
@@ -275,6 +303,66 @@ test "a restarted worker carries on the numbering, and repeats nothing" {
     wait(10s)
     expect stop(second) == 0 and second.stderr().contains("the next post is number 6")
     expect Peers.posts.size == 7 and Peers.corrections == 2 and Peers.points == 7
+  })
+}
+
+// An earlier run published a layup that scorers 1 and 2 logged.
+fn publish_layup() {
+  Peers.log([1, 2], [logs(1, layup), ends(1)])
+  worker = start_command("final")
+  expect_posts(1)
+  expect stop(worker) == 0
+}
+
+test "a restart withdraws nothing while a backer's feed fails" {
+  with_services(() => {
+    publish_layup()
+    response: PeerResponse = each(:stall, :status(500), :status(404))
+    set_peer_behavior("scoring", Behavior { path: "/games/final/feeds/2", response })
+    worker = start_command("final --hold 2s")
+    wait(12s)
+    expect stop(worker) == 0 and worker.stdout() == "" and Peers.posts.size == 1
+  })
+}
+
+test "after a restart, a dropped play comes down when the hold is up, with no news" {
+  with_services(() => {
+    publish_layup()
+    Peers.log([1], [retracts(1)])
+    set_peer_behavior("scoring", Behavior { path: "/games/final/feeds/3", response: :stall })
+    _ = start_command("final --hold 10s")
+    wait(9.5s)
+    expect Peers.points == 2
+
+    expect_posts(2, within: 1s)
+    expect Peers.points == 0
+  })
+}
+
+test "after a restart, a dropped play comes down as soon as the last feed has caught up" {
+  with_services(() => {
+    publish_layup()
+    Peers.log([1], [retracts(1)])
+    set_peer_behavior("scoring", Behavior { path: "/games/final/feeds/3", response: :slow(2s) })
+    _ = start_command("final --hold 1h")
+    wait(1s)
+    expect Peers.points == 2
+
+    expect_posts(2, within: 5s)
+    expect Peers.points == 0
+  })
+}
+
+test "an empty page from before the scoreboard was read doesn't mean that a feed has caught up" {
+  with_services(() => {
+    publish_layup()
+    set_peer("scoreboard", :slow(200ms))
+    set_peer_behavior("scoring", Behavior { body: `{"entries":[]}`, delay: 2s })
+    worker = start_command("final")
+    wait(1s)
+    set_peer("scoring", :ok)
+    wait(5s)
+    expect stop(worker) == 0 and Peers.posts.size == 1
   })
 }
 
