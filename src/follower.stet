@@ -52,6 +52,11 @@ fn follow(scoring: Scoring, scorer: Scorer) {
 // Nothing waits between a page's entries, so a play that's retracted on the same page is never
 // seen.
 fn read_page(scoring: Scoring, scorer: Scorer) {
+  // An entry is only put down to the scorer whose feed it came from.
+  claim before Game.record(speaker, entry, _) {
+    any Scoring.entries(_, asked, _) returned page { asked == speaker and page.has(entry) }
+  }
+
   for entry in scoring.entries(scorer, after: Game.heard(scorer)) {
     Game.record(scorer, entry, Clock.monotonic())
     news.wake_all()

@@ -13,6 +13,11 @@ import ./reconciler { Reconciler }
 import ./scoreboard { Scoreboard }
 import ./scoring { Scoring }
 
+// The claims on these functions cover every entry that's recorded and every post that's sent.
+claim never uses follower.Game.record except [follower.read_page]
+claim never uses Scoreboard.put except [Publisher.step]
+claim never uses network except [Scoring.entries, Scoreboard.read, Scoreboard.put]
+
 const time_to_report = 1m
 
 // Follows a game's three scorers at SCORING_URL, and posts what two agree on to SCOREBOARD_URL.

@@ -35,6 +35,8 @@ pub fn Publisher.finish(edit self) {
 
 // Returns all that the scoreboard isn't known to have.
 pub fn Publisher.leftovers(self) -> Leftovers {
+  claim result.unconfirmed == @unconfirmed and result.is_board_known == @is_board_known
+
   var board = @board
   if @unconfirmed is some(post) {
     board.apply(post) catch _ { panic("each post is made to follow the last") }
@@ -46,6 +48,19 @@ pub fn Publisher.leftovers(self) -> Leftovers {
 
 // Makes one attempt at whatever is next. Returns false, without waiting, if there's nothing to do.
 fn Publisher.step(edit self, now: MonotonicTime) -> Bool {
+  // Nothing is posted until the scoreboard has been read. A post in doubt is sent again unchanged,
+  // and any other is the one that the reconciler chose for this board.
+  claim before Scoreboard.put(_, sent) {
+    old @is_board_known
+      and if old @unconfirmed is some(post) {
+        sent == post
+      } else {
+        any Game.next_post(board, time) returned chosen {
+          identical(board, old @board) and time == now and chosen == sent
+        }
+      }
+  }
+
   if not @is_board_known {
     @read_board()
   } else {
@@ -66,6 +81,15 @@ fn Publisher.read_board(edit self) {
 fn Publisher.send(edit self, post: Post) {
   // A post only counts as sent once the scoreboard has said that it's stored.
   claim before Board.apply(_, applied) { Scoreboard.put(post: applied) returned :stored }
+
+  // Until then it stays in doubt, even if it's refused, or else the scoreboard is read again.
+  claim if Scoreboard.put returned :stored {
+    @unconfirmed is none and @board.post_count() == post.number
+  } else if Scoreboard.put returned :conflict {
+    @unconfirmed is none and not @is_board_known
+  } else {
+    @unconfirmed == post and identical(@board, old @board)
+  }
 
   @unconfirmed = post
   match @scoreboard.put(post) {
