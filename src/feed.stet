@@ -150,6 +150,10 @@ pub fn Feed.moved_on_at(self, possession: Possession) -> MonotonicTime? {
 
 // Returns the possessions that have a standing entry.
 pub fn Feed.possessions(self) -> List<Possession> {
+  claim every possession: Possession {
+    result.has(possession) == not @standing(possession).is_empty()
+  }
+
   @by_possession.filter_map((possession, entries) => if entries.is_empty() {
     none
   } else {

@@ -376,8 +376,42 @@ fn Reconciler.is_overdue(self, board: Board, now: MonotonicTime) -> Bool {
 pub data Backlog { posts: List<Post>, held: List<Possession> }
 
 pub fn Reconciler.backlog(self, take board: Board, now: MonotonicTime) -> Backlog {
+  claim result.posts.first() == @next_post(old board, now)
+
+  // Every possession that a scorer has begun is published or reported.
+  claim every possession: Possession {
+    if @is_begun(possession) and possession > old board.published.size {
+      has_post_for(result.posts, possession) or result.held.has(possession)
+    }
+  }
+
+  // Every correction that's due is reported.
+  claim every index in 0..old board.published.size {
+    @is_up_to_date(old board, index + 1, now) or has_post_for(result.posts, index + 1)
+  }
+
+  // So is every retraction that costs a play its majority, even in a feed that has no say yet.
+  claim every index, published in old board.published {
+    if any play in published.verdict.plays { @is_lost_as_read(index + 1, play) } {
+      has_post_for(result.posts, index + 1) or result.held.has(index + 1)
+    }
+  }
+
   var posts = List<Post>()
   while @next_post(board, now) is some(post) {
+    invariant if posts.is_empty() {
+      identical(board, old board)
+    } else {
+      posts.first() == @next_post(old board, now)
+    }
+
+    invariant board.published.size >= old board.published.size
+    invariant every index in 0..board.published.size {
+      has_post_for(posts, index + 1)
+        or (index < old board.published.size
+          and identical(board.published[index], (old board).published[index]))
+    }
+
     board.apply(post) catch _ { panic("each post is made to follow the last") }
     posts.push(post)
   }
@@ -390,6 +424,13 @@ pub fn Reconciler.backlog(self, take board: Board, now: MonotonicTime) -> Backlo
 // Returns the published possessions whose correction is only waiting for a feed that's behind:
 // either for its time to run out, or for it to be read to its end.
 fn Reconciler.awaiting_catch_up(self, board: Board) -> List<Possession> {
+  claim every index, published in board.published {
+    if @takeover is not none
+        and any play in published.verdict.plays { @is_lost_as_read(index + 1, play) } {
+      result.has(index + 1)
+    }
+  }
+
   deadline = @catch_up_deadline() else return []
   var waiting = List<Possession>()
   for index, published in board.published {
@@ -406,6 +447,8 @@ fn Reconciler.awaiting_catch_up(self, board: Board) -> List<Possession> {
 // Like `review`, but every feed has its say. A play that no scorer is seen to have dropped stays,
 // since its backers' entries may be unread.
 fn Reconciler.review_as_read(self, possession: Possession, shown: Verdict) -> Verdict {
+  claim every play in result.plays { not @is_lost_as_read(possession, play) }
+
   accounts = arrays.map(@feeds, feed => feed.account(possession))
   undropped = shown.plays.filter(play => scorers.all(scorer => {
     accounts[scorer].plays.has(play) or not @feeds[scorer].ever_logged(possession, play)

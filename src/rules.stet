@@ -86,6 +86,20 @@ spec fn Reconciler.is_up_to_date(
   }
 }
 
+spec fn Reconciler.is_begun(self, possession: Possession) -> Bool {
+  @feeds.any(feed => not feed.standing(possession).is_empty())
+}
+
+// Whether a scorer has dropped this play and no two back it, counting feeds that have no say.
+spec fn Reconciler.is_lost_as_read(self, possession: Possession, play: Play) -> Bool {
+  @feeds.any(feed => feed.ever_logged(possession, play) and not feed.backs(possession, play))
+    and not two_scorers(scorer => @feeds[scorer].backs(possession, play))
+}
+
+spec fn has_post_for(posts: [Post], possession: Int) -> Bool {
+  any post in posts { post.possession == possession }
+}
+
 // Whether this is true of two different scorers.
 spec fn two_scorers(is_true: fn(Scorer) -> Bool) -> Bool {
   (is_true(0) and is_true(1)) or (is_true(0) and is_true(2)) or (is_true(1) and is_true(2))
