@@ -52,7 +52,12 @@ pub fn Board.new() -> Board { Board {} }
 pub fn Board.post_count(self) -> Int { @published.size + @correction_count }
 
 // Returns none if the game can have no more possessions.
-pub fn Board.next_possession(self) -> Possession? { Possession.of(@published.size + 1) }
+pub fn Board.next_possession(self) -> Possession? {
+  claim (result is none) == (@published.size == last_possession)
+  claim if result is some(next) { next == @published.size + 1 }
+
+  Possession.of(@published.size + 1)
+}
 
 pub spec fn Board.shows(self, possession: Int, play: Play) -> Bool {
   @published.get(possession - 1) is some(published) and published.verdict.plays.has(play)

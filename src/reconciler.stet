@@ -205,15 +205,11 @@ fn Reconciler.catch_up_deadline(self) -> MonotonicTime? { (try @takeover).at + @
 pub fn Reconciler.time_to_deadline(self, board: Board, now: MonotonicTime) -> Duration {
   claim result > 0s
   claim every later: MonotonicTime {
-    if now <= later and later - now < result {
-      @is_catch_up_over(later) == @is_catch_up_over(now)
-        and if board.next_possession() is some(next) {
-          @has_run_out(next, later) == @has_run_out(next, now)
-        } else {
-          true
-        }
-    }
+    if now <= later and later - now < result { not @passes_deadline(board, now, later) }
   }
+
+  // The worker doesn't wake for nothing.
+  claim result == forever or @passes_deadline(board, now, now + result)
 
   deadlines = [@deadline(board), @catch_up_deadline()].filter_map(deadline => deadline)
   soonest = deadlines.filter(deadline => deadline > now).min() else return forever

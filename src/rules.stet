@@ -56,6 +56,18 @@ spec fn Reconciler.is_catch_up_over(self, now: MonotonicTime) -> Bool {
   @takeover is some(takeover) and takeover.at + @hold <= now
 }
 
+// Whether the next possession's deadline, or the one for catching up, falls between these times.
+spec fn Reconciler.passes_deadline(
+  self,
+  board: Board,
+  from: MonotonicTime,
+  to: MonotonicTime,
+) -> Bool {
+  @is_catch_up_over(from) != @is_catch_up_over(to)
+    or (board.next_possession() is some(next)
+      and @has_run_out(next, from) != @has_run_out(next, to))
+}
+
 // Whether a play that's on the scoreboard gets the benefit of the doubt.
 spec fn Reconciler.may_stay(self, possession: Possession, play: Play, now: MonotonicTime) -> Bool {
   two_scorers(scorer => @backs(scorer, possession, play) or not @has_say(scorer, possession))
