@@ -60,25 +60,48 @@ changes nothing if it already has that very post, and otherwise 409. That's what
 `plays` is always the whole possession. `amends` is the number of the previous post about it.
 
 ## What's proved
-These hold each time the worker chooses its next post, for the entries that it has read by then:
-- A post adds a play only if two different scorers back it, and leaves out none that two back. It never
-  has two plays at one position.
-- The next possession in order goes out once two scorers agree on it, whatever the third feed has. It
-  goes out unresolved only when its deadline has passed, and then it does.
-- The worker isn't idle while a published play has lost its majority. The exception is a play from
-  before a restart or a conflict, while a feed hasn't been read to its end again (see NOTES.md).
-- A correction takes the next number, and names the post that it amends and the plays that it changes.
+**A scorer's feed.** A play or an end stands for its own possession, and a retraction removes the entry
+that it names and no other. A repeated delivery changes nothing, and no entry is skipped. A scorer backs
+exactly the latest play that stands at each position. An entry is recorded only for the scorer whose
+feed was asked for.
 
-It's also proved that a retracted entry no longer stands, that a scorer backs only plays that stand in
-their own feed, and that a post that's sent is counted only once the scoreboard says that it's stored,
-and never twice.
+**The next post.** These hold each time the worker chooses one, for the entries that it has read by
+then and its own copy of the scoreboard. The claims are on `next_post`, in the terms of src/rules.stet.
+- A post adds a play only if two different scorers' feeds back it, and leaves out none that two back.
+  None of its lists has a play twice, or two plays at one position.
+- It's marked agreed exactly when two scorers agree. The next possession in order goes out once they do,
+  whatever the third feed has. Otherwise it goes out when `--hold` has passed since the first sign that
+  it's over, and no sooner.
+- No new possession goes out, and the worker isn't idle, while a published play has lost its majority,
+  a play that two back is missing, or an unresolved possession has become agreed.
+- A correction takes the next number, names the post that it amends and exactly the plays that it
+  changes, and always changes a play or settles an unresolved possession.
+- There's one exception. After a restart or a conflict, a feed has no say about the possessions on the
+  scoreboard until it has been read to its end. Meanwhile a published play stays if such feeds could
+  give it a majority, but not past `--hold` if a scorer with a say has dropped it. The exception ends
+  when all three feeds have caught up.
+- No post falls due during the time that an idle worker works out to sleep for, unless there's news.
+
+**Sending.** Nothing is posted until the scoreboard has been read, and then only what was chosen as
+above. A post counts as sent only once the scoreboard says that it's stored, and never twice. Until
+then it's sent again unchanged, unless a conflict has the scoreboard read again.
+
+**What's left at shutdown.** The list that the report is printed from has the post that's in doubt,
+every unpublished possession that a scorer has begun, and every possession that's due a correction. It
+also has each one where a play that was dropped has lost its majority, even in a feed with no say yet.
 
 ## What's only tested
-- That a scorer backs every play that they should, when a deadline falls, and when a feed has caught
-  up. The first is compared with a plain model, on generated games.
-- Everything that crosses the network: the JSON, stalled feeds, retries, restarts, two workers at once,
-  and the shutdown report. So "no basket counts twice" is tested from end to end, and relies on the
-  scoreboard keeping to the rules above. The tests run the real program against fakes of both services
-  (src/fakes.tests), with simulated faults. test/game.py plays the largest game over real sockets.
+The proofs stop at the network, the clock and the printing. They don't show that the worker keeps running.
+- Everything that crosses the network: the URLs, the JSON, which replies mean that a post is stored,
+  stalled feeds, retries and two workers at once. So "no basket counts twice" is tested from end to end,
+  and relies on the scoreboard keeping to the rules above.
+- That the loops do their part: reading every entry, passing on the right time, waking on news, and
+  noticing that the scoreboard has been read or that a feed has reached its end.
+- Signals, the grace period, the report's text and the exit code.
+
+The tests run the real program against fakes of both services (src/fakes.tests), with simulated faults.
+Drawn games with restarts and stalled feeds are compared with a plain model (src/model.tests), for each
+post's plays, status and time. Others are cut short by a signal, to check that what's stored and what's
+reported are together all that was due. test/game.py plays the largest game over real sockets.
 
 The order and numbering of the posts that are read back from the scoreboard are checked at run time.
