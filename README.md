@@ -84,7 +84,7 @@ then and its own copy of the scoreboard. The claims are on `next_post`, in the t
 
 **Sending.** Nothing is posted until the scoreboard has been read, and then only what was chosen as
 above. A post counts as sent only once the scoreboard says that it's stored, and never twice. Until
-then it's sent again unchanged, unless a conflict has the scoreboard read again.
+then only that very post can be sent, unless a conflict has the scoreboard read again.
 
 **What's left at shutdown.** The list that the report is printed from has the post that's in doubt,
 every unpublished possession that a scorer has begun, and every possession that's due a correction. It

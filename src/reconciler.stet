@@ -2,7 +2,6 @@
 // of posts, so a play that's retracted before its turn never goes out.
 part rules
 
-import arrays
 import ./agreement {
   Accounts, Verdict, judge, needs_correction, scorer_count, two_scorers_agree, two_scorers_back,
 }
@@ -233,7 +232,9 @@ fn Reconciler.over_at(self, possession: Possession) -> MonotonicTime? {
     (result is some(at) and at <= time) == @was_over_by(possession, time)
   }
 
-  [a, b, c] = arrays.map(@feeds, feed => feed.moved_on_at(possession))
+  a = @feeds[0].moved_on_at(possession)
+  b = @feeds[1].moved_on_at(possession)
+  c = @feeds[2].moved_on_at(possession)
   two_moved_on = earliest([when_both(a, b), when_both(a, c), when_both(b, c)])
   earliest([earliest(@feeds.map(feed => feed.ended_at(possession))), two_moved_on])
 }
@@ -445,7 +446,8 @@ fn Reconciler.awaiting_catch_up(self, board: Board) -> List<Possession> {
 fn Reconciler.review_as_read(self, possession: Possession, shown: Verdict) -> Verdict {
   claim every play in result.plays { not @is_lost_as_read(possession, play) }
 
-  accounts = arrays.map(@feeds, feed => feed.account(possession))
+  [a, b, c] = @feeds
+  accounts = [a.account(possession), b.account(possession), c.account(possession)]
   undropped = shown.plays.filter(play => scorers.all(scorer => {
     accounts[scorer].plays.has(play) or not @feeds[scorer].ever_logged(possession, play)
   }))
