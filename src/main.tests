@@ -366,6 +366,24 @@ test "an empty page from before the scoreboard was read doesn't mean that a feed
   })
 }
 
+test "a conflict doesn't cost a basket the backing of a stalled feed" {
+  with_services(() => {
+    worker = start_command("final --hold 2s")
+    Peers.log([1, 2, 3], [logs(1, layup), ends(1)])
+    expect_posts(1)
+    Peers.log([1], [retracts(1)])
+    wait(1s)
+    set_peer_behavior("scoring", Behavior { path: "/games/final/feeds/3", response: :stall })
+
+    // An earlier run's last post arrives late, and takes the number that this run is about to use.
+    expect Peers.resend(`{"number":2,"possession":2,"status":"unresolved","plays":[]}`) == 201
+    Peers.log([1, 2], [ends(2)])
+    wait(10s)
+    expect Peers.points == 2 and Peers.posts.size == 3
+    expect stop(worker) == 0 and worker.stdout() == ""
+  })
+}
+
 test "a scoreboard that has lost its posts gets them again with the next one" {
   with_services(() => {
     _ = start_command("final")
