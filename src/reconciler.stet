@@ -285,6 +285,15 @@ pub fn Reconciler.next_post(self, board: Board, now: MonotonicTime) -> Post? {
     }
   }
 
+  // No play comes down while the entries that were read show two backers, whoever has a say.
+  claim if result is some(post) {
+    every play: Play {
+      if board.shows(post.possession, play) and @two_back_as_read(post.possession, play) {
+        post.plays.has(play)
+      }
+    }
+  }
+
   // One shot never counts as both a two and a three.
   claim if result is some(post) { has_one_play_per_position(Set.of(post.plays)) }
 

@@ -20,6 +20,11 @@ spec fn Reconciler.two_back(self, possession: Possession, play: Play) -> Bool {
   two_scorers(scorer => @backs(scorer, possession, play))
 }
 
+// Like `two_back`, but it counts feeds that have no say.
+spec fn Reconciler.two_back_as_read(self, possession: Possession, play: Play) -> Bool {
+  two_scorers(scorer => @feeds[scorer].backs(possession, play))
+}
+
 // Whether two different scorers have ended this possession, and back exactly the same plays.
 spec fn Reconciler.two_agree(self, possession: Possession) -> Bool {
   @pair_agrees(0, 1, possession) or @pair_agrees(0, 2, possession) or @pair_agrees(1, 2, possession)
@@ -105,7 +110,7 @@ spec fn Reconciler.is_begun(self, possession: Possession) -> Bool {
 // Whether a scorer has dropped this play and no two back it, counting feeds that have no say.
 spec fn Reconciler.is_lost_as_read(self, possession: Possession, play: Play) -> Bool {
   @feeds.any(feed => feed.ever_logged(possession, play) and not feed.backs(possession, play))
-    and not two_scorers(scorer => @feeds[scorer].backs(possession, play))
+    and not @two_back_as_read(possession, play)
 }
 
 spec fn has_post_for(posts: [Post], possession: Int) -> Bool {
