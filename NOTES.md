@@ -41,7 +41,7 @@
 - After the scoreboard is read, a feed has no say about the possessions already there until it has been
   read to its end. Meanwhile a play stays up if such feeds could give it a majority. But once `--hold`
   has passed since that reading, a play that a scorer with a say has dropped is withdrawn unless two
-  others are seen to back it.
+  others are seen to back it, with or without a say.
 - At shutdown, a published possession is reported as held if the entries that were read would correct
   it, but some feed has no say yet. A play that's merely in a feed that couldn't be read isn't reported.
 - A deadline counts from when this run read the entry, so a restart begins it again.

@@ -78,8 +78,10 @@ then and its own copy of the scoreboard. The claims are on `next_post`, in the t
   changes, and always changes a play or settles an unresolved possession.
 - There's one exception. After a restart or a conflict, a feed has no say about the possessions on the
   scoreboard until it has been read to its end. Meanwhile a published play stays if such feeds could
-  give it a majority, but not past `--hold` if a scorer with a say has dropped it. The exception ends
-  when all three feeds have caught up.
+  give it a majority, but not past `--hold` if a scorer with a say has dropped it and no two others are
+  seen to back it. The exception ends when all three feeds have caught up.
+- A play is never withdrawn while the entries that were read show two scorers backing it, even in
+  feeds with no say.
 - No post falls due during the time that an idle worker works out to sleep for, unless there's news.
 
 **Sending.** Nothing is posted until the scoreboard has been read, and then only what was chosen as

@@ -66,6 +66,11 @@ pub fn Verdict.keeping(self, earlier: Set<Play>) -> Verdict {
   claim every play in result.plays { @plays.has(play) or earlier.has(play) }
   claim if has_one_play_per_position(@plays) { has_one_play_per_position(result.plays) }
   claim every play in earlier { result.plays.any(other => other.position == play.position) }
+  claim if has_one_play_per_position(earlier) {
+    every play in earlier {
+      result.plays.has(play) or @plays.any(other => other.position == play.position)
+    }
+  }
 
   var plays = @plays
   for play in earlier {

@@ -79,6 +79,8 @@ fn Model.correction(self, possession: Int, now: MonotonicTime) -> Post? {
 }
 
 fn Model.may_stay(self, possession: Int, play: Play, now: MonotonicTime) -> Bool {
+  if scorers.count(scorer => @backed(scorer, possession).has(play)) >= 2 { return true }
+
   against = @with_say(possession).filter(scorer => not @backed(scorer, possession).has(play))
   [scorer] = against else return against.is_empty()
   now < @read_at + @hold or not @feeds[scorer].any(heard => {

@@ -145,15 +145,8 @@ fn Reconciler.review(self, possession: Possession, shown: Verdict, now: Monotoni
   verdict = judge(accounts)
   if not @is_any_behind(possession) { return verdict }
 
-  unbacked = shown.plays.difference(verdict.plays)
-  in_doubt = unbacked.filter(play => @is_in_doubt(accounts, possession, play, now))
   prove every play: Play { verdict.plays.has(play) == @two_back(possession, play) }
-  prove every play: Play {
-    in_doubt.has(play)
-      == (shown.plays.has(play)
-        and not verdict.plays.has(play)
-        and @may_stay(possession, play, now))
-  }
+  in_doubt = @plays_in_doubt(accounts, possession, shown.plays.difference(verdict.plays), now)
 
   // A play in doubt never competes with one that has a majority, as that would take four scorers.
   prove every play in in_doubt {
@@ -165,6 +158,29 @@ fn Reconciler.review(self, possession: Possession, shown: Verdict, now: Monotoni
 
 // A published play stays while feeds that are behind could give it a majority, or else a restart
 // would wipe the scoreboard.
+fn Reconciler.plays_in_doubt(
+  self,
+  accounts: Accounts,
+  possession: Possession,
+  unbacked: Set<Play>,
+  now: MonotonicTime,
+) -> Set<Play> {
+  proved require has_one_play_per_position(unbacked)
+  proved require every scorer: Scorer {
+    every play: Play {
+      accounts[scorer].plays.has(play) == @backs(scorer, possession, play)
+    }
+  }
+
+  claim every play: Play {
+    result.has(play) == (unbacked.has(play) and @may_stay(possession, play, now))
+  }
+
+  claim has_one_play_per_position(result)
+
+  unbacked.filter(play => @is_in_doubt(accounts, possession, play, now))
+}
+
 fn Reconciler.is_in_doubt(
   self,
   accounts: Accounts,
@@ -182,7 +198,8 @@ fn Reconciler.is_in_doubt(
     and not @has_lapsed(accounts, possession, play, now)
 }
 
-// Whether a scorer has dropped this play, and the feeds that are behind have had their time.
+// Whether a scorer has dropped this play, and the feeds that are behind have had their time to show
+// two backers.
 fn Reconciler.has_lapsed(
   self,
   accounts: Accounts,
@@ -191,11 +208,19 @@ fn Reconciler.has_lapsed(
   now: MonotonicTime,
 ) -> Bool {
   deadline = @catch_up_deadline() else return false
-  now >= deadline and scorers.any(scorer => {
+  is_dropped = scorers.any(scorer => {
     not @is_behind(scorer, possession)
       and @feeds[scorer].ever_logged(possession, play)
       and not accounts[scorer].plays.has(play)
   })
+
+  now >= deadline and is_dropped and not @has_two_backers_as_read(possession, play)
+}
+
+fn Reconciler.has_two_backers_as_read(self, possession: Possession, play: Play) -> Bool {
+  claim result == @two_back_as_read(possession, play)
+
+  @feeds.count(feed => feed.account(possession).plays.has(play)) >= 2
 }
 
 fn Reconciler.catch_up_deadline(self) -> MonotonicTime? { (try @takeover).at + @hold }
@@ -340,11 +365,11 @@ pub fn Reconciler.next_post(self, board: Board, now: MonotonicTime) -> Post? {
     every index in 0..board.published.size { @is_up_to_date(board, index + 1, now) }
   }
 
-  // A feed that never comes back can't keep up a play that a scorer has dropped.
+  // A feed that never comes back can't keep up a dropped play that it wasn't seen to back.
   claim if result is none and @is_catch_up_over(now) {
     every index, published in board.published {
       every play in published.verdict.plays {
-        @two_back(index + 1, play) or not @is_dropped(index + 1, play)
+        @two_back_as_read(index + 1, play) or not @is_dropped(index + 1, play)
       }
     }
   }

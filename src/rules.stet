@@ -76,7 +76,8 @@ spec fn Reconciler.passes_deadline(
 // Whether a play that's on the scoreboard gets the benefit of the doubt.
 spec fn Reconciler.may_stay(self, possession: Possession, play: Play, now: MonotonicTime) -> Bool {
   two_scorers(scorer => @backs(scorer, possession, play) or not @has_say(scorer, possession))
-    and not (@is_dropped(possession, play) and @is_catch_up_over(now))
+    and (@two_back_as_read(possession, play)
+      or not (@is_dropped(possession, play) and @is_catch_up_over(now)))
 }
 
 spec fn Reconciler.should_show(
