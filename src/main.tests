@@ -7,6 +7,7 @@ import server/scenarios {
 }
 import ./board { Post }
 import ./fakes { Services }
+import ./feed { Entry }
 import ./model { Heard, Model }
 import ./samples { assist, draw_move, ends, layup, logs, retracts, three }
 
@@ -363,6 +364,23 @@ test "an empty page from before the scoreboard was read doesn't mean that a feed
     set_peer("scoring", :ok)
     wait(5s)
     expect stop(worker) == 0 and Peers.posts.size == 1
+  })
+}
+
+test "a page that only repeats old entries doesn't mean that a feed has caught up" {
+  with_services(() => {
+    publish_layup()
+    Peers.log([1, 2], [logs(2, three), ends(2)])
+    earlier = start_command("final")
+    expect_posts(2)
+    expect stop(earlier) == 0
+
+    stale = `{"entries":[` + json.encode(Entry { number: 1, event: logs(1, layup) }) + `]}`
+    set_peer_behavior("scoring", Behavior { path: "/games/final/feeds/2", body: stale })
+    worker = start_command("final --hold 2s")
+    wait(10s)
+    expect Peers.points == 5 and Peers.posts.size == 2
+    expect worker.stderr().count("feed 2: ") == 1
   })
 }
 
