@@ -28,6 +28,11 @@ pub fn follow_all(scoring: Scoring) {
 }
 
 fn follow(scoring: Scoring, scorer: Scorer) {
+  // A feed has only reached its end when its own latest page was empty.
+  claim before Game.reach_end(ended, _) {
+    ended == scorer and last Scoring.entries(_, scorer, _) returned page and page.is_empty()
+  }
+
   var outage = Outage.new("feed {scorer + 1}")
   while not tasks.is_canceled() {
     heard = Game.heard(scorer)

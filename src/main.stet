@@ -13,8 +13,9 @@ import ./reconciler { Reconciler }
 import ./scoreboard { Scoreboard }
 import ./scoring { Scoring }
 
-// The claims on these functions cover every entry that's recorded and every post that's sent.
+// The claims on these functions cover all that's heard from the feeds and every post that's sent.
 claim never uses follower.Game.record except [follower.read_page]
+claim never uses follower.Game.reach_end except [follower.follow]
 claim never uses Scoreboard.put except [Publisher.step]
 claim never uses network except [Scoring.entries, Scoreboard.read, Scoreboard.put]
 
