@@ -63,7 +63,7 @@ changes nothing if it already has that very post, and otherwise 409. That's what
 **A scorer's feed.** A play or an end stands for its own possession, and a retraction removes the entry
 that it names and no other. A repeated delivery changes nothing, and no entry is skipped. A scorer backs
 exactly the latest play that stands at each position. An entry is recorded only for the scorer whose
-feed was asked for.
+feed was asked for. A feed only counts as read to its end when its latest page had no entries.
 
 **The next post.** These hold each time the worker chooses one, for the entries that it has read by
 then and its own copy of the scoreboard. The claims are on `next_post`, in the terms of src/rules.stet.

@@ -37,7 +37,7 @@ fn follow(scoring: Scoring, scorer: Scorer) {
   while not tasks.is_canceled() {
     heard = Game.heard(scorer)
     asked_at = Clock.monotonic()
-    read_page(scoring, scorer) catch e {
+    is_empty = read_page(scoring, scorer) catch e {
       match e {
         error.Error(failure) => outage.wait("{failure}", failure.wait())
         MissingEntry(gap) => outage.wait("{gap}")
@@ -46,24 +46,31 @@ fn follow(scoring: Scoring, scorer: Scorer) {
       continue
     }
 
-    outage.end()
-    if Game.heard(scorer) == heard {
+    if is_empty {
+      outage.end()
       if Game.reach_end(scorer, asked_at) { news.wake_all() }
       _ = tasks.sleep(poll_interval)
+    } else if Game.heard(scorer) == heard {
+      outage.wait("it only sent entries that were read before")
+    } else {
+      outage.end()
     }
   }
 }
 
-// Nothing waits between a page's entries, so a play that's retracted on the same page is never
-// seen.
-fn read_page(scoring: Scoring, scorer: Scorer) {
+// Returns whether the page was empty. Nothing waits between a page's entries, so a play that's
+// retracted on the same page is never seen.
+fn read_page(scoring: Scoring, scorer: Scorer) -> Bool {
   // An entry is only put down to the scorer whose feed it came from.
   claim before Game.record(speaker, entry, _) {
     any Scoring.entries(_, asked, _) returned page { asked == speaker and page.has(entry) }
   }
 
-  for entry in scoring.entries(scorer, after: Game.heard(scorer)) {
+  entries = scoring.entries(scorer, after: Game.heard(scorer))
+  for entry in entries {
     Game.record(scorer, entry, Clock.monotonic())
     news.wake_all()
   }
+
+  entries.is_empty()
 }
