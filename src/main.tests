@@ -132,6 +132,21 @@ test "a basket counts once though the scoreboard's replies are lost" {
   })
 }
 
+test "a basket that's retracted while the scoreboard can't be reached is never posted" {
+  with_services(() => {
+    _ = start_command("final")
+    wait(1s)
+    set_peer("scoreboard", :down)
+    Peers.log([1, 2], [logs(1, layup), ends(1)])
+    wait(2s)
+    Peers.log([1, 2], [retracts(1)])
+    wait(1m)
+    set_peer("scoreboard", :ok)
+    wait(5s)
+    expect Peers.posts == [`{"number":1,"possession":1,"status":"agreed","plays":[]}`]
+  })
+}
+
 test "a service that asks for a wait gets it" {
   with_services(() => {
     busy = Behavior { response: :status(429), headers: [("Retry-After", "8")] }
