@@ -518,6 +518,22 @@ fn draw_scoreboard(edit rng: Rng) {
   set_peer("scoreboard", responses[rng.below(responses.size)], optional: true)
 }
 
+fn log_move(edit rng: Rng, edit model: Model) {
+  (speakers, events) = draw_move(edit rng)
+  Peers.log(speakers.map(speaker => speaker + 1), events)
+  for speaker in speakers {
+    model.feeds[speaker].append(events.map(event => Heard { event, at: Clock.monotonic() }))
+  }
+}
+
+// The worker has time to act on each move.
+fn play_moves(edit rng: Rng, edit model: Model, count: Int) {
+  for _ in 0..count {
+    log_move(edit rng, edit model)
+    wait(1s)
+  }
+}
+
 fn has_read_scoreboard(worker: HostProcess) -> Bool { worker.stderr().contains("scoreboard: read") }
 
 fn reported(worker: HostProcess, label: Str) -> List<Text> {
@@ -567,13 +583,7 @@ test "what's stored and what's reported are together all that was due" (seed: u6
         }
       }
 
-      for _ in 0..rng.below(4) {
-        (speakers, events) = draw_move(edit rng)
-        Peers.log(speakers.map(speaker => speaker + 1), events)
-        for speaker in speakers {
-          model.feeds[speaker].append(events.map(event => Heard { event, at: Clock.monotonic() }))
-        }
-      }
+      for _ in 0..rng.below(4) { log_move(edit rng, edit model) }
 
       wait(step_time / 2)
       has_caught_up = has_read_scoreboard(worker)
@@ -582,5 +592,32 @@ test "what's stored and what's reported are together all that was due" (seed: u6
 
     if rng.below(2) == 0 { draw_scoreboard(edit rng) }
     expect_whole_report(worker, model, has_caught_up)
+  })
+}
+
+test "a post that's turned away leaves no mark on what's stored or reported" (seed: u64) {
+  with_services(() => {
+    var rng = random.new(seed), model = Model { hold: 1h, read_at: Clock.monotonic() }
+    worker = start_command("final --hold 1h --grace 400ms")
+    play_moves(edit rng, edit model, count: 4)
+    model.posts = as_posts(Peers.posts)
+
+    refusals = [
+      Behavior { response: :down },
+      Behavior { response: :status(429) },
+      Behavior { response: :status(503), headers: [("Retry-After", "1")] },
+    ]
+    set_peer_behavior("scoreboard", refusals[rng.below(refusals.size)], optional: true)
+    play_moves(edit rng, edit model, count: 8)
+    due = model.post_all(Clock.monotonic())
+    if rng.below(2) == 0 {
+      set_peer("scoreboard", :ok)
+      wait(5s)
+      expect as_posts(Peers.posts) == model.posts
+    } else {
+      expect stop(worker) == if due.is_empty() { 0 } else { 1 }
+      expect as_posts(reported(worker, "unsent: ")) == due
+      expect reported(worker, "unconfirmed: ") == []
+    }
   })
 }
