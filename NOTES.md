@@ -35,7 +35,8 @@
   5 seconds.
 - A service's `Retry-After` is obeyed, except that a shutdown tries the scoreboard again at once.
 - A post whose fate is unknown is sent again unchanged. If the scorers have changed their minds
-  meanwhile, a correction follows it.
+  meanwhile, a correction follows it. Its fate is known if every attempt was turned away: by a failure
+  to connect, a 425, a 429, or a 503 or 507 with `Retry-After`.
 - Nothing is posted until the scoreboard has been read. After a 409 it's read again, and that's the only
   way that a running worker learns of posts that it didn't make, or that were lost.
 - Any other refusal of a post, such as a 400 or a 403, stops the worker with its report.

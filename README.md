@@ -25,7 +25,7 @@ After a signal, the worker goes on sending for up to `--grace` (10s). Then it pr
 |-|-|
 | `unknown: …` | The scoreboard couldn't be read, so the other lines may be out of date |
 | `unconfirmed: POST` | This was sent, but the scoreboard didn't say that it's stored |
-| `unsent: POST` | This was due, and wasn't sent |
+| `unsent: POST` | This was due, and wasn't sent or was turned away |
 | `held: possession N` | This, or a correction to it, is still waiting for the scorers or their feeds, so no post was due |
 
 It exits with 0 if every post that was due is stored, and otherwise with 1. A bad argument or setting
@@ -85,8 +85,9 @@ then and its own copy of the scoreboard. The claims are on `next_post`, in the t
 - No post falls due during the time that an idle worker works out to sleep for, unless there's news.
 
 **Sending.** Nothing is posted until the scoreboard has been read, and then only what was chosen as
-above. A post counts as sent only once the scoreboard says that it's stored, and never twice. Until
-then only that very post can be sent, unless a conflict has the scoreboard read again.
+above. A post counts as sent only once the scoreboard says that it's stored, and never twice. While
+it may have been stored, only that very post can be sent, unless a conflict has the scoreboard read
+again. One that was only ever turned away isn't kept, so the next post is chosen afresh.
 
 **What's left at shutdown.** The list that the report is printed from has the post that's in doubt,
 every unpublished possession that a scorer has begun, and every possession that's due a correction. It

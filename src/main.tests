@@ -202,25 +202,57 @@ test "on shutdown, what's due is sent, and what's held is reported" {
   })
 }
 
+// The scoreboard answers like this from the second possession on. Returns the report's lines.
+fn report_after_outage(response: PeerResponse) -> List<Text> {
+  worker = start_command("final")
+  Peers.log([1, 2], [logs(1, layup), ends(1)])
+  expect_posts(1)
+
+  set_peer("scoreboard", response)
+  Peers.log([1, 2], [ends(2)])
+  wait(1s)
+  Peers.log([1, 2], [retracts(1), ends(3), logs(4, three)])
+  wait(2s)
+  expect stop(worker) == 1
+  worker.stdout().lines().map(line => "{line}")
+}
+
 test "what can't be sent within the grace period is reported" {
   with_services(() => {
-    worker = start_command("final")
-    Peers.log([1, 2], [logs(1, layup), ends(1)])
-    expect_posts(1)
-
-    set_peer("scoreboard", each(:down, :stall, :status(503), :status(429)))
-    Peers.log([1, 2], [ends(2)])
-    wait(1s)
-    Peers.log([1, 2], [retracts(1), ends(3), logs(4, three)])
-    wait(2s)
-    expect stop(worker) == 1
-
-    [unconfirmed, correction, possession, held] =
-      worker.stdout().lines() else panic("{worker.stdout()}")
+    report = report_after_outage(each(:stall, :status(503)))
+    [unconfirmed, correction, possession, held] = report else panic("{report}")
     expect unconfirmed == `unconfirmed: {"number":2,"possession":2,"status":"agreed","plays":[]}`
     expect correction.starts_with(`unsent: {"number":3,"possession":1,`)
     expect possession == `unsent: {"number":4,"possession":3,"status":"agreed","plays":[]}`
     expect held == "held: possession 4"
+  })
+}
+
+test "what was only ever turned away is reported as unsent" {
+  with_services(() => {
+    report = report_after_outage(each(:down, :status(429)))
+    [correction, second, third, held] = report else panic("{report}")
+    expect correction.starts_with(`unsent: {"number":2,"possession":1,`)
+    expect second == `unsent: {"number":3,"possession":2,"status":"agreed","plays":[]}`
+    expect third == `unsent: {"number":4,"possession":3,"status":"agreed","plays":[]}`
+    expect held == "held: possession 4"
+  })
+}
+
+test "a post in doubt stays in doubt when its retries are turned away" {
+  with_services(() => {
+    worker = start_command("final --grace 1s")
+    wait(1s)
+    set_peer("scoreboard", :late(0s))
+    Peers.log([1, 2], [logs(1, layup), ends(1)])
+    expect_posts(1)
+    set_peer("scoreboard", each(:down, :status(429)))
+    Peers.log([1, 2], [retracts(1)])
+    wait(5s)
+    expect stop(worker) == 1
+    expect reported(worker, "unconfirmed: ") == Peers.posts
+    expect as_posts(reported(worker, "unsent: ")).map(post => post.correction?.withdrawn)
+      == [[layup]]
   })
 }
 

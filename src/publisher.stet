@@ -82,16 +82,19 @@ fn Publisher.send(edit self, post: Post) {
   // A post only counts as sent once the scoreboard has said that it's stored.
   claim before Board.apply(_, applied) { Scoreboard.put(post: applied) returned :stored }
 
-  // Until then it stays in doubt, even if it's refused, or else the scoreboard is read again.
+  // Until then it stays in doubt, even if it's refused, or else the scoreboard is read again. An
+  // attempt that's turned away neither raises a doubt nor settles one.
   claim if Scoreboard.put returned :stored {
     @unconfirmed is none and @board.post_count() == post.number
   } else if Scoreboard.put returned :conflict {
     @unconfirmed is none and not @is_board_known
+  } else if Scoreboard.put returned :turned_away(_) {
+    @unconfirmed == old @unconfirmed and identical(@board, old @board)
   } else {
     @unconfirmed == post and identical(@board, old @board)
   }
 
-  @unconfirmed = post
+  earlier = replace(edit @unconfirmed, post)
   match @scoreboard.put(post) {
     :stored => {
       @outage.end()
@@ -105,7 +108,11 @@ fn Publisher.send(edit self, post: Post) {
       @is_board_known = false
       @outage.wait("its posts have changed, and have to be read again")
     }
-    :try_again(e) => @outage.wait("{e}", e.wait())
+    :turned_away(e) => {
+      @unconfirmed = earlier
+      @outage.wait("{e}", e.wait())
+    }
+    :in_doubt(e) => @outage.wait("{e}", e.wait())
     :refused(e) => fail e
   }
 }

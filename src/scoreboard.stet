@@ -25,11 +25,20 @@ pub fn Scoreboard.read(self) -> Board {
 }
 
 // `conflict` means that the post's number is taken by another post, or isn't the next. After
-// `try_again`, the post may or may not have been stored.
-pub type Delivery = stored | conflict | try_again(error.Error) | refused(error.Error)
+// `turned_away` this attempt certainly stored nothing, and after `in_doubt` it may have.
+pub type Delivery =
+  | stored
+  | conflict
+  | turned_away(error.Error)
+  | in_doubt(error.Error)
+  | refused(error.Error)
 
 // The post's number is its address, so sending it again can't store it twice.
 pub fn Scoreboard.put(self, post: Post) -> Delivery {
+  claim if result is :turned_away(_) {
+    every web.Client.send(_, _, _) returned sent { sent.denies_effect() }
+  }
+
   body = json.encode(post)
   call = web.Request { method: "PUT", body: :json(body) }
   sent = @api.send("/games/{@game}/posts/{post.number}", call)
@@ -37,7 +46,8 @@ pub fn Scoreboard.put(self, post: Post) -> Delivery {
 
   match web.verdict(call, sent) {
     :done(_) => :stored
-    :retry(e) | :busy(e) | :outcome_unknown(e) => :try_again(e)
+    :retry(e) | :busy(e) if e.had_no_effect() => :turned_away(e)
+    :retry(e) | :busy(e) | :outcome_unknown(e) => :in_doubt(e)
     :give_up(e, _) => :refused(e)
   }
 }
