@@ -6,9 +6,9 @@ import ./feed { Entry, Event }
 
 const page_size = 3
 
-// `points` is the running score of both teams together.
+// `feeds` has each entry's JSON. `points` is the running score of both teams together.
 pub shared type Services {
-  pub feeds: List<List<Entry>> = [[], [], []],
+  pub feeds: List<List<Text>> = [[], [], []],
   pub posts: List<Text> = [],
   pub points: Int = 0,
   pub corrections: Int = 0,
@@ -21,7 +21,7 @@ pub Services is Peers {
     match (request.peer[..], request.route) {
       ("scoring", ["GET", "games", "final", "feeds", feed]) => {
         entries = @feeds[(feed.to_int() else panic("a feed has a number")) - 1]
-        page("entries", entries.map(entry => json.encode(entry)), after)
+        page("entries", entries, after)
       }
       ("scoreboard", ["GET", "games", "final", "posts"]) => page("posts", @posts, after)
       ("scoreboard", ["PUT", "games", "final", "posts", number]) => {
@@ -44,8 +44,16 @@ fn page(name: Str, items: [Text], after: Int?) -> FakeResponse {
 pub fn Services.log(edit self, feeds: [Int], events: [Event]) {
   for feed in feeds {
     edit entries = @feeds[feed - 1]
-    for event in events { entries.push(Entry { number: entries.size + 1, event }) }
+    for event in events {
+      entries.push(json.encode(Entry { number: entries.size + 1, event }))
+    }
   }
+}
+
+// Adds an entry whose event is this JSON, which needn't make sense.
+pub fn Services.log_raw(edit self, feed: Int, event: Str) {
+  edit entries = @feeds[feed - 1]
+  entries.push(`{"number":` + "{entries.size + 1}" + `,"event":` + event + `}`)
 }
 
 pub fn Services.forget_posts(edit self) { self = Services { feeds: @feeds } }

@@ -102,6 +102,20 @@ test "a feed that stalls, fails or talks nonsense doesn't hold up the other two"
   })
 }
 
+test "a retraction counts though the entry after it can't be read" {
+  with_services(() => {
+    worker = start_command("final")
+    Peers.log([1, 2], [logs(1, layup), ends(1)])
+    expect_posts(1)
+
+    Peers.log([1], [retracts(1)])
+    Peers.log_raw(1, `{"type":"timeout"}`)
+    expect_posts(2)
+    wait(10s)
+    expect Peers.points == 0 and worker.stderr().count("feed 1: ") == 1
+  })
+}
+
 test "a feed is picked up again after an outage" {
   with_services(() => {
     Peers.log([1, 2], [logs(1, layup), ends(1)])
