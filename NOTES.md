@@ -31,8 +31,8 @@
 - An agreed possession stays agreed while its plays don't change, even if no two accounts still match.
 - Corrections go out before new possessions.
 - A feed that fails, skips an entry, sends only old ones or sends one that can't be read is logged and
-  asked again. Its entries are never skipped. A quiet feed is asked twice a second, and any call gets
-  5 seconds.
+  asked again. Its entries are never skipped, but those before a bad one count. A quiet feed is asked
+  twice a second, and any call gets 5 seconds.
 - A service's `Retry-After` is obeyed, except that a shutdown tries the scoreboard again at once.
 - A post whose fate is unknown is sent again unchanged. If the scorers have changed their minds
   meanwhile, a correction follows it. Its fate is known if every attempt was turned away: by a failure

@@ -1,4 +1,5 @@
 // The scoring service, which has a feed for each of a game's scorers.
+import error
 import json { Json }
 import web
 import ./feed { Entry }
@@ -10,9 +11,24 @@ pub fn at(url: Url, game: Str) -> Scoring {
   Scoring { api: web.Client { site: web.site(url), timeout: 5s }, game }
 }
 
-data Page is Json { entries: List<Entry> }
+data Page is Json { entries: List<json.RawJson> }
 
-// Returns the next few entries, or an empty list if there are none yet.
+// Returns the next few entries, or an empty list if there are none yet. It stops short of an entry
+// that can't be read, and fails if that's the next one.
 pub fn Scoring.entries(self, scorer: Scorer, after: Int) -> List<Entry> {
-  @api.get_json<Page>("/games/{@game}/feeds/{scorer + 1}?after={after}").entries
+  page = @api.get_json<Page>("/games/{@game}/feeds/{scorer + 1}?after={after}")
+  var entries = List<Entry>()
+  for raw in page.entries {
+    entry = raw.decode<Entry>() catch e {
+      if entries.is_empty() {
+        fail error.other("the entry after number {after} can't be read: {e}")
+      }
+
+      break
+    }
+
+    entries.push(entry)
+  }
+
+  entries
 }
