@@ -286,6 +286,22 @@ test "a scoreboard that comes back late in the grace period still gets its post"
   })
 }
 
+test "a post that's accepted but not yet stored is reported" {
+  with_services(() => {
+    set_peer_behavior("scoreboard", Behavior {
+      path: "/games/final/posts/1",
+      response: :status(202),
+    })
+
+    Peers.log([1, 2], [ends(1)])
+    worker = start_command("final --grace 1s")
+    wait(2s)
+    expect stop(worker) == 1 and Peers.posts == []
+    expect reported(worker, "unconfirmed: ")
+      == [`{"number":1,"possession":1,"status":"agreed","plays":[]}`]
+  })
+}
+
 test "a post that's refused ends the worker, and is reported" {
   with_services(() => {
     set_peer_behavior("scoreboard", Behavior {
