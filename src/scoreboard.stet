@@ -35,6 +35,10 @@ pub type Delivery =
 
 // The post's number is its address, so sending it again can't store it twice.
 pub fn Scoreboard.put(self, post: Post) -> Delivery {
+  claim if result is :stored {
+    any web.Client.send(_, _, _) returned sent { sent.status() is some(200 | 201) }
+  }
+
   claim if result is :turned_away(_) {
     every web.Client.send(_, _, _) returned sent { sent.denies_effect() }
   }
