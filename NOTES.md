@@ -39,7 +39,8 @@
   to connect, a 425, a 429, or a 503 or 507 with `Retry-After`.
 - Nothing is posted until the scoreboard has been read. After a 409 it's read again, and that's the only
   way that a running worker learns of posts that it didn't make, or that were lost.
-- Any other refusal of a post, such as a 400 or a 403, stops the worker with its report.
+- Any other refusal of a post, such as a 400 or a 403, stops the worker with its report. A redirect, or
+  a 2xx other than 200 and 201, leaves the post's fate unknown.
 - After the scoreboard is read, a feed has no say about the possessions already there until it has been
   read to its end. Meanwhile a play stays up if such feeds could give it a majority. But once `--hold`
   has passed since that reading, a play that a scorer with a say has dropped is withdrawn unless two

@@ -85,7 +85,7 @@ then and its own copy of the scoreboard. The claims are on `next_post`, in the t
 - No post falls due during the time that an idle worker works out to sleep for, unless there's news.
 
 **Sending.** Nothing is posted until the scoreboard has been read, and then only what was chosen as
-above. A post counts as sent only once the scoreboard says that it's stored, and never twice. While
+above. A post counts as sent only once the scoreboard answers 200 or 201, and never twice. While
 it may have been stored, only that very post can be sent, unless a conflict has the scoreboard read
 again. One that was only ever turned away isn't kept, so the next post is chosen afresh.
 
@@ -95,7 +95,7 @@ also has each one where a play that was dropped has lost its majority, even in a
 
 ## What's only tested
 The proofs stop at the network, the clock and the printing. They don't show that the worker keeps running.
-- Everything that crosses the network: the URLs, the JSON, which replies mean that a post is stored,
+- Everything that crosses the network: the URLs, the JSON, which replies lead to a retry,
   stalled feeds, retries and two workers at once. So "no basket counts twice" is tested from end to end,
   and relies on the scoreboard keeping to the rules above.
 - That the loops do their part: reading every entry, passing on the right time, waking on news, and

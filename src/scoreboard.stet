@@ -49,7 +49,8 @@ pub fn Scoreboard.put(self, post: Post) -> Delivery {
   if sent.status() == 409 { return :conflict }
 
   match web.verdict(call, sent) {
-    :done(_) => :stored
+    :done(response) if response.status is 200 | 201 => :stored
+    :done(response) => :in_doubt(error.other("a {response.status} doesn't say that it's stored"))
     :retry(e) | :busy(e) if e.had_no_effect() => :turned_away(e)
     :retry(e) | :busy(e) | :outcome_unknown(e) => :in_doubt(e)
     :give_up(e, _) => :refused(e)
