@@ -17,6 +17,8 @@ pub type Publisher {
 }
 
 pub fn Publisher.new(take scoreboard: Scoreboard) -> Publisher {
+  claim not result.is_board_known and result.unconfirmed is none
+
   Publisher { scoreboard, board: Board.new(), outage: Outage.new("scoreboard") }
 }
 
@@ -36,6 +38,16 @@ pub fn Publisher.finish(edit self) {
 // Returns all that the scoreboard isn't known to have.
 pub fn Publisher.leftovers(self) -> Leftovers {
   claim result.unconfirmed == @unconfirmed and result.is_board_known == @is_board_known
+
+  // The backlog is the reconciler's, for the scoreboard as it is once the post in doubt is stored.
+  claim any Game.backlog(asked, _) returned found {
+    result.backlog == found
+      and if @unconfirmed is some(post) {
+        asked.post_count() == post.number
+      } else {
+        identical(asked, @board)
+      }
+  }
 
   var board = @board
   if @unconfirmed is some(post) {
@@ -72,6 +84,12 @@ fn Publisher.step(edit self, now: MonotonicTime) -> Bool {
 }
 
 fn Publisher.read_board(edit self) {
+  // The scoreboard is only known once it has been read, and the reconciler is told what it had.
+  claim if @is_board_known and not old @is_board_known {
+    any Scoreboard.read(_) returned found { identical(found, @board) }
+      and any Game.take_over(told, _) returned _ { identical(told, @board) }
+  }
+
   @board = @scoreboard.read() catch e { return @outage.wait("{e}", e.wait()) }
   @is_board_known = true
   Game.take_over(@board, Clock.monotonic())
