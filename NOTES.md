@@ -11,7 +11,28 @@
   score would stay wrong.
 - **Is a held correction a failure?** If the worker stops just after reading the scoreboard, a
   retraction that it has read may still be waiting for a feed to be read to its end. It's reported as
-  `held`, and the exit code is 0, though the scoreboard may be wrong until the next run.
+  `held`, and the exit code is 0, though the scoreboard may be wrong until the next run. Nor do these
+  change the exit code, and they aren't reported: feeds that were never read, as with a mistyped game,
+  and entries logged since the last poll. The alternative is a last read of the feeds, and 1 if it fails.
+- **After a restart, which way should a dead feed be guessed?** Either way can be wrong until it's back.
+  If one scorer dropped a basket, one backs it and the third can't be read, it's withdrawn once `--hold`
+  is up, though the third may back it. That also happens briefly if the feeds return one by one from a
+  longer outage. But a retraction in a feed that then fails before its end isn't acted on. The
+  alternatives are to withdraw nothing until all three are read, or to act on whatever has been read.
+- **Should a post in doubt go out after its play is retracted?** After a timeout or a plain 5xx it's
+  sent again unchanged, so a retracted basket can show until the correction that follows. The
+  alternative is to send what's right by then, and read the scoreboard again if that gets a 409.
+- **Should a late start wait for the feeds?** A possession that isn't on the scoreboard goes out on the
+  pages read so far, so a basket that's retracted on a later page is posted and then corrected.
+- **Is a play's position part of what scorers agree on?** It is now. If one logs a steal before a basket
+  and another logs just the basket, they don't agree on it. And if a third logs it at both positions, it
+  counts twice, in an unresolved possession. The alternative is to match plays by their order.
+- **Does one retraction undo a play that was logged twice?** It doesn't, so taking back a double tap
+  keeps the play. But a scorer who means to take back the play has to retract both entries.
+- **What if nobody ends the last possession?** It has no deadline, so its plays are held even if all
+  three back them. The alternative is to count the hold from its last entry.
+- **Should an idle worker check the scoreboard?** It doesn't, so posts that the scoreboard loses after
+  the game's last one stay lost until a restart, and the worker exits with 0.
 
 ## Rules that must always hold
 1. A play is published only when two different scorers back it, however often one repeats it.
@@ -33,7 +54,7 @@
 - A feed that fails, skips an entry, sends only old ones or sends one that can't be read is logged and
   asked again. Its entries are never skipped, but those before a bad one count. A quiet feed is asked
   twice a second, and any call gets 5 seconds.
-- A service's `Retry-After` is obeyed, except that a shutdown tries the scoreboard again at once.
+- A service's `Retry-After` is obeyed, except on a 409, and a shutdown tries the scoreboard again at once.
 - A post whose fate is unknown is sent again unchanged. If the scorers have changed their minds
   meanwhile, a correction follows it. Its fate is known if every attempt was turned away: by a failure
   to connect, a 425, a 429, or a 503 or 507 with `Retry-After`.

@@ -85,9 +85,9 @@ then and its own copy of the scoreboard. The claims are on `next_post`, in the t
 - No post falls due during the time that an idle worker works out to sleep for, unless there's news.
 
 **Sending.** Nothing is posted until the scoreboard has been read, and then only what was chosen as
-above. A post counts as sent only once the scoreboard answers 200 or 201, and never twice. While
-it may have been stored, only that very post can be sent, unless a conflict has the scoreboard read
-again. One that was only ever turned away isn't kept, so the next post is chosen afresh.
+above. A post counts as sent only once the scoreboard answers 200 or 201, and never twice. While a
+post is in doubt, only that very post can be sent, unless a conflict has the scoreboard read again. One
+that was only ever turned away isn't kept, so the next post is chosen afresh.
 
 **What's left at shutdown.** The list that the report is printed from has the post that's in doubt,
 every unpublished possession that a scorer has begun, and every possession that's due a correction. It
@@ -95,11 +95,11 @@ also has each one where a play that was dropped has lost its majority, even in a
 
 ## What's only tested
 The proofs stop at the network, the clock and the printing. They don't show that the worker keeps running.
-- Everything that crosses the network: the URLs, the JSON, which replies lead to a retry,
-  stalled feeds, retries and two workers at once. So "no basket counts twice" is tested from end to end,
-  and relies on the scoreboard keeping to the rules above.
+- Everything that crosses the network: the URLs, the JSON, which replies lead to a retry or count as
+  turned away, stalled feeds and two workers at once. So "no basket counts twice" is tested from end to
+  end, and relies on the scoreboard keeping to the rules above.
 - That the loops do their part: reading every entry, passing on the right time, waking on news, and
-  noticing that the scoreboard has been read or that a feed has reached its end.
+  noticing that a feed has reached its end.
 - Signals, the grace period, the report's text and the exit code.
 
 The tests run the real program against fakes of both services (src/fakes.tests), with simulated faults.
