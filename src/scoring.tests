@@ -9,6 +9,9 @@ const unreadable_events = [
   `{"type":"play","possession":1,"play":{"position":1,"team":"home","player":"7","action":"dunk"}}`,
 ]
 
+// Each kind of fault is tried at each place, so a long page would be slow.
+type FewEvents = List<Event> where it.size <= 6
+
 // Reads a page of these entries from a fake service.
 fn read_page(entries: [Text]) -> List<Entry> {
   body = json.object().raw_list("entries", entries).finish()
@@ -17,7 +20,7 @@ fn read_page(entries: [Text]) -> List<Entry> {
   }
 }
 
-test "a page gives just the entries before its first unreadable one" (events: List<Event>) {
+test "a page gives just the entries before its first unreadable one" (events: FewEvents) {
   var entries = List<Entry>()
   for index, event in events { entries.push(Entry { number: index + 1, event }) }
   var page = entries.map(entry => json.encode(entry))
