@@ -1,14 +1,6 @@
 # Notes
 
 ## Open questions
-- **Order or speed?** The spec wants possessions in order, and also that a stalled feed never blocks
-  what the other two agree on. If those two dispute one possession and agree on the next, both can't
-  hold. Order wins: the next waits, but only until the disputed one's deadline.
-- **Does an unresolved possession have plays?** The spec doesn't say. It goes out with the plays that
-  two scorers do back, so a dispute about an assist doesn't cost a team its basket.
-- **What if scorers agree late?** The spec only asks for a correction after a retraction. One is also
-  issued when a play gains a majority, or an unresolved possession becomes agreed. Otherwise the
-  score would stay wrong.
 - **Is a held correction a failure?** If the worker stops just after reading the scoreboard, a
   retraction that it has read may still be waiting for a feed to be read to its end. It's reported as
   `held`, and the exit code is 0, though the scoreboard may be wrong until the next run. Nor do these
@@ -19,20 +11,8 @@
   is up, though the third may back it. That also happens briefly if the feeds return one by one from a
   longer outage. But a retraction in a feed that then fails before its end isn't acted on. The
   alternatives are to withdraw nothing until all three are read, or to act on whatever has been read.
-- **Should a post in doubt go out after its play is retracted?** After a timeout or a plain 5xx it's
-  sent again unchanged, so a retracted basket can show until the correction that follows. The
-  alternative is to send what's right by then, and read the scoreboard again if that gets a 409.
-- **Should a late start wait for the feeds?** A possession that isn't on the scoreboard goes out on the
-  pages read so far, so a basket that's retracted on a later page is posted and then corrected.
-- **Is a play's position part of what scorers agree on?** It is now. If one logs a steal before a basket
-  and another logs just the basket, they don't agree on it. And if a third logs it at both positions, it
-  counts twice, in an unresolved possession. The alternative is to match plays by their order.
-- **Does one retraction undo a play that was logged twice?** It doesn't, so taking back a double tap
-  keeps the play. But a scorer who means to take back the play has to retract both entries.
 - **What if nobody ends the last possession?** It has no deadline, so its plays are held even if all
   three back them. The alternative is to count the hold from its last entry.
-- **Should an idle worker check the scoreboard?** It doesn't, so posts that the scoreboard loses after
-  the game's last one stay lost until a restart, and the worker exits with 0.
 
 ## Rules that must always hold
 1. A play is published only when two different scorers back it, however often one repeats it.
@@ -46,8 +26,18 @@
 
 ## Other rules
 - A game has no end marker, since a retraction can come at any time. The worker runs until it's stopped.
-- Each copy of a repeated play stands until it's retracted. Retracting a later play at a position brings
-  back the earlier one. Retracting a retraction, or an entry that's still to come, does nothing.
+- Order comes before speed. If two scorers dispute one possession and agree on the next, the next
+  waits, but only until the disputed one's deadline.
+- An unresolved possession has the plays that two scorers do back, so a dispute about an assist doesn't
+  cost a team its basket. Late agreement corrects it, with no need for a retraction.
+- Plays are matched by position, and not by order. If one scorer logs a steal before a basket and
+  another logs just the basket, they don't agree on it. If a third logs it at both positions, it counts
+  twice, in an unresolved possession.
+- Each copy of a repeated play stands until it's retracted, so taking back a double tap keeps the play.
+  Retracting a later play at a position brings back the earlier one. Retracting a retraction, or an
+  entry that's still to come, does nothing.
+- A late start doesn't wait for the feeds. A possession that isn't on the scoreboard goes out on the
+  pages read so far, so a basket that's retracted on a later page is posted and then corrected.
 - A stalled feed goes on backing what it had logged.
 - An agreed possession stays agreed while its plays don't change, even if no two accounts still match.
 - Corrections go out before new possessions.
@@ -56,10 +46,11 @@
   twice a second, and any call gets 5 seconds.
 - A service's `Retry-After` is obeyed, except on a 409, and a shutdown tries the scoreboard again at once.
 - A post whose fate is unknown is sent again unchanged. If the scorers have changed their minds
-  meanwhile, a correction follows it. Its fate is known if every attempt was turned away: by a failure
-  to connect, a 425, a 429, or a 503 or 507 with `Retry-After`.
+  meanwhile, a retracted basket can show until the correction that follows. Its fate is known if every
+  attempt was turned away: by a failure to connect, a 425, a 429, or a 503 or 507 with `Retry-After`.
 - Nothing is posted until the scoreboard has been read. After a 409 it's read again, and that's the only
-  way that a running worker learns of posts that it didn't make, or that were lost.
+  way that a running worker learns of posts that it didn't make, or that were lost. So an idle worker
+  can exit with 0 though the scoreboard has lost posts.
 - Any other refusal of a post, such as a 400 or a 403, stops the worker with its report. A redirect, or
   a 2xx other than 200 and 201, leaves the post's fate unknown.
 - After the scoreboard is read, a feed has no say about the possessions already there until it has been

@@ -31,6 +31,10 @@ After a signal, the worker goes on sending for up to `--grace` (10s). Then it pr
 It exits with 0 if every post that was due is stored, and otherwise with 1. A bad argument or setting
 gives 2, and 3 means that standard output failed, so the report went to standard error.
 
+## Limits
+- An idle worker doesn't notice that the scoreboard has lost posts, or has another worker's. It finds
+  out when it next posts, or when it's restarted.
+
 ## The scoring service
 `GET /games/GAME/feeds/F?after=N`, where F is 1, 2 or 3, returns a page of the entries that follow
 entry N. It's empty only if there are none yet. Each feed numbers its entries from 1, and never changes
