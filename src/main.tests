@@ -5,7 +5,7 @@ import server/scenarios {
   Behavior, HostProcess, PeerResponse, Peers, becomes_true, checkpoint, peer_address, run_command,
   set_peer, set_peer_behavior, set_peer_deadline, start_command, wait,
 }
-import ./board { Post }
+import ./board { Correction, Post }
 import ./fakes { Services }
 import ./feed { Entry }
 import ./model { Heard, Model }
@@ -199,6 +199,43 @@ test "a worker with nothing left stops at once" {
     expect_posts(1)
     worker.signal(each(:term, :int, :hup))
     expect worker.wait_for_exit(1s) == 0 and worker.stdout() == ""
+  })
+}
+
+test "a possession that's logged just before the signal is posted" {
+  with_services(() => {
+    worker = start_command("final")
+    Peers.log([1, 2, 3], [logs(1, layup), ends(1)])
+    expect_posts(1)
+    wait(200ms)
+
+    Peers.log([1, 2, 3], [logs(2, layup), ends(2)])
+    worker.signal(:term)
+    expect worker.wait_for_exit(1s) == 0 and worker.stdout() == ""
+    expect as_posts(Peers.posts[1..])
+      == [Post { number: 2, possession: 2, status: :agreed, plays: [layup] }]
+  })
+}
+
+// The correction that follows when the first post's layup loses its majority.
+const withdrawal = Post {
+  number: 2,
+  possession: 1,
+  status: :unresolved,
+  plays: [],
+  correction: Correction { number: 1, amends: 1, withdrawn: [layup], added: [] },
+}
+
+test "a retraction that's logged just before the signal is posted" {
+  with_services(() => {
+    worker = start_command("final")
+    Peers.log([1, 2], [logs(1, layup), ends(1)])
+    expect_posts(1)
+    wait(200ms)
+
+    Peers.log([1], [retracts(1)])
+    expect stop(worker) == 0 and worker.stdout() == ""
+    expect as_posts(Peers.posts[1..]) == [withdrawal]
   })
 }
 
