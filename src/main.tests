@@ -689,6 +689,9 @@ test "what's stored and what's reported are together all that was due" (seed: u6
       wait(step_time / 2)
     }
 
+    // These come after the worker's last ordinary poll.
+    for _ in 0..rng.below(6) { log_move(edit rng, edit model) }
+
     if rng.below(2) == 0 { draw_scoreboard(edit rng) }
     expect_whole_report(worker, model, has_caught_up)
   })
