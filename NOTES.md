@@ -4,8 +4,7 @@
 - **Is a held correction a failure?** If the worker stops just after reading the scoreboard, a
   retraction that it has read may still be waiting for a feed to be read to its end. It's reported as
   `held`, and the exit code is 0, though the scoreboard may be wrong until the next run. Nor do these
-  change the exit code, and they aren't reported: feeds that were never read, as with a mistyped game,
-  and entries logged since the last poll. The alternative is a last read of the feeds, and 1 if it fails.
+  change the exit code, and they aren't reported: feeds that were never read, as with a mistyped game.
 - **After a restart, which way should a dead feed be guessed?** Either way can be wrong until it's back.
   If one scorer dropped a basket, one backs it and the third can't be read, it's withdrawn once `--hold`
   is up, though the third may back it. That also happens briefly if the feeds return one by one from a
@@ -18,7 +17,7 @@
 1. A play is published only when two different scorers back it, however often one repeats it.
 2. Possessions go out in order, each once: when two scorers agree on it, or else at its deadline,
    marked unresolved.
-3. A stalled feed never blocks plays that the other two agree on.
+3. A stalled feed never delays plays that the other two agree on, even during a shutdown.
 4. A published play that loses its majority is withdrawn by a correction.
 5. Corrections are numbered without gaps, and name what they amend.
 6. No basket counts twice, whether a post is retried or the worker is restarted.
@@ -44,7 +43,8 @@
 - A feed that fails, skips an entry, sends only old ones or sends one that can't be read is logged and
   asked again. Its entries are never skipped, but those before a bad one count. A quiet feed is asked
   twice a second, and any call gets 5 seconds.
-- A service's `Retry-After` is obeyed, except on a 409, and a shutdown tries the scoreboard again at once.
+- A service's `Retry-After` is obeyed, except on a 409, but a shutdown begins by trying the scoreboard
+  and each feed at once, whatever wait or call was under way.
 - A post whose fate is unknown is sent again unchanged. If the scorers have changed their minds
   meanwhile, a retracted basket can show until the correction that follows. Its fate is known if every
   attempt was turned away: by a failure to connect, a 425, a 429, or a 503 or 507 with `Retry-After`.
@@ -60,4 +60,7 @@
 - At shutdown, a published possession is reported as held if the entries that were read would correct
   it, but some feed has no say yet. A play that's merely in a feed that couldn't be read isn't reported.
 - A deadline counts from when this run read the entry, so a restart begins it again.
-- A shutdown doesn't bring a deadline forward, and a second signal doesn't cut the grace period short.
+- A shutdown retries a feed that fails, and doesn't poll one that it has read to its end. But if it reads
+  the scoreboard after that and finds posts there, it reads the feed again, to give it its say.
+- A shutdown doesn't bring a deadline forward, or wait for one. One that passes meanwhile is kept.
+- A second signal doesn't cut the grace period short, but a refused post does.

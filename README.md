@@ -19,7 +19,8 @@ It keeps nothing on disk: after a restart, it carries on from what the scoreboar
   unresolved possession becomes agreed.
 
 ## Stopping
-After a signal, the worker goes on sending for up to `--grace` (10s). Then it prints what's left:
+After a signal, the worker reads each feed to its end once more, and sends whatever is due. It stops as
+soon as that's done, or else when `--grace` (10s) is up. Then it prints what's left:
 
 | Line | Meaning |
 |-|-|

@@ -13,13 +13,15 @@ pub shared port Game = Reconciler {
   heard,
   record,
   take_over,
+  begin_shutdown,
   reach_end,
+  feeds_to_read,
   time_to_deadline,
   next_post,
   backlog,
 }
 
-// Woken whenever an entry is recorded or a feed catches up.
+// Woken whenever an entry is recorded, or a feed catches up or falls behind.
 pub const news = tasks.Notify.new()
 
 // Runs until it's canceled.
@@ -28,6 +30,25 @@ pub fn follow_all(scoring: Scoring) {
 }
 
 fn follow(scoring: Scoring, scorer: Scorer) {
+  while not tasks.is_canceled() {
+    read_to_end(scoring, scorer)
+    _ = tasks.sleep(poll_interval)
+  }
+}
+
+// Reads each feed that a shutdown needs, and polls none. Runs until it's canceled.
+pub fn read_once_more(scoring: Scoring) {
+  tasks.each_index(scorer_count, scorer => read_when_wanted(scoring, scorer))
+}
+
+fn read_when_wanted(scoring: Scoring, scorer: Scorer) {
+  while not tasks.is_canceled() {
+    if Game.feeds_to_read().has(scorer) { read_to_end(scoring, scorer) } else { _ = news.wait() }
+  }
+}
+
+// Keeps trying until it gets there or is canceled.
+fn read_to_end(scoring: Scoring, scorer: Scorer) {
   // A feed has only reached its end when its own latest page was empty.
   claim before Game.reach_end(ended, _) {
     ended == scorer and last Scoring.entries(_, scorer, _) returned page and page.is_empty()
@@ -49,7 +70,7 @@ fn follow(scoring: Scoring, scorer: Scorer) {
     if is_empty {
       outage.end()
       if Game.reach_end(scorer, asked_at) { news.wake_all() }
-      _ = tasks.sleep(poll_interval)
+      return
     } else if Game.heard(scorer) == heard {
       outage.wait("it only sent entries that were read before")
     } else {

@@ -15,7 +15,7 @@ import ./scoring { Scoring }
 
 // The claims on these functions cover all that's heard from the feeds and every post that's sent.
 claim never uses follower.Game.record except [follower.read_page]
-claim never uses follower.Game.reach_end except [follower.follow]
+claim never uses follower.Game.reach_end except [follower.read_to_end]
 claim never uses Scoreboard.put except [Publisher.step]
 claim never uses network except [Scoring.entries, Scoreboard.read, Scoreboard.put]
 
@@ -25,7 +25,7 @@ const time_to_report = 1m
 data Options {
   game: GameId,
   hold: Wait = 30s,   // how long a possession that's over may wait for agreement
-  grace: Wait = 10s,  // how long to go on sending after a signal to stop
+  grace: Wait = 10s,  // how long to go on reading and sending after a signal to stop
 }
 
 Options is cli.Cli { game as "GAME" }
@@ -58,7 +58,10 @@ fn work(feeds: Scoring, take destination: Scoreboard, grace: Duration, signals: 
   var publisher = Publisher.new(destination)
   {
     tasks.cancel_when(() => publisher.run(), () => follow_until_signal(feeds, signals))
-    tasks.limit_waits(grace, () => publisher.finish())
+    Game.begin_shutdown(Clock.monotonic())
+    tasks.limit_waits(grace, () => {
+      tasks.cancel_when(() => publisher.finish(), () => follower.read_once_more(feeds))
+    })
   } catch e {
     Log.line("courtside: the scoreboard refused a post: {e}")
   }

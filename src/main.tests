@@ -193,7 +193,6 @@ fn stop(worker: HostProcess) -> Int? {
 
 test "a worker with nothing left stops at once" {
   with_services(() => {
-    set_peer_behavior("scoring", Behavior { path: "/games/final/feeds/3", response: :stall })
     Peers.log([1, 2], [ends(1)])
     worker = start_command("final")
     expect_posts(1)
@@ -236,6 +235,71 @@ test "a retraction that's logged just before the signal is posted" {
     Peers.log([1], [retracts(1)])
     expect stop(worker) == 0 and worker.stdout() == ""
     expect as_posts(Peers.posts[1..]) == [withdrawal]
+  })
+}
+
+test "a shutdown asks each feed at once, and reads all of its pages" {
+  with_services(() => {
+    set_peer_behavior(
+      "scoring",
+      each(
+        Behavior { response: :stall },
+        Behavior { response: :status(429), headers: [("Retry-After", "60")] },
+      ),
+    )
+    worker = start_command("final")
+    wait(1s)
+    set_peer("scoring", :ok)
+    for possession in 1..=5 {
+      Peers.log([1, 2], [logs(possession, layup), ends(possession)])
+    }
+
+    worker.signal(:term)
+    expect worker.wait_for_exit(400ms) == 0 and worker.stdout() == "" and Peers.points == 10
+  })
+}
+
+test "a shutdown retries a feed that fails, and reads the others just once" {
+  with_services(() => {
+    worker = start_command("final")
+    wait(1.2s)
+    set_peer_behavior("scoring", Behavior { path: "/games/final/feeds/2", response: :status(500) })
+    Peers.log([1, 2], [logs(1, layup), ends(1)])
+    since = checkpoint()
+    worker.signal(:term)
+    wait(2s)
+    set_peer("scoring", :ok)
+    expect worker.wait_for_exit(4s) == 0 and worker.stdout() == "" and Peers.points == 2
+    expect since.outgoing_calls("GET /games/final/feeds/3").size == 1
+  })
+}
+
+test "a stalled feed doesn't delay a play during a shutdown" {
+  with_services(() => {
+    set_peer_behavior("scoring", Behavior { path: "/games/final/feeds/3", response: :stall })
+    worker = start_command("final --grace 2s")
+    wait(1.2s)
+    Peers.log([1, 2], [logs(1, layup), ends(1)])
+    worker.signal(:term)
+    wait(1s)
+    expect as_posts(Peers.posts)
+      == [Post { number: 1, possession: 1, status: :agreed, plays: [layup] }]
+    expect worker.wait_for_exit(900ms) is none
+    expect worker.wait_for_exit(200ms) == 0 and worker.stdout() == ""
+  })
+}
+
+test "a deadline that passes while a shutdown waits for a feed is kept, and not brought forward" {
+  with_services(() => {
+    set_peer_behavior("scoring", Behavior { path: "/games/final/feeds/3", response: :stall })
+    Peers.log([1], [ends(1)])
+    worker = start_command("final --hold 3s")
+    wait(1s)
+    worker.signal(:term)
+    wait(1.9s)
+    expect Peers.posts == []
+
+    expect_posts(1, within: 300ms)
   })
 }
 
@@ -354,6 +418,20 @@ test "a post that's refused ends the worker, and is reported" {
   })
 }
 
+test "a post that's refused during a shutdown ends it at once" {
+  with_services(() => {
+    set_peer_behavior("scoring", Behavior { path: "/games/final/feeds/3", response: :stall })
+    worker = start_command("final")
+    wait(1.2s)
+    set_peer("scoreboard", :status(403))
+    Peers.log([1, 2], [ends(1)])
+    worker.signal(:term)
+    expect worker.wait_for_exit(400ms) == 1
+    expect worker.stdout()
+      == `unconfirmed: {"number":1,"possession":1,"status":"agreed","plays":[]}` + "\n"
+  })
+}
+
 test "a report that can't be printed goes to standard error" {
   with_services(() => {
     Peers.log([1], [logs(1, layup)])
@@ -384,15 +462,18 @@ test "a scoreboard that was never read is reported" {
   })
 }
 
-test "a retraction is reported even if the scoreboard is only read during the shutdown" {
+test "a retraction is posted even if the scoreboard is only read during the shutdown" {
   with_services(() => {
     publish_layup()
     Peers.log([1], [retracts(1)])
     set_peer("scoreboard", :down)
     worker = start_command("final")
     wait(2s)
-    set_peer("scoreboard", :ok)
-    expect stop(worker) == 0 and worker.stdout() == "held: possession 1\n"
+
+    // When it's slow, the feeds reach their ends first, and have to be asked again.
+    set_peer("scoreboard", each(:ok, :slow(1s)))
+    expect stop(worker) == 0 and worker.stdout() == ""
+    expect as_posts(Peers.posts[1..]) == [withdrawal]
   })
 }
 

@@ -30,9 +30,14 @@ pub fn Publisher.run(edit self) {
   }
 }
 
-// Runs until nothing is due or it's canceled, and fails if the scoreboard refuses a post.
+// Like `run`, but it also ends once the feeds have been read and nothing is due.
 pub fn Publisher.finish(edit self) {
-  while not tasks.is_canceled() and @step(Clock.monotonic()) {}
+  while not tasks.is_canceled() {
+    now = Clock.monotonic()
+    if @step(now) { continue }
+    if Game.feeds_to_read().is_empty() { return }
+    _ = news.wait(Game.time_to_deadline(@board, now))
+  }
 }
 
 // Returns all that the scoreboard isn't known to have.
@@ -93,6 +98,7 @@ fn Publisher.read_board(edit self) {
   @board = @scoreboard.read() catch e { return @outage.wait("{e}", e.wait()) }
   @is_board_known = true
   Game.take_over(@board, Clock.monotonic())
+  news.wake_all()
   Log.line("scoreboard: read, and the next post is number {@board.post_count() + 1}")
 }
 

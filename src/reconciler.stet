@@ -14,14 +14,22 @@ pub type Scorer = Int where 0 <= it < scorer_count
 const scorers: [Scorer; scorer_count] = [0, 1, 2]
 
 // `hold` is how long a possession that's over may wait for agreement.
-pub type Reconciler { feeds: [Feed; scorer_count], hold: Duration, takeover: Takeover? = none }
+pub type Reconciler {
+  feeds: [Feed; scorer_count],
+  hold: Duration,
+  takeover: Takeover? = none,
+  shutdown: Shutdown? = none,
+}
 
 // The scoreboard was read at `at`, and had this many possessions. They rest on entries that this
 // run may not have read, so a feed is behind until it has been read to its end since then.
 data Takeover { possessions: Size, at: MonotonicTime, is_behind: [Bool; scorer_count] }
 
+// A signal came by `at`. A feed is unread until it has been read to its end since then.
+data Shutdown { at: MonotonicTime, is_unread: [Bool; scorer_count] }
+
 pub fn Reconciler.new(hold: Duration) -> Reconciler {
-  claim result.hold == hold and result.takeover is none
+  claim result.hold == hold and result.takeover is none and result.shutdown is none
   claim every feed in result.feeds { feed.is_blank() }
 
   Reconciler { feeds: [Feed.new(), Feed.new(), Feed.new()], hold }
@@ -69,7 +77,17 @@ pub fn Reconciler.take_over(edit self, board: Board, now: MonotonicTime) {
   }
 }
 
-// Notes that a feed had nothing more when it was asked. Returns true if it was behind until now.
+// Call this after a signal to stop, since any feed may have entries that no poll has fetched.
+pub fn Reconciler.begin_shutdown(edit self, now: MonotonicTime) {
+  claim every scorer: Scorer { @is_unread(scorer) }
+  claim @shutdown?.at == now
+  claim identical(self, Reconciler { ..old self, shutdown: @shutdown })
+
+  @shutdown = Shutdown { at: now, is_unread: [true; scorer_count] }
+}
+
+// Notes that a feed had nothing more when it was asked. Returns true if it was behind or unread
+// until now.
 pub fn Reconciler.reach_end(edit self, scorer: Scorer, asked_at: MonotonicTime) -> Bool {
   // This feed gets its say back if it was asked since the scoreboard was read, and no other does.
   claim every other: Scorer {
@@ -80,12 +98,42 @@ pub fn Reconciler.reach_end(edit self, scorer: Scorer, asked_at: MonotonicTime) 
     }
   }
 
-  claim result or identical(self, old self)
-  claim @takeover?.at == old @takeover?.at
-  claim identical(self, Reconciler { ..old self, takeover: @takeover })
+  // It counts as read if it was asked since the signal, and no other does.
+  claim every other: Scorer {
+    @is_unread(other)
+      == ((old self).is_unread(other)
+        and not (other == scorer and old @shutdown is some(shutdown) and asked_at >= shutdown.at))
+  }
 
-  edit takeover = @takeover else return false
-  asked_at >= takeover.at and replace(edit takeover.is_behind[scorer], false)
+  claim result or identical(self, old self)
+  claim @takeover?.at == old @takeover?.at and @shutdown?.at == old @shutdown?.at
+  claim identical(self, Reconciler { ..old self, takeover: @takeover, shutdown: @shutdown })
+
+  var has_changed = false
+  if edit @takeover is some(takeover) and asked_at >= takeover.at {
+    if replace(edit takeover.is_behind[scorer], false) { has_changed = true }
+  }
+
+  if edit @shutdown is some(shutdown) and asked_at >= shutdown.at {
+    if replace(edit shutdown.is_unread[scorer], false) { has_changed = true }
+  }
+
+  has_changed
+}
+
+fn Reconciler.is_unread(self, scorer: Scorer) -> Bool {
+  @shutdown is some(shutdown) and shutdown.is_unread[scorer]
+}
+
+// Returns the feeds that a shutdown still has to read. One that it has read is wanted again if the
+// scoreboard is read after it, or its retractions would have no say.
+pub fn Reconciler.feeds_to_read(self) -> List<Scorer> {
+  claim every scorer: Scorer {
+    result.has(scorer)
+      == (@is_unread(scorer) or not every possession: Possession { @has_say(scorer, possession) })
+  }
+
+  scorers.filter(scorer => @is_unread(scorer) or @is_behind(scorer, 1))
 }
 
 fn Reconciler.is_behind(self, scorer: Scorer, possession: Possession) -> Bool {

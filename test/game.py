@@ -76,7 +76,7 @@ def wait_for_posts(worker, count):
 def start_worker():
     url = f"http://127.0.0.1:{server.server_port}"
     settings = {**os.environ, "SCORING_URL": url, "SCOREBOARD_URL": url}
-    command = [os.environ["PROGRAM"], "final", "--hold", "10m"]
+    command = [os.environ["PROGRAM"], "final", "--hold", "10m", "--grace", "3s"]
     return subprocess.Popen(command, env=settings, stdout=subprocess.PIPE, text=True)
 
 
