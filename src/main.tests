@@ -26,6 +26,10 @@ fn expect_posts(count: Int, within: Duration = 2s) {
   expect becomes_true(within, () => Peers.posts.size == count)
 }
 
+// An entry that the worker can't read, since there's no such action.
+const timeout = `{"type":"play","possession":1,`
+  + `"play":{"position":2,"team":"home","player":"23","action":"timeout"}}`
+
 // ## Following and posting
 
 test "an agreed play is posted, and corrected after a retraction" {
@@ -459,6 +463,28 @@ test "a scoreboard that was never read is reported" {
     wait(1s)
     expect stop(worker) == 1
     expect worker.stdout().starts_with("unknown: ") and worker.stdout().count("unsent: ") == 1
+  })
+}
+
+test "feeds that were never read are reported" {
+  with_services(() => {
+    set_peer("scoring", :status(404))
+    worker = start_command("final --grace 1s")
+    wait(1s)
+    expect stop(worker) == 1
+    expect worker.stdout() == "unread: feed 1\nunread: feed 2\nunread: feed 3\n"
+  })
+}
+
+test "a correction that's waiting for a feed is reported as uncorrected" {
+  with_services(() => {
+    publish_layup()
+    Peers.log([1], [retracts(1)])
+    Peers.log_raw(1, timeout)
+    worker = start_command("final --hold 1h --grace 1s")
+    wait(1s)
+    expect stop(worker) == 1 and Peers.posts.size == 1
+    expect worker.stdout() == "unread: feed 1\nuncorrected: possession 1\n"
   })
 }
 
