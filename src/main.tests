@@ -7,7 +7,7 @@ import server/scenarios {
 }
 import ./board { Correction, Post }
 import ./fakes { Services }
-import ./feed { Entry }
+import ./feed { Entry, Event }
 import ./model { Heard, Model }
 import ./samples { assist, draw_move, ends, layup, logs, retracts, three }
 
@@ -726,6 +726,10 @@ fn draw_scoreboard(edit rng: Rng) {
 
 fn log_move(edit rng: Rng, edit model: Model) {
   (speakers, events) = draw_move(edit rng)
+  log_events(edit model, speakers, events)
+}
+
+fn log_events(edit model: Model, speakers: [Int], events: [Event]) {
   Peers.log(speakers.map(speaker => speaker + 1), events)
   for speaker in speakers {
     model.feeds[speaker].append(events.map(event => Heard { event, at: Clock.monotonic() }))
@@ -828,5 +832,43 @@ test "a post that's turned away leaves no mark on what's stored or reported" (se
       expect as_posts(reported(worker, "unsent: ")) == due
       expect reported(worker, "unconfirmed: ") == []
     }
+  })
+}
+
+// Each of these feeds gets an entry that can't be read, and the model keeps only what came before.
+fn break_feeds(edit rng: Rng, edit model: Model, feeds: [Int]) {
+  for feed in feeds { Peers.log_raw(feed, timeout) }
+  readable = model.feeds.map(entries => entries.size)
+  for _ in 0..rng.below(4) { log_move(edit rng, edit model) }
+  for feed in feeds { model.feeds[feed - 1].truncate(readable[feed - 1]) }
+}
+
+test "a stop is a success only if every feed was read and nothing is uncorrected" (seed: u64) {
+  with_services(() => {
+    var rng = random.new(seed), model = Model { hold: 1h, read_at: Clock.monotonic() }
+    var worker = start_command("final --hold 1h --grace 400ms")
+    log_events(edit model, [0, 1], [logs(1, layup), ends(1)])
+    wait(1s)
+    play_moves(edit rng, edit model, count: 3)
+    is_restarted = rng.below(3) > 0
+    if is_restarted { worker.signal(:kill) }
+    for _ in 0..rng.below(6) { log_move(edit rng, edit model) }
+    broken = [1, 2, 3].filter(_ => rng.below(3) == 0)
+    break_feeds(edit rng, edit model, broken)
+    if is_restarted {
+      model.posts = as_posts(Peers.posts)
+      model.read_scoreboard(Clock.monotonic())
+      for scorer in 0..3 { model.is_behind[scorer] = broken.has(scorer + 1) }
+      worker = start_command("final --hold 1h --grace 400ms")
+      wait(1s)
+    }
+
+    expect stop(worker) == if broken.is_empty() { 0 } else { 1 }
+    model.posts = as_posts(Peers.posts)
+    expect model.post_all(Clock.monotonic()) == []
+    expect worker.stdout().lines().map(line => "{line}")
+      == broken.map(feed => "unread: feed {feed}")
+        + model.uncorrected().map(possession => "uncorrected: possession {possession}")
+        + model.unpublished().map(possession => "held: possession {possession}")
   })
 }

@@ -43,6 +43,26 @@ pub fn Model.unpublished(self) -> List<Int> {
   Set.of(begun).keys().sorted().filter(possession => possession > @published_count())
 }
 
+// Returns the published possessions that the entries read so far show to be wrong, with or without
+// a say. A play that merely lacks backers isn't wrong until one of them drops it.
+pub fn Model.uncorrected(self) -> List<Int> {
+  as_read = Model { ..self, is_behind: [false; 3] }
+  var wrong = List<Int>()
+  for possession in 1..=@published_count() {
+    latest = @latest_post(possession)
+    majority = as_read.majority(possession)
+    is_lost = latest.plays.any(play => {
+      not majority.has(play) and scorers.any(scorer => @has_dropped(scorer, possession, play))
+    })
+
+    is_missing = majority.any(play => not latest.plays.has(play))
+    is_settled = latest.status == :unresolved and as_read.status(possession) == :agreed
+    if is_lost or is_missing or is_settled { wrong.push(possession) }
+  }
+
+  wrong
+}
+
 // Returns the posts that are due, and adds them to the scoreboard.
 pub fn Model.post_all(edit self, now: MonotonicTime) -> List<Post> {
   start = @posts.size
@@ -83,7 +103,11 @@ fn Model.may_stay(self, possession: Int, play: Play, now: MonotonicTime) -> Bool
 
   against = @with_say(possession).filter(scorer => not @backed(scorer, possession).has(play))
   [scorer] = against else return against.is_empty()
-  now < @read_at + @hold or not @feeds[scorer].any(heard => {
+  now < @read_at + @hold or not @has_dropped(scorer, possession, play)
+}
+
+fn Model.has_dropped(self, scorer: Int, possession: Int, play: Play) -> Bool {
+  not @backed(scorer, possession).has(play) and @feeds[scorer].any(heard => {
     heard.event is :play(logged) and logged.possession == possession and logged.play == play
   })
 }
