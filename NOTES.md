@@ -1,10 +1,6 @@
 # Notes
 
 ## Open questions
-- **Is a held correction a failure?** If the worker stops just after reading the scoreboard, a
-  retraction that it has read may still be waiting for a feed to be read to its end. It's reported as
-  `held`, and the exit code is 0, though the scoreboard may be wrong until the next run. Nor do these
-  change the exit code, and they aren't reported: feeds that were never read, as with a mistyped game.
 - **After a restart, which way should a dead feed be guessed?** Either way can be wrong until it's back.
   If one scorer dropped a basket, one backs it and the third can't be read, it's withdrawn once `--hold`
   is up, though the third may back it. That also happens briefly if the feeds return one by one from a
@@ -22,6 +18,8 @@
 5. Corrections are numbered without gaps, and name what they amend.
 6. No basket counts twice, whether a post is retried or the worker is restarted.
 7. On shutdown, everything is either sent or reported as unsent.
+8. Exit code 0 means that every entry logged before the signal was read, and every post that was due is
+   stored.
 
 ## Other rules
 - A game has no end marker, since a retraction can come at any time. The worker runs until it's stopped.
@@ -57,8 +55,9 @@
   read to its end. Meanwhile a play stays up if such feeds could give it a majority. But once `--hold`
   has passed since that reading, a play that a scorer with a say has dropped is withdrawn unless two
   others are seen to back it, with or without a say.
-- At shutdown, a published possession is reported as held if the entries that were read would correct
-  it, but some feed has no say yet. A play that's merely in a feed that couldn't be read isn't reported.
+- A published possession is reported as uncorrected if the entries that were read would correct it, but
+  some feed has no say yet. One whose play is merely in a feed that couldn't be read isn't reported.
+- A worker that a refused post stops before any signal reports no feed as unread.
 - A deadline counts from when this run read the entry, so a restart begins it again.
 - A shutdown retries a feed that fails, and doesn't poll one that it has read to its end. But if it reads
   the scoreboard after that and finds posts there, it reads the feed again, to give it its say.

@@ -25,12 +25,16 @@ soon as that's done, or else when `--grace` (10s) is up. Then it prints what's l
 | Line | Meaning |
 |-|-|
 | `unknown: …` | The scoreboard couldn't be read, so the other lines may be out of date |
+| `unread: feed F` | This wasn't read to its end since the signal, so it may have entries that the worker hasn't seen |
 | `unconfirmed: POST` | This was sent, but the scoreboard didn't say that it's stored |
 | `unsent: POST` | This was due, and wasn't sent or was turned away |
-| `held: possession N` | This, or a correction to it, is still waiting for the scorers or their feeds, so no post was due |
+| `uncorrected: possession N` | This is published, and its correction is waiting on a feed |
+| `held: possession N` | This isn't published, and is still waiting for the scorers |
 
-It exits with 0 if every post that was due is stored, and otherwise with 1. A bad argument or setting
-gives 2, and 3 means that standard output failed, so the report went to standard error.
+The lines come in that order, with numbers rising within each kind. Any line but `held` makes the exit
+code 1. So 0 means that every entry logged before the signal was read, and every post that was due is
+stored. A bad argument or setting gives 2, and 3 means that standard output failed, so the report went
+to standard error.
 
 ## Limits
 - An idle worker doesn't notice that the scoreboard has lost posts, or has another worker's. It finds

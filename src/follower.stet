@@ -15,6 +15,7 @@ pub shared port Game = Reconciler {
   take_over,
   begin_shutdown,
   reach_end,
+  unread,
   feeds_to_read,
   time_to_deadline,
   next_post,

@@ -55,6 +55,18 @@ fn print_report(report: Str) {
 
 // Works until a signal comes or a post is refused, reports what's left, and returns the exit code.
 fn work(feeds: Scoring, take destination: Scoreboard, grace: Duration, signals: SignalQueue) -> u8 {
+  // It's only a success if the feeds were read after a signal, and the scoreboard lacks nothing.
+  claim if result == 0 {
+    Game.begin_shutdown called
+      and any Publisher.leftovers(_) returned left {
+        left.is_board_known
+          and left.unread.is_empty()
+          and left.unconfirmed is none
+          and left.backlog.posts.is_empty()
+          and left.backlog.uncorrected.is_empty()
+      }
+  }
+
   var publisher = Publisher.new(destination)
   {
     tasks.cancel_when(() => publisher.run(), () => follow_until_signal(feeds, signals))
@@ -72,7 +84,7 @@ fn work(feeds: Scoring, take destination: Scoreboard, grace: Duration, signals: 
     return io.report(3, "courtside: the report above couldn't be printed: {e}")
   }
 
-  if leftovers.is_all_sent() { 0 } else { 1 }
+  if leftovers.is_success() { 0 } else { 1 }
 }
 
 fn main() -> u8 {

@@ -289,7 +289,7 @@ test "a stalled feed doesn't delay a play during a shutdown" {
     expect as_posts(Peers.posts)
       == [Post { number: 1, possession: 1, status: :agreed, plays: [layup] }]
     expect worker.wait_for_exit(900ms) is none
-    expect worker.wait_for_exit(200ms) == 0 and worker.stdout() == ""
+    expect worker.wait_for_exit(200ms) == 1 and worker.stdout() == "unread: feed 3\n"
   })
 }
 
@@ -427,12 +427,12 @@ test "a post that's refused during a shutdown ends it at once" {
     set_peer_behavior("scoring", Behavior { path: "/games/final/feeds/3", response: :stall })
     worker = start_command("final")
     wait(1.2s)
-    set_peer("scoreboard", :status(403))
+    set_peer_behavior("scoreboard", Behavior { response: :status(403), delay: 100ms })
     Peers.log([1, 2], [ends(1)])
     worker.signal(:term)
     expect worker.wait_for_exit(400ms) == 1
-    expect worker.stdout()
-      == `unconfirmed: {"number":1,"possession":1,"status":"agreed","plays":[]}` + "\n"
+    expect worker.stdout().lines()
+      == ["unread: feed 3", `unconfirmed: {"number":1,"possession":1,"status":"agreed","plays":[]}`]
   })
 }
 
@@ -485,6 +485,61 @@ test "a correction that's waiting for a feed is reported as uncorrected" {
     wait(1s)
     expect stop(worker) == 1 and Peers.posts.size == 1
     expect worker.stdout() == "unread: feed 1\nuncorrected: possession 1\n"
+  })
+}
+
+test "an uncorrected possession is a failure even if every feed was read" {
+  with_services(() => {
+    publish_layup()
+    Peers.log([1], [retracts(1)])
+    set_peer("scoreboard", :slow(1s))
+    worker = start_command("final --grace 3s")
+    wait(100ms)
+    worker.signal(:term)
+    wait(500ms)
+    set_peer("scoring", :down)  // This is before the scoreboard has been read.
+    expect worker.wait_for_exit(3s) == 1 and worker.stdout() == "uncorrected: possession 1\n"
+  })
+}
+
+test "the report's lines come in order" {
+  with_services(() => {
+    Peers.log([1, 2], [logs(1, layup), logs(2, layup), ends(1), ends(2)])
+    earlier = start_command("final")
+    expect_posts(2)
+    expect stop(earlier) == 0
+
+    Peers.log([1], [retracts(2), retracts(1)])
+    for feed in [1, 3] {
+      Peers.log([feed], [ends(3), ends(4), logs(7, three), logs(6, three)])
+      Peers.log_raw(feed, timeout)
+    }
+
+    set_peer_behavior("scoreboard", Behavior { path: "/games/final/posts/3", response: :stall })
+    worker = start_command("final --hold 1h --grace 1s")
+    wait(1s)
+    expect stop(worker) == 1
+    expect worker.stdout().lines() == [
+      "unread: feed 1",
+      "unread: feed 3",
+      `unconfirmed: {"number":3,"possession":3,"status":"agreed","plays":[]}`,
+      `unsent: {"number":4,"possession":4,"status":"agreed","plays":[]}`,
+      "uncorrected: possession 1",
+      "uncorrected: possession 2",
+      "held: possession 6",
+      "held: possession 7",
+    ]
+  })
+}
+
+test "an unknown scoreboard is reported before the unread feeds" {
+  with_services(() => {
+    for service in ["scoring", "scoreboard"] { set_peer(service, :down) }
+    worker = start_command("final --grace 1s")
+    wait(1s)
+    expect stop(worker) == 1
+    expect worker.stdout().lines().map(line => line.cut(':').0)
+      == ["unknown", "unread", "unread", "unread"]
   })
 }
 
@@ -543,7 +598,7 @@ test "a restart withdraws nothing while a backer's feed fails" {
     set_peer_behavior("scoring", Behavior { path: "/games/final/feeds/2", response })
     worker = start_command("final --hold 2s")
     wait(12s)
-    expect stop(worker) == 0 and worker.stdout() == "" and Peers.posts.size == 1
+    expect stop(worker) == 1 and worker.stdout() == "unread: feed 2\n" and Peers.posts.size == 1
   })
 }
 
@@ -619,7 +674,7 @@ test "a conflict doesn't cost a basket the backing of a stalled feed" {
     Peers.log([1, 2], [ends(2)])
     wait(10s)
     expect Peers.points == 2 and Peers.posts.size == 3
-    expect stop(worker) == 0 and worker.stdout() == ""
+    expect stop(worker) == 1 and worker.stdout() == "unread: feed 3\n"
   })
 }
 
@@ -684,8 +739,10 @@ test "two workers at once, with flaky services, count each basket once" {
   })
 }
 
-fn reports_unsent(output: Str) -> Bool {
-  output.lines().any(line => line.cut(':').0 is "unknown" | "unconfirmed" | "unsent")
+fn reports_doubt(output: Str) -> Bool {
+  output.lines().any(line => {
+    line.cut(':').0 is "unknown" | "unread" | "unconfirmed" | "unsent" | "uncorrected"
+  })
 }
 
 test "whatever fails, the next run ends with the right score" {
@@ -696,9 +753,9 @@ test "whatever fails, the next run ends with the right score" {
       worker = start_command("final --hold 2s")
       play_eventful_game()
       match stop(worker) {
-        some(0) => expect not reports_unsent(worker.stdout())
-        some(1) => expect reports_unsent(worker.stdout())
-        some(3) => expect reports_unsent(worker.stderr()) or worker.stderr().contains("held: ")
+        some(0) => expect not reports_doubt(worker.stdout())
+        some(1) => expect reports_doubt(worker.stdout())
+        some(3) => expect reports_doubt(worker.stderr()) or worker.stderr().contains("held: ")
         // SIGTERM can come before the program has begun.
         some(143) => expect since.outgoing_calls("").is_empty()
         exit_code => expect exit_code == 137  // It was killed.
@@ -750,13 +807,17 @@ fn reported(worker: HostProcess, label: Str) -> List<Text> {
   worker.stdout().lines().filter_map(line => line.strip_prefix(label))
 }
 
+fn reported_possessions(worker: HostProcess, label: Str) -> List<Int> {
+  reported(worker, "{label}: possession ").map(number => number.to_int() else panic("{number}"))
+}
+
 fn as_posts(bodies: [Text]) -> List<Post> { bodies.map(body => json.decode<Post>(body)) }
 
 // `model` has the feeds' entries. Unless `has_caught_up`, some feeds may have had no say.
 fn expect_whole_report(worker: HostProcess, take model: Model, has_caught_up: Bool) {
   now = Clock.monotonic()
   exit_code = stop(worker)
-  expect exit_code == if reports_unsent(worker.stdout()) { 1 } else { 0 }
+  expect exit_code == if reports_doubt(worker.stdout()) { 1 } else { 0 }
   expect reported(worker, "unknown: ").is_empty() == has_read_scoreboard(worker)
   if not has_read_scoreboard(worker) { return }
 
@@ -767,16 +828,18 @@ fn expect_whole_report(worker: HostProcess, take model: Model, has_caught_up: Bo
   unsent = reported(worker, "unsent: ")
   for body in unsent { expect Peers.resend(body) == 201 }
 
-  held = reported(worker, "held: possession ").map(number => number.to_int() else panic("{number}"))
+  uncorrected = reported_possessions(worker, "uncorrected")
   if has_caught_up {
     expect as_posts(unsent) == model.post_all(now)
-    expect held == model.unpublished()
+    expect uncorrected == []
   } else {
     model.posts.append(as_posts(unsent))
     expect model.post_all(now)
-      .all(post => post.correction is not none and held.has(post.possession))
-    expect model.unpublished().all(possession => held.has(possession))
+      .all(post => post.correction is not none and uncorrected.has(post.possession))
   }
+
+  expect reported_possessions(worker, "held") == model.unpublished()
+  expect reported(worker, "unread: ") == []
 }
 
 test "what's stored and what's reported are together all that was due" (seed: u64) {

@@ -24,6 +24,8 @@ pub fn Publisher.new(take scoreboard: Scoreboard) -> Publisher {
 
 // Runs until it's canceled, and fails if the scoreboard refuses a post.
 pub fn Publisher.run(edit self) {
+  claim if fails { @unconfirmed is not none }
+
   while not tasks.is_canceled() {
     now = Clock.monotonic()
     if not @step(now) { _ = news.wait(Game.time_to_deadline(@board, now)) }
@@ -43,6 +45,7 @@ pub fn Publisher.finish(edit self) {
 // Returns all that the scoreboard isn't known to have.
 pub fn Publisher.leftovers(self) -> Leftovers {
   claim result.unconfirmed == @unconfirmed and result.is_board_known == @is_board_known
+  claim last Game.unread() returned unread and result.unread == unread
 
   // The backlog is the reconciler's, for the scoreboard as it is once the post in doubt is stored.
   claim any Game.backlog(asked, _) returned found {
@@ -60,7 +63,12 @@ pub fn Publisher.leftovers(self) -> Leftovers {
   }
 
   backlog = Game.backlog(board, Clock.monotonic())
-  Leftovers { is_board_known: @is_board_known, unconfirmed: @unconfirmed, backlog }
+  Leftovers {
+    is_board_known: @is_board_known,
+    unread: Game.unread(),
+    unconfirmed: @unconfirmed,
+    backlog,
+  }
 }
 
 // Makes one attempt at whatever is next. Returns false, without waiting, if there's nothing to do.

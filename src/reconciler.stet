@@ -125,6 +125,13 @@ fn Reconciler.is_unread(self, scorer: Scorer) -> Bool {
   @shutdown is some(shutdown) and shutdown.is_unread[scorer]
 }
 
+// Returns the feeds that haven't been read to their end since the signal, if there was one.
+pub fn Reconciler.unread(self) -> List<Scorer> {
+  claim every scorer: Scorer { result.has(scorer) == @is_unread(scorer) }
+
+  scorers.filter(scorer => @is_unread(scorer))
+}
+
 // Returns the feeds that a shutdown still has to read. One that it has read is wanted again if the
 // scoreboard is read after it, or its retractions would have no say.
 pub fn Reconciler.feeds_to_read(self) -> List<Scorer> {
@@ -450,9 +457,9 @@ fn Reconciler.is_overdue(self, board: Board, now: MonotonicTime) -> Bool {
   @deadline(board) is some(deadline) and now >= deadline
 }
 
-// `posts` are due, in this order. `held` are the possessions that would still be waiting after
-// those: to be published, or for a feed to catch up before they're corrected.
-pub data Backlog { posts: List<Post>, held: List<Possession> }
+// `posts` are due, in this order. After those, the `uncorrected` possessions would still be waiting
+// for a feed to catch up, and the `held` ones to be published.
+pub data Backlog { posts: List<Post>, uncorrected: List<Possession>, held: List<Possession> }
 
 pub fn Reconciler.backlog(self, take board: Board, now: MonotonicTime) -> Backlog {
   claim result.posts.first() == @next_post(old board, now)
@@ -472,9 +479,16 @@ pub fn Reconciler.backlog(self, take board: Board, now: MonotonicTime) -> Backlo
   // So is every retraction that costs a play its majority, even in a feed that has no say yet.
   claim every index, published in old board.published {
     if any play in published.verdict.plays { @is_lost_as_read(index + 1, play) } {
-      has_post_for(result.posts, index + 1) or result.held.has(index + 1)
+      has_post_for(result.posts, index + 1) or result.uncorrected.has(index + 1)
     }
   }
+
+  // A published possession is never merely held, and it's only uncorrected while a feed has no say.
+  claim every possession in result.held {
+    @is_begun(possession) and possession > old board.published.size
+  }
+
+  claim every possession in result.uncorrected { @is_any_behind(possession) }
 
   var posts = List<Post>()
   while @next_post(board, now) is some(post) {
@@ -496,26 +510,26 @@ pub fn Reconciler.backlog(self, take board: Board, now: MonotonicTime) -> Backlo
   }
 
   begun = Set.of(@feeds.flat_map(feed => feed.possessions())).keys().sorted()
-  unpublished = begun.filter(possession => possession > board.published.size)
-  Backlog { posts, held: @awaiting_catch_up(board) + unpublished }
+  held = begun.filter(possession => possession > board.published.size)
+  Backlog { posts, uncorrected: @awaiting_catch_up(board), held }
 }
 
 // Returns the published possessions whose correction is only waiting for a feed that's behind:
 // either for its time to run out, or for it to be read to its end.
 fn Reconciler.awaiting_catch_up(self, board: Board) -> List<Possession> {
   claim every index, published in board.published {
-    if @takeover is not none
+    if @is_any_behind(index + 1)
         and any play in published.verdict.plays { @is_lost_as_read(index + 1, play) } {
       result.has(index + 1)
     }
   }
 
-  deadline = @catch_up_deadline() else return []
+  claim every possession in result { @is_any_behind(possession) }
+
   var waiting = List<Possession>()
   for index, published in board.published {
     shown = published.verdict
-    if needs_correction(shown, @review(index + 1, shown, deadline))
-        or needs_correction(shown, @review_as_read(index + 1, shown)) {
+    if @is_any_behind(index + 1) and needs_correction(shown, @review_as_read(index + 1, shown)) {
       waiting.push(index + 1)
     }
   }

@@ -178,6 +178,8 @@ test "a post is refused if it repeats, skips a number, clashes or amends the wro
 
 // ## Taking over from another run
 
+const no_backlog = Backlog { posts: [], uncorrected: [], held: [] }
+
 // An earlier run published a layup. This one has read none of the feeds yet.
 fn restarted_game() -> Game {
   var game = Game.new()
@@ -222,28 +224,38 @@ test "after a restart, a retraction waits for the third feed, but only for so lo
   game.catch_up([0], [logs(1, layup), ends(1), retracts(1)])
   game.catch_up([1], [logs(1, layup), ends(1)])
   expect game.reconciler.time_to_deadline(game.board, game.now) == hold
-  expect game.reconciler.backlog(game.board, game.now) == Backlog { posts: [], held: [1] }
+  expect game.reconciler.backlog(game.board, game.now) == Backlog { ..no_backlog, uncorrected: [1] }
   expect game.posts(after: hold - 1ms) == []
   expect game.posts(after: 1ms).map(post => post.plays) == [[]]
-  expect game.reconciler.backlog(game.board, game.now) == Backlog { posts: [], held: [] }
+  expect game.reconciler.backlog(game.board, game.now) == no_backlog
 
   game.catch_up([2], [logs(1, layup), ends(1)])
   expect game.posts().map(post => post.plays) == [[layup]]
 }
 
-test "a correction that rests on feeds that are behind is held, but an unread feed holds nothing" {
+test "a possession is uncorrected if feeds that are behind would change it, but not if they're unread" {
   var game = restarted_game()
   game.hear([0], [logs(1, layup), ends(1)])
-  expect game.reconciler.backlog(game.board, game.now) == Backlog { posts: [], held: [] }
+  expect game.reconciler.backlog(game.board, game.now) == no_backlog
 
   game.hear([0, 1], [each(retracts(1), logs(1, three), logs(1, assist))])
-  expect game.reconciler.backlog(game.board, game.now) == Backlog { posts: [], held: [1] }
+  expect game.reconciler.backlog(game.board, game.now) == Backlog { ..no_backlog, uncorrected: [1] }
 }
 
 test "a feed that was asked before the scoreboard was read is still behind" {
   var game = restarted_game()
   for scorer in scorers { expect not game.reconciler.reach_end(scorer, game.now - 1ms) }
   expect game.posts() == []
+}
+
+test "a feed that was asked before the signal is still unread" {
+  var game = Game.new()
+  expect game.reconciler.unread() == []
+
+  game.reconciler.begin_shutdown(game.now)
+  expect not game.reconciler.reach_end(0, game.now - 1us)
+  expect game.reconciler.reach_end(1, game.now)
+  expect game.reconciler.unread() == [0, 2]
 }
 
 // ## A plain model
@@ -378,14 +390,13 @@ fn Twins.expect_whole_backlog(self) {
   var model = copy @model
   expect backlog.posts == model.post_all(@game.now)
 
-  published = model.published_count()
-  expect backlog.held.filter(possession => possession > published) == model.unpublished()
-  if model.is_behind == [false; 3] { expect backlog.held == model.unpublished() }
+  expect backlog.uncorrected == model.uncorrected()
+  expect backlog.held == model.unpublished()
 
   // If the feeds that are behind have nothing more, each correction that they'd bring is reported.
   if scorers.all(scorer => model.feeds[scorer].size == @logged[scorer].size) {
     model.is_behind = [false; 3]
-    expect model.post_all(@game.now).all(post => backlog.held.has(post.possession))
+    expect model.post_all(@game.now).all(post => backlog.uncorrected.has(post.possession))
   }
 }
 

@@ -104,7 +104,7 @@ try:
 
     worker.terminate()
     report, _ = worker.communicate(timeout=30)
-    assert (worker.returncode, report) == (0, ""), (worker.returncode, report)
+    assert (worker.returncode, report) == (1, "unread: feed 3\n"), (worker.returncode, report)
 finally:
     worker.kill()
 
