@@ -9,6 +9,7 @@ import ./board { Correction, Post }
 import ./fakes { Services }
 import ./feed { Entry, Event }
 import ./model { Heard, Model }
+import ./plays { Play }
 import ./samples { assist, draw_move, ends, layup, logs, retracts, three }
 
 with scenarios
@@ -79,6 +80,33 @@ test "a possession is marked unresolved at its deadline, with no news to wake th
 
     expect_posts(1)
     expect Peers.posts[0].contains("unresolved") and Peers.points == 0
+  })
+}
+
+const buzzer_beater = Play { position: 1, team: :away, player: "7", action: :made_three }
+
+test "a buzzer-beater that nobody ends goes out after four quiet holds" {
+  with_services(() => {
+    Peers.log([1, 2, 3], [logs(1, buzzer_beater)])
+    _ = start_command("final --hold 1s")
+    wait(3.99s)
+    expect Peers.posts == []
+
+    expect_posts(1, within: 200ms)
+    Peers.log([1, 2], [ends(1)])
+    expect_posts(2)
+    post = Post { number: 1, possession: 1, status: :unresolved, plays: [buzzer_beater] }
+    correction = Correction { number: 1, amends: 1, withdrawn: [], added: [] }
+    expect as_posts(Peers.posts) == [post, Post { ..post, number: 2, status: :agreed, correction }]
+  })
+}
+
+test "a buzzer-beater that only one scorer logs stays held" {
+  with_services(() => {
+    Peers.log([1], [logs(1, buzzer_beater)])
+    worker = start_command("final --hold 1s")
+    wait(10s)
+    expect stop(worker) == 0 and worker.stdout() == "held: possession 1\n" and Peers.posts == []
   })
 }
 
