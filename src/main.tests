@@ -797,10 +797,10 @@ test "whatever fails, the next run ends with the right score" {
 
 // ## Drawn games, cut short by a signal
 
-// Steps come every 2 s and a feed is read within 0.5 s. With a hold of 5 s, no deadline falls at a
-// step or in the grace period, so the model can tell just what was due.
+// Steps come every 2 s and a feed is read within 0.5 s. With a hold of 4.75 s, no deadline falls
+// at a step or in the grace period, so the model can tell just what was due.
 const step_time = 2s
-const drawn_hold = 5s
+const drawn_hold = 4.75s
 
 fn start_drawn_worker() -> HostProcess { start_command("final --hold {drawn_hold} --grace 400ms") }
 

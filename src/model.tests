@@ -73,7 +73,9 @@ pub fn Model.post_all(edit self, now: MonotonicTime) -> List<Post> {
   loop {
     possession = @published_count() + 1
     status = @status(possession)
-    if status == :unresolved and not @was_over(possession, now - @hold) { break }
+    is_overdue = @was_over(possession, now - @hold)
+      or (@majority(possession) != [] and @is_quiet_since(now - @hold * 4))
+    if status == :unresolved and not is_overdue { break }
     @posts.push(Post { number: @posts.size + 1, possession, status, plays: @majority(possession) })
   }
 
@@ -145,6 +147,10 @@ fn Model.was_over(self, possession: Int, time: MonotonicTime) -> Bool {
   }
 
   moved_on >= 2
+}
+
+fn Model.is_quiet_since(self, time: MonotonicTime) -> Bool {
+  @feeds.all(feed => feed.all(heard => heard.at <= time))
 }
 
 fn Model.backed(self, scorer: Int, possession: Int) -> List<Play> {

@@ -402,6 +402,13 @@ pub fn Reconciler.next_post(self, board: Board, now: MonotonicTime) -> Post? {
     not @two_agree(next) and not @has_run_out(next, now)
   }
 
+  // No play that two scorers back is held for good, whatever they leave unsaid.
+  claim if result is none and now == MonotonicTime.distant_future() {
+    every play: Play {
+      not (board.next_possession() is some(next) and @two_back(next, play))
+    }
+  }
+
   // No correction is left out.
   claim if result is none {
     every index, published in board.published {

@@ -413,7 +413,8 @@ test "each post has the model's plays and status, and goes out when the model's 
       3 | 4 => twins.read(scorer, 1 + rng.below(3))
       5..=8 => twins.catch_up(scorer)
       9..=12 => {
-        twins.expect_same_posts(after: [hold / 2, hold][rng.below(2)] - 1us)
+        pauses = [hold / 2, hold / 2, hold, hold, hold * 3, hold * 4]
+        twins.expect_same_posts(after: pauses[rng.below(pauses.size)] - 1us)
         twins.expect_same_posts(after: 1us)
       }
       else => {
