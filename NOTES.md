@@ -6,11 +6,10 @@
   is up, though the third may back it. That also happens briefly if the feeds return one by one from a
   longer outage. But a retraction in a feed that then fails before its end isn't acted on. The
   alternatives are to withdraw nothing until all three are read, or to act on whatever has been read.
-- **What if nobody ends the last possession?** It has no deadline, so its plays are held even if all
-  three back them. The alternative is to count the hold from its last entry.
 
 ## Rules that must always hold
-1. A play is published only when two different scorers back it, however often one repeats it.
+1. However a possession goes out, two different scorers back each of its plays, however often one
+   repeats it.
 2. Possessions go out in order, each once: when two scorers agree on it, or else at its deadline,
    marked unresolved.
 3. A stalled feed never delays plays that the other two agree on, even during a shutdown.
@@ -58,6 +57,8 @@
 - A published possession is reported as uncorrected if the entries that were read would correct it, but
   some feed has no say yet. One whose play is merely in a feed that couldn't be read isn't reported.
 - A worker that a refused post stops before any signal reports no feed as unread.
+- Any new entry, in any feed, begins the four quiet holds again. A repeated delivery or an entry that
+  can't be read doesn't, and a feed that's failing counts as quiet.
 - A deadline counts from when this run read the entry, so a restart begins it again.
 - A shutdown retries a feed that fails, and doesn't poll one that it has read to its end. But if it reads
   the scoreboard after that and finds posts there, it reads the feed again, to give it its say.

@@ -15,6 +15,8 @@ It keeps nothing on disk: after a restart, it carries on from what the scoreboar
 - A possession is **agreed** once two scorers have ended it and back exactly the same plays.
 - Otherwise it goes out **unresolved**, with only the plays that two back, when it has been over for
   `--hold` (30s). It's over once one scorer ends it, or two go on to later possessions.
+- The next possession in order also goes out unresolved if two scorers back one of its plays, and no feed
+  has given a new entry for four times `--hold`. So a buzzer-beater counts even if nobody ends it.
 - A **correction** follows when a published possession's play loses or gains a majority, or an
   unresolved possession becomes agreed.
 
@@ -80,7 +82,7 @@ then and its own copy of the scoreboard. The claims are on `next_post`, in the t
   None of its lists has a play twice, or two plays at one position.
 - It's marked agreed exactly when two scorers agree. The next possession in order goes out once they do,
   whatever the third feed has. Otherwise it goes out when `--hold` has passed since the first sign that
-  it's over, and no sooner.
+  it's over, or when two back one of its plays and no entry has come for four holds, and no sooner.
 - No new possession goes out, and the worker isn't idle, while a published play has lost its majority,
   a play that two back is missing, or an unresolved possession has become agreed.
 - A correction takes the next number, names the post that it amends and exactly the plays that it

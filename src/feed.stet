@@ -21,9 +21,10 @@ pub data Account { plays: Set<Play> = Set(), has_ended: Bool = false }
 // An entry that hasn't been retracted. One with no play ends its possession.
 pub data Standing { number: EntryNumber, play: Play?, heard_at: MonotonicTime }
 
-// `heard` is the number of the last entry that was recorded.
+// `heard` is the number of the last entry that was recorded, and `last_heard_at` is when.
 pub type Feed {
   pub readonly heard: Size = 0,
+  pub readonly last_heard_at: MonotonicTime = MonotonicTime.distant_past(),
   by_possession: Map<Possession, List<Standing>> = Map(),
   logged: Set<LoggedPlay> = Set(),
 }
@@ -52,7 +53,7 @@ pub fn Feed.standing(self, possession: Possession) -> [Standing] {
 pub fn Feed.record(edit self, entry: Entry, now: MonotonicTime) {
   claim fails == (entry.number > old @heard + 1)
   claim if entry.number == old @heard + 1 {
-    @heard == entry.number and @follows(old self, entry, now)
+    @heard == entry.number and @last_heard_at == now and @follows(old self, entry, now)
   } else {
     identical(self, old self)
   }
@@ -68,6 +69,7 @@ pub fn Feed.record(edit self, entry: Entry, now: MonotonicTime) {
   if entry.number - 1 > @heard { fail MissingEntry { number: @heard + 1 } }
 
   @heard = entry.number
+  @last_heard_at = now
   match entry.event {
     :play(logged) => {
       @logged.add(logged)

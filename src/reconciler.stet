@@ -13,6 +13,9 @@ pub type Scorer = Int where 0 <= it < scorer_count
 
 const scorers: [Scorer; scorer_count] = [0, 1, 2]
 
+// A game is quiet after this many holds with no new entry. That's longer than an ordinary timeout.
+const holds_until_quiet = 4
+
 // `hold` is how long a possession that's over may wait for agreement.
 pub type Reconciler {
   feeds: [Feed; scorer_count],
@@ -48,7 +51,9 @@ pub fn Reconciler.record(edit self, scorer: Scorer, entry: Entry, now: Monotonic
   spec earlier = old @feeds[scorer]
   claim fails == (entry.number > earlier.heard + 1)
   claim if entry.number == earlier.heard + 1 {
-    @feeds[scorer].heard == entry.number and @feeds[scorer].follows(earlier, entry, now)
+    @feeds[scorer].heard == entry.number
+      and @feeds[scorer].last_heard_at == now
+      and @feeds[scorer].follows(earlier, entry, now)
   } else {
     identical(@feeds[scorer], earlier)
   }
@@ -295,14 +300,26 @@ pub fn Reconciler.time_to_deadline(self, board: Board, now: MonotonicTime) -> Du
   soonest - now
 }
 
-// Returns when the next possession goes out even without agreement, or none if it isn't over.
+// Returns when the next possession goes out even without agreement, if it has a deadline yet.
 fn Reconciler.deadline(self, board: Board) -> MonotonicTime? {
   claim every now: MonotonicTime {
     (result is some(deadline) and deadline <= now)
       == (board.next_possession() is some(next) and @has_run_out(next, now))
   }
 
-  (try @over_at(try board.next_possession())) + @hold
+  possession = try board.next_possession()
+  earliest([@over_at(possession).map(at => at + @hold), @quiet_deadline(possession)])
+}
+
+// Nobody may ever end a game's last possession, so its plays go out once the game is quiet.
+fn Reconciler.quiet_deadline(self, possession: Possession) -> MonotonicTime? {
+  claim every now: MonotonicTime {
+    (result is some(deadline) and deadline <= now) == @is_left_open(possession, now)
+  }
+
+  if judge(@accounts(possession)).plays.is_empty() { return none }
+  [a, b, c] = @feeds
+  max(a.last_heard_at, max(b.last_heard_at, c.last_heard_at)) + @hold * holds_until_quiet
 }
 
 // A possession is over once one scorer ends it, or two go on to later ones. It takes two, or one

@@ -67,8 +67,11 @@ test "a disputed possession holds up the next one until its deadline" {
 
 test "the deadline counts from the first end, however long the possession took" {
   var game = Game.new()
-  game.hear([0, 1], [logs(1, layup)])
+  game.hear([0], [logs(1, layup)])
   expect game.posts(after: 1h) == []
+
+  game.hear([1], [logs(1, layup)])
+  expect game.posts(after: hold * 4 - 1ms) == []
 
   game.hear([0], [ends(1)])
   expect game.posts(after: hold - 1s) == []
@@ -97,6 +100,22 @@ test "it takes two scorers to skip a possession" {
   game.hear([1], [logs(3, layup)])
   expect game.posts(after: hold - 1ms) == []
   expect game.posts(after: 1ms).map(post => post.possession) == [1, 2]
+}
+
+test "any new entry puts off a possession that nobody ends, but a repeated delivery doesn't" {
+  var game = Game.new()
+  game.hear([0, 1], [logs(1, three)])
+  game.hear([0], [logs(1, assist)])
+  expect game.posts(after: hold * 3) == []
+
+  game.hear([2], [each(logs(5, layup), retracts(9))])
+  expect game.posts(after: hold * 3) == []
+
+  game.reconciler.record(0, Entry { number: 1, event: logs(1, three) }, game.now)
+  expect game.reconciler.time_to_deadline(game.board, game.now) == hold
+  expect game.posts(after: hold - 1ms) == []
+  expect game.posts(after: 1ms)
+    == [Post { number: 1, possession: 1, status: :unresolved, plays: [three] }]
 }
 
 // ## Corrections

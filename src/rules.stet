@@ -42,9 +42,16 @@ spec fn Reconciler.was_over_by(self, possession: Possession, time: MonotonicTime
     or two_scorers(scorer => @feeds[scorer].had_moved_on_by(possession, time))
 }
 
-// Whether this possession has been over for `hold`.
+// Whether two scorers back one of its plays, and no feed has had a new entry for four times `hold`.
+spec fn Reconciler.is_left_open(self, possession: Possession, now: MonotonicTime) -> Bool {
+  @feeds.all(feed => feed.last_heard_at + @hold * 4 <= now)
+    and any play: Play { @two_back(possession, play) }
+}
+
+// Whether this possession has been over for `hold`, or is left open.
 spec fn Reconciler.has_run_out(self, possession: Possession, now: MonotonicTime) -> Bool {
-  any time: MonotonicTime { @was_over_by(possession, time) and time + @hold <= now }
+  @is_left_open(possession, now)
+    or any time: MonotonicTime { @was_over_by(possession, time) and time + @hold <= now }
 }
 
 // Whether a scorer who has a say logged this play, and has since retracted or replaced it.
