@@ -644,6 +644,20 @@ test "after a restart, a dropped play comes down when the hold is up, with no ne
   })
 }
 
+test "after a restart, a retraction counts in time though its feed can't be read to its end" {
+  with_services(() => {
+    publish_layup()
+    Peers.log([1], [retracts(1)])
+    Peers.log_raw(1, timeout)
+    _ = start_command("final --hold 2s")
+    wait(1.99s)
+    expect Peers.posts.size == 1
+
+    expect_posts(2, within: 200ms)
+    expect as_posts(Peers.posts[1..]) == [withdrawal]
+  })
+}
+
 test "after a restart, a dropped play comes down as soon as the last feed has caught up" {
   with_services(() => {
     publish_layup()
