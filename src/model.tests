@@ -104,8 +104,12 @@ fn Model.may_stay(self, possession: Int, play: Play, now: MonotonicTime) -> Bool
   if scorers.count(scorer => @backed(scorer, possession).has(play)) >= 2 { return true }
 
   against = @with_say(possession).filter(scorer => not @backed(scorer, possession).has(play))
-  [scorer] = against else return against.is_empty()
-  now < @read_at + @hold or not @has_dropped(scorer, possession, play)
+  if against.size >= 2 { return false }
+
+  now < @read_at + @hold or not scorers.any(scorer => {
+    is_still = @feeds[scorer].all(heard => heard.at <= now - @hold)
+    @has_dropped(scorer, possession, play) and (against.has(scorer) or is_still)
+  })
 }
 
 fn Model.has_dropped(self, scorer: Int, possession: Int, play: Play) -> Bool {

@@ -453,6 +453,13 @@ pub fn Reconciler.next_post(self, board: Board, now: MonotonicTime) -> Post? {
     }
   }
 
+  // No retraction that has been read is ignored for good, whichever feeds never come back.
+  claim if result is none and now == MonotonicTime.distant_future() {
+    every index, published in board.published {
+      every play in published.verdict.plays { not @is_lost_as_read(index + 1, play) }
+    }
+  }
+
   for index, published in board.published {
     verdict = @review(index + 1, published.verdict, now)
     if needs_correction(published.verdict, verdict) { return board.post_for(index + 1, verdict) }
