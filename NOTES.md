@@ -1,11 +1,7 @@
 # Notes
 
 ## Open questions
-- **After a restart, which way should a dead feed be guessed?** Either way can be wrong until it's back.
-  If one scorer dropped a basket, one backs it and the third can't be read, it's withdrawn once `--hold`
-  is up, though the third may back it. That also happens briefly if the feeds return one by one from a
-  longer outage. But a retraction in a feed that then fails before its end isn't acted on. The
-  alternatives are to withdraw nothing until all three are read, or to act on whatever has been read.
+None.
 
 ## Rules that must always hold
 1. However a possession goes out, two different scorers back each of its plays, however often one
@@ -52,8 +48,9 @@
   a 2xx other than 200 and 201, leaves the post's fate unknown.
 - After the scoreboard is read, a feed has no say about the possessions already there until it has been
   read to its end. Meanwhile a play stays up if such feeds could give it a majority. But once `--hold`
-  has passed since that reading, a play that a scorer with a say has dropped is withdrawn unless two
-  others are seen to back it, with or without a say.
+  has passed since that reading, a play that a scorer has dropped is withdrawn unless two others are
+  seen to back it, with or without a say. If that scorer has no say, `--hold` must also have passed since
+  their feed's last new entry. The play only goes back up when two scorers with a say back it.
 - A published possession is reported as uncorrected if the entries that were read would correct it, but
   some feed has no say yet. One whose play is merely in a feed that couldn't be read isn't reported.
 - A worker that a refused post stops before any signal reports no feed as unread.

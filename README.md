@@ -39,6 +39,9 @@ stored. A bad argument or setting gives 2, and 3 means that standard output fail
 to standard error.
 
 ## Limits
+- After a restart or a conflict, a dead feed can cost a good basket until it's back. If one scorer has
+  dropped the basket and only one is seen to back it, it comes down after `--hold`, though the feed that
+  can't be read may back it too.
 - An idle worker doesn't notice that the scoreboard has lost posts, or has another worker's. It finds
   out when it next posts, or when it's restarted.
 
@@ -89,8 +92,9 @@ then and its own copy of the scoreboard. The claims are on `next_post`, in the t
   changes, and always changes a play or settles an unresolved possession.
 - There's one exception. After a restart or a conflict, a feed has no say about the possessions on the
   scoreboard until it has been read to its end. Meanwhile a published play stays if such feeds could
-  give it a majority, but not past `--hold` if a scorer with a say has dropped it and no two others are
-  seen to back it. The exception ends when all three feeds have caught up.
+  give it a majority. But if a scorer has dropped it and no two others are seen to back it, it only stays
+  until `--hold` has passed since the scoreboard was read, and since that scorer's last new entry if
+  their feed has no say. The exception ends when all three feeds have caught up.
 - A play is never withdrawn while the entries that were read show two scorers backing it, even in
   feeds with no say.
 - No post falls due during the time that an idle worker works out to sleep for, unless there's news.

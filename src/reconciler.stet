@@ -255,26 +255,19 @@ fn Reconciler.is_in_doubt(
   claim result == @may_stay(possession, play, now)
 
   scorers.count(scorer => @is_behind(scorer, possession) or accounts[scorer].plays.has(play)) >= 2
-    and not @has_lapsed(accounts, possession, play, now)
+    and not @has_lapsed(possession, play, now)
 }
 
-// Whether a scorer has dropped this play, and the feeds that are behind have had their time to show
-// two backers.
-fn Reconciler.has_lapsed(
-  self,
-  accounts: Accounts,
-  possession: Possession,
-  play: Play,
-  now: MonotonicTime,
-) -> Bool {
-  deadline = @catch_up_deadline() else return false
+// Whether a scorer's dropping of this play counts by now, and no two others are seen to back it.
+fn Reconciler.has_lapsed(self, possession: Possession, play: Play, now: MonotonicTime) -> Bool {
   is_dropped = scorers.any(scorer => {
-    not @is_behind(scorer, possession)
+    @catch_up_deadline(scorer) is some(deadline)
+      and now >= deadline
       and @feeds[scorer].ever_logged(possession, play)
-      and not accounts[scorer].plays.has(play)
+      and not @feeds[scorer].account(possession).plays.has(play)
   })
 
-  now >= deadline and is_dropped and not @has_two_backers_as_read(possession, play)
+  is_dropped and not @has_two_backers_as_read(possession, play)
 }
 
 fn Reconciler.has_two_backers_as_read(self, possession: Possession, play: Play) -> Bool {
@@ -283,7 +276,20 @@ fn Reconciler.has_two_backers_as_read(self, possession: Possession, play: Play) 
   @feeds.count(feed => feed.account(possession).plays.has(play)) >= 2
 }
 
-fn Reconciler.catch_up_deadline(self) -> MonotonicTime? { (try @takeover).at + @hold }
+// Returns when this scorer's dropping of a published play counts without the feeds that are behind.
+// If their own feed is behind and still giving entries, they may yet log the play again.
+fn Reconciler.catch_up_deadline(self, scorer: Scorer) -> MonotonicTime? {
+  claim every now: MonotonicTime {
+    (result is some(deadline) and deadline <= now) == @is_catch_up_over(scorer, now)
+  }
+
+  takeover = try @takeover
+  if takeover.is_behind[scorer] {
+    max(takeover.at, @feeds[scorer].last_heard_at) + @hold
+  } else {
+    takeover.at + @hold
+  }
+}
 
 // Returns how long it is until a post could fall due with no news from any feed.
 pub fn Reconciler.time_to_deadline(self, board: Board, now: MonotonicTime) -> Duration {
@@ -295,7 +301,12 @@ pub fn Reconciler.time_to_deadline(self, board: Board, now: MonotonicTime) -> Du
   // The worker doesn't wake for nothing.
   claim result == forever or @passes_deadline(board, now, now + result)
 
-  deadlines = [@deadline(board), @catch_up_deadline()].filter_map(deadline => deadline)
+  deadlines = [
+    @deadline(board),
+    @catch_up_deadline(0),
+    @catch_up_deadline(1),
+    @catch_up_deadline(2),
+  ].filter_map(deadline => deadline)
   soonest = deadlines.filter(deadline => deadline > now).min() else return forever
   soonest - now
 }
@@ -445,10 +456,10 @@ pub fn Reconciler.next_post(self, board: Board, now: MonotonicTime) -> Post? {
   }
 
   // A feed that never comes back can't keep up a dropped play that it wasn't seen to back.
-  claim if result is none and @is_catch_up_over(now) {
+  claim if result is none {
     every index, published in board.published {
       every play in published.verdict.plays {
-        @two_back_as_read(index + 1, play) or not @is_dropped(index + 1, play)
+        @two_back_as_read(index + 1, play) or not @is_dropped(index + 1, play, now)
       }
     }
   }
@@ -482,6 +493,16 @@ pub proof fn nothing_falls_due_in_sleep(
   require now <= later, later - now < reconciler.time_to_deadline(board, now)
 
   claim reconciler.next_post(board, later) is none
+
+  prove every scorer: Scorer {
+    reconciler.is_catch_up_over(scorer, now) == reconciler.is_catch_up_over(scorer, later)
+  }
+
+  prove every possession: Possession {
+    every play: Play {
+      reconciler.may_stay(possession, play, now) == reconciler.may_stay(possession, play, later)
+    }
+  }
 }
 
 fn Reconciler.is_overdue(self, board: Board, now: MonotonicTime) -> Bool {

@@ -252,6 +252,37 @@ test "after a restart, a retraction waits for the third feed, but only for so lo
   expect game.posts().map(post => post.plays) == [[layup]]
 }
 
+test "a dropping in a feed that's behind waits a hold from that feed's last entry" {
+  var game = restarted_game()
+  game.catch_up([1], [logs(1, layup), ends(1)])
+  game.hear([0], [logs(1, layup), each(retracts(1), logs(1, three))])
+  expect game.posts(after: hold - 1s) == []
+
+  game.hear([0], [ends(1)])
+  expect game.posts(after: 1s) == []
+
+  game.hear([2], [ends(1)])
+  expect game.reconciler.time_to_deadline(game.board, game.now) == hold - 1s
+  expect game.posts(after: hold - 1s - 1ms) == []
+  expect game.posts(after: 1ms).map(post => post.plays) == [[]]
+}
+
+test "a dropping in a feed that's behind also waits a hold from the scoreboard's reading" {
+  var game = restarted_game()
+  game.hear([0], [logs(1, layup), retracts(1)])
+  game.now += 1h
+  game.reconciler.take_over(game.board, game.now)
+  expect game.posts(after: hold - 1ms) == []
+  expect game.posts(after: 1ms).map(post => post.plays) == [[]]
+}
+
+test "a dropping in a feed that's behind doesn't take down a play that two others back" {
+  var game = restarted_game()
+  game.hear([0, 1, 2], [logs(1, layup)])
+  game.hear([0], [retracts(1)])
+  expect game.posts(after: 1h) == []
+}
+
 test "a possession is uncorrected if feeds that are behind would change it, but not if they're unread" {
   var game = restarted_game()
   game.hear([0], [logs(1, layup), ends(1)])

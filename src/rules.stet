@@ -54,37 +54,46 @@ spec fn Reconciler.has_run_out(self, possession: Possession, now: MonotonicTime)
     or any time: MonotonicTime { @was_over_by(possession, time) and time + @hold <= now }
 }
 
-// Whether a scorer who has a say logged this play, and has since retracted or replaced it.
-spec fn Reconciler.is_dropped(self, possession: Possession, play: Play) -> Bool {
+// Whether a scorer whose time to catch up is over logged this play, and has since retracted or
+// replaced it.
+spec fn Reconciler.is_dropped(
+  self,
+  possession: Possession,
+  play: Play,
+  now: MonotonicTime,
+) -> Bool {
   any scorer: Scorer {
-    @has_say(scorer, possession)
+    @is_catch_up_over(scorer, now)
       and @feeds[scorer].ever_logged(possession, play)
       and not @feeds[scorer].backs(possession, play)
   }
 }
 
-// Whether `hold` has passed since the scoreboard was read.
-spec fn Reconciler.is_catch_up_over(self, now: MonotonicTime) -> Bool {
-  @takeover is some(takeover) and takeover.at + @hold <= now
+// Whether `hold` has passed since the scoreboard was read, and also since this feed's last new
+// entry unless it has been read to its end.
+spec fn Reconciler.is_catch_up_over(self, scorer: Scorer, now: MonotonicTime) -> Bool {
+  @takeover is some(takeover)
+    and takeover.at + @hold <= now
+    and (not takeover.is_behind[scorer] or @feeds[scorer].last_heard_at + @hold <= now)
 }
 
-// Whether the next possession's deadline, or the one for catching up, falls between these times.
+// Whether the next possession's deadline, or a feed's for catching up, falls between these times.
 spec fn Reconciler.passes_deadline(
   self,
   board: Board,
   from: MonotonicTime,
   to: MonotonicTime,
 ) -> Bool {
-  @is_catch_up_over(from) != @is_catch_up_over(to)
-    or (board.next_possession() is some(next)
-      and @has_run_out(next, from) != @has_run_out(next, to))
+  (board.next_possession() is some(next) and @has_run_out(next, from) != @has_run_out(next, to))
+    or any scorer: Scorer {
+      @is_catch_up_over(scorer, from) != @is_catch_up_over(scorer, to)
+    }
 }
 
 // Whether a play that's on the scoreboard gets the benefit of the doubt.
 spec fn Reconciler.may_stay(self, possession: Possession, play: Play, now: MonotonicTime) -> Bool {
   two_scorers(scorer => @backs(scorer, possession, play) or not @has_say(scorer, possession))
-    and (@two_back_as_read(possession, play)
-      or not (@is_dropped(possession, play) and @is_catch_up_over(now)))
+    and (@two_back_as_read(possession, play) or not @is_dropped(possession, play, now))
 }
 
 spec fn Reconciler.should_show(
