@@ -1,0 +1,108 @@
+#!/usr/bin/env python3
+# Stops the built worker with the largest backlog that's allowed, and times its report.
+import http.server
+import json
+import os
+import subprocess
+import threading
+import time
+import urllib.parse
+
+POSSESSIONS = range(1, 1000)
+POSITIONS = range(1, 100)
+PAGE = 5000
+GRACE = 1
+TIME_TO_REPORT = 3
+
+
+def plays(action):
+    return [{"position": at, "team": "home", "player": "23", "action": action} for at in POSITIONS]
+
+
+def logs(action):
+    return [
+        {"type": "play", "possession": possession, "play": play}
+        for possession in POSSESSIONS
+        for play in plays(action)
+    ]
+
+
+def ends():
+    return [{"type": "end", "possession": possession} for possession in POSSESSIONS]
+
+
+# The scoreboard can be read, but turns every post away.
+class Services(http.server.BaseHTTPRequestHandler):
+    def do_GET(self):
+        url = urllib.parse.urlparse(self.path)
+        after = int(urllib.parse.parse_qs(url.query)["after"][0])
+        name = url.path.split("/")[-1]
+        if name == "posts":
+            return self.reply(200, {"posts": self.server.posts[after:after + 50]})
+
+        events = self.server.feeds[int(name) - 1][after:after + PAGE]
+        entries = [{"number": after + 1 + at, "event": event} for at, event in enumerate(events)]
+        self.reply(200, {"entries": entries})
+        if not events:
+            self.server.finished.add(name)
+
+    def do_PUT(self):
+        self.rfile.read(int(self.headers["Content-Length"]))
+        self.reply(429, {})
+
+    def reply(self, status, value):
+        body = json.dumps(value).encode()
+        self.send_response(status)
+        self.send_header("Content-Length", str(len(body)))
+        if status == 429:
+            # A retry that was under way at the signal would leave its post in doubt.
+            self.send_header("Retry-After", "3600")
+        self.end_headers()
+        self.wfile.write(body)
+
+    def log_message(self, *_):
+        pass
+
+
+# Returns the report's lines, each as its label and the rest.
+def report(feeds, posts=[], hold="1h"):
+    server.feeds, server.posts, server.finished = feeds, posts, set()
+    url = f"http://127.0.0.1:{server.server_port}"
+    settings = {**os.environ, "SCORING_URL": url, "SCOREBOARD_URL": url}
+    command = [os.environ["PROGRAM"], "final", "--hold", hold, "--grace", f"{GRACE}s"]
+    worker = subprocess.Popen(command, env=settings, stdout=subprocess.PIPE, text=True)
+    try:
+        deadline = time.monotonic() + 300
+        while len(server.finished) < len(feeds):
+            assert worker.poll() is None, f"the worker exited with {worker.returncode}"
+            assert time.monotonic() < deadline, "the feeds weren't read"
+            time.sleep(0.02)
+
+        time.sleep(1)
+        signaled_at = time.monotonic()
+        worker.terminate()
+        output, _ = worker.communicate(timeout=60)
+        took = time.monotonic() - signaled_at
+    finally:
+        worker.kill()
+
+    print(f"stopping took {took:.1f} s")
+    assert took < GRACE + TIME_TO_REPORT, f"stopping took {took:.1f} s"
+    assert worker.returncode == 1, worker.returncode
+    return [tuple(line.split(": ", 1)) for line in output.splitlines()]
+
+
+def expect_unsent(lines, status, action):
+    assert [label for label, _ in lines] == ["unsent"] * len(POSSESSIONS)
+    for possession, (_, body) in zip(POSSESSIONS, lines):
+        post = json.loads(body)
+        assert (post["possession"], post["status"]) == (possession, status), body
+        assert post["plays"] == plays(action), body
+
+
+server = http.server.ThreadingHTTPServer(("127.0.0.1", int(os.environ["PORT"])), Services)
+threading.Thread(target=server.serve_forever, daemon=True).start()
+twos = logs("made_two")
+
+# Every possession is agreed.
+expect_unsent(report([twos + ends()] * 3), "agreed", "made_two")
