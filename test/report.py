@@ -1,5 +1,5 @@
 #!/usr/bin/env python3
-# Stops the built worker with the largest backlog that's allowed, and times its report.
+# Stops the built worker with the largest backlog of each kind, and times its report.
 import http.server
 import json
 import os
@@ -13,6 +13,7 @@ POSITIONS = range(1, 100)
 PAGE = 5000
 GRACE = 1
 TIME_TO_REPORT = 3
+UNREADABLE = [{"type": "timeout"}]
 
 
 def plays(action):
@@ -38,12 +39,13 @@ class Services(http.server.BaseHTTPRequestHandler):
         after = int(urllib.parse.parse_qs(url.query)["after"][0])
         name = url.path.split("/")[-1]
         if name == "posts":
-            return self.reply(200, {"posts": self.server.posts[after:after + 50]})
-
-        events = self.server.feeds[int(name) - 1][after:after + PAGE]
-        entries = [{"number": after + 1 + at, "event": event} for at, event in enumerate(events)]
-        self.reply(200, {"entries": entries})
-        if not events:
+            page = self.server.posts[after:after + PAGE // len(POSITIONS)]
+            self.reply(200, {"posts": page})
+        else:
+            page = self.server.feeds[int(name) - 1][after:after + PAGE]
+            entries = [{"number": after + 1 + at, "event": event} for at, event in enumerate(page)]
+            self.reply(200, {"entries": entries})
+        if page in ([], UNREADABLE):
             self.server.finished.add(name)
 
     def do_PUT(self):
@@ -73,9 +75,9 @@ def report(feeds, posts=[], hold="1h"):
     worker = subprocess.Popen(command, env=settings, stdout=subprocess.PIPE, text=True)
     try:
         deadline = time.monotonic() + 300
-        while len(server.finished) < len(feeds):
+        while server.finished != {"posts", "1", "2", "3"}:
             assert worker.poll() is None, f"the worker exited with {worker.returncode}"
-            assert time.monotonic() < deadline, "the feeds weren't read"
+            assert time.monotonic() < deadline, "the services weren't read"
             time.sleep(0.02)
 
         time.sleep(1)
@@ -92,17 +94,39 @@ def report(feeds, posts=[], hold="1h"):
     return [tuple(line.split(": ", 1)) for line in output.splitlines()]
 
 
-def expect_unsent(lines, status, action):
+def expect_unsent(lines, status, plays):
     assert [label for label, _ in lines] == ["unsent"] * len(POSSESSIONS)
     for possession, (_, body) in zip(POSSESSIONS, lines):
         post = json.loads(body)
-        assert (post["possession"], post["status"]) == (possession, status), body
-        assert post["plays"] == plays(action), body
+        assert (post["possession"], post["status"], post["plays"]) == (possession, status, plays), body
 
 
 server = http.server.ThreadingHTTPServer(("127.0.0.1", int(os.environ["PORT"])), Services)
 threading.Thread(target=server.serve_forever, daemon=True).start()
-twos = logs("made_two")
+twos, threes = logs("made_two"), logs("made_three")
+published = [
+    {"number": possession, "possession": possession, "status": "agreed", "plays": plays("made_two")}
+    for possession in POSSESSIONS
+]
 
 # Every possession is agreed.
-expect_unsent(report([twos + ends()] * 3), "agreed", "made_two")
+expect_unsent(report([twos + ends()] * 3), "agreed", plays("made_two"))
+
+# Every possession is past its deadline.
+expect_unsent(report([twos] * 3, hold="1ms"), "unresolved", plays("made_two"))
+
+# Every possession is due a correction.
+expect_unsent(report([threes + ends()] * 2 + [[]], published), "agreed", plays("made_three"))
+
+# No feed has a say, and the first scorer has dropped every play. Each one then waits for the feeds,
+# or has had its time and comes down, or stays up because the other two are seen to back it.
+dropped, backed = twos + threes + UNREADABLE, twos + UNREADABLE
+unread = [("unread", f"feed {feed}") for feed in (1, 2, 3)]
+uncorrected = [("uncorrected", f"possession {possession}") for possession in POSSESSIONS]
+assert report([dropped, backed, UNREADABLE], published) == unread + uncorrected
+
+lines = report([dropped, backed, UNREADABLE], published, hold="1ms")
+assert lines[:3] == unread
+expect_unsent(lines[3:], "unresolved", [])
+
+assert report([dropped, backed, backed], published, hold="1ms") == unread
