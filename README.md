@@ -80,7 +80,7 @@ exactly the latest play that stands at each position. An entry is recorded only 
 feed was asked for. A feed only counts as read to its end when its latest page had no entries.
 
 **The next post.** These hold each time the worker chooses one, for the entries that it has read by
-then and its own copy of the scoreboard. The claims are on `next_post`, in the terms of src/rules.stet.
+then and its own copy of the scoreboard. The claims are on `choose_post`, in the terms of src/rules.stet.
 - A post adds a play only if two different scorers' feeds back it, and leaves out none that two back.
   None of its lists has a play twice, or two plays at one position.
 - It's marked agreed exactly when two scorers agree. The next possession in order goes out once they do,

@@ -30,6 +30,7 @@ pub type Feed {
 }
   // A possession's entries are kept in the order that the scorer logged them.
   claim every _, entries in @by_possession { is_in_order(entries, @heard) }
+  claim every _, entries in @by_possession { is_oldest_first(entries, @last_heard_at) }
 
 pub data MissingEntry { number: Int }
 
@@ -51,6 +52,8 @@ pub fn Feed.standing(self, possession: Possession) -> [Standing] {
 // Records the feed's next entry, and ignores one that's delivered again. It refuses to skip an
 // entry, since that could be a retraction.
 pub fn Feed.record(edit self, entry: Entry, now: MonotonicTime) {
+  require now >= @last_heard_at
+
   claim fails == (entry.number > old @heard + 1)
   claim if entry.number == old @heard + 1 {
     @heard == entry.number and @last_heard_at == now and @follows(old self, entry, now)
@@ -143,7 +146,7 @@ pub fn Feed.moved_on_at(self, possession: Possession) -> MonotonicTime? {
 
   @by_possession
     .filter_map((other, entries) => if other > possession {
-      entries.min_by(entry => entry.heard_at)?.heard_at
+      entries.first()?.heard_at
     } else {
       none
     })
@@ -222,6 +225,12 @@ pub spec fn Feed.had_moved_on_by(self, possession: Possession, time: MonotonicTi
 spec fn is_in_order(entries: [Standing], heard: Int) -> Bool {
   every i in 0..entries.size {
     entries[i].number <= heard and every j in 0..i { entries[j].number < entries[i].number }
+  }
+}
+
+spec fn is_oldest_first(entries: [Standing], latest: MonotonicTime) -> Bool {
+  every i in 0..entries.size {
+    entries[i].heard_at <= latest and every j in 0..i { entries[j].heard_at <= entries[i].heard_at }
   }
 }
 

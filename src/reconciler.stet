@@ -189,6 +189,18 @@ fn Reconciler.accounts(self, possession: Possession) -> Accounts {
   accounts
 }
 
+// Like `accounts`, but every feed has its say.
+fn Reconciler.accounts_as_read(self, possession: Possession) -> Accounts {
+  claim every scorer: Scorer {
+    every play: Play {
+      result[scorer].plays.has(play) == @feeds[scorer].backs(possession, play)
+    }
+  }
+
+  [a, b, c] = @feeds
+  [a.account(possession), b.account(possession), c.account(possession)]
+}
+
 // Returns what should be shown in place of `shown`.
 fn Reconciler.review(self, possession: Possession, shown: Verdict, now: MonotonicTime) -> Verdict {
   proved require has_one_play_per_position(shown.plays)
@@ -238,42 +250,51 @@ fn Reconciler.plays_in_doubt(
 
   claim has_one_play_per_position(result)
 
-  unbacked.filter(play => @is_in_doubt(accounts, possession, play, now))
+  could_stay = unbacked.filter(play => {
+    scorers.count(scorer => @is_behind(scorer, possession) or accounts[scorer].plays.has(play)) >= 2
+  })
+
+  prove every play: Play {
+    could_stay.has(play)
+      == (unbacked.has(play)
+        and two_scorers(
+          scorer => @backs(scorer, possession, play) or not @has_say(scorer, possession)
+        ))
+  }
+
+  if could_stay.is_empty() or not scorers.any(scorer => @is_out_of_time(scorer, now)) {
+    return could_stay
+  }
+
+  as_read = @accounts_as_read(possession)
+  could_stay.filter(play => not @has_lapsed(as_read, possession, play, now))
 }
 
-fn Reconciler.is_in_doubt(
+// Whether a scorer's dropping of this play counts by now, and no two others are seen to back it.
+fn Reconciler.has_lapsed(
   self,
-  accounts: Accounts,
+  as_read: Accounts,
   possession: Possession,
   play: Play,
   now: MonotonicTime,
 ) -> Bool {
   proved require every scorer: Scorer {
-    accounts[scorer].plays.has(play) == @backs(scorer, possession, play)
+    as_read[scorer].plays.has(play) == @feeds[scorer].backs(possession, play)
   }
 
-  claim result == @may_stay(possession, play, now)
+  claim result == (@is_dropped(possession, play, now) and not @two_back_as_read(possession, play))
 
-  scorers.count(scorer => @is_behind(scorer, possession) or accounts[scorer].plays.has(play)) >= 2
-    and not @has_lapsed(possession, play, now)
-}
-
-// Whether a scorer's dropping of this play counts by now, and no two others are seen to back it.
-fn Reconciler.has_lapsed(self, possession: Possession, play: Play, now: MonotonicTime) -> Bool {
-  is_dropped = scorers.any(scorer => {
-    @catch_up_deadline(scorer) is some(deadline)
-      and now >= deadline
+  as_read.count(account => account.plays.has(play)) < 2 and scorers.any(scorer => {
+    @is_out_of_time(scorer, now)
+      and not as_read[scorer].plays.has(play)
       and @feeds[scorer].ever_logged(possession, play)
-      and not @feeds[scorer].account(possession).plays.has(play)
   })
-
-  is_dropped and not @has_two_backers_as_read(possession, play)
 }
 
-fn Reconciler.has_two_backers_as_read(self, possession: Possession, play: Play) -> Bool {
-  claim result == @two_back_as_read(possession, play)
+fn Reconciler.is_out_of_time(self, scorer: Scorer, now: MonotonicTime) -> Bool {
+  claim result == @is_catch_up_over(scorer, now)
 
-  @feeds.count(feed => feed.account(possession).plays.has(play)) >= 2
+  @catch_up_deadline(scorer) is some(deadline) and now >= deadline
 }
 
 // Returns when this scorer's dropping of a published play counts without the feeds that are behind.
@@ -361,6 +382,14 @@ fn when_both(one: MonotonicTime?, other: MonotonicTime?) -> MonotonicTime? {
 
 // Returns none if nothing is due. Corrections come first, since the scoreboard is wrong until then.
 pub fn Reconciler.next_post(self, board: Board, now: MonotonicTime) -> Post? {
+  @choose_post(board, now, settled: 0)
+}
+
+// The first `settled` possessions are known to need no correction, and aren't reviewed again.
+fn Reconciler.choose_post(self, board: Board, now: MonotonicTime, settled: Size) -> Post? {
+  proved require settled <= board.published.size
+  proved require every index in 0..settled { @is_up_to_date(board, index + 1, now) }
+
   claim if result is some(post) { board.can_take(post) }
 
   // Possessions go out in order, and corrections take the next number and name what they amend.
@@ -455,6 +484,11 @@ pub fn Reconciler.next_post(self, board: Board, now: MonotonicTime) -> Post? {
     every index in 0..board.published.size { @is_up_to_date(board, index + 1, now) }
   }
 
+  // Corrections go out in the order of their possessions.
+  claim if result is some(post) {
+    every index in 0..post.possession - 1 { @is_up_to_date(board, index + 1, now) }
+  }
+
   // A feed that never comes back can't keep up a dropped play that it wasn't seen to back.
   claim if result is none {
     every index, published in board.published {
@@ -472,6 +506,7 @@ pub fn Reconciler.next_post(self, board: Board, now: MonotonicTime) -> Post? {
   }
 
   for index, published in board.published {
+    if index < settled { continue }
     verdict = @review(index + 1, published.verdict, now)
     if needs_correction(published.verdict, verdict) { return board.post_for(index + 1, verdict) }
   }
@@ -503,6 +538,8 @@ pub proof fn nothing_falls_due_in_sleep(
       reconciler.may_stay(possession, play, now) == reconciler.may_stay(possession, play, later)
     }
   }
+
+  prove every index in 0..board.published.size { reconciler.is_up_to_date(board, index + 1, later) }
 }
 
 fn Reconciler.is_overdue(self, board: Board, now: MonotonicTime) -> Bool {
@@ -542,10 +579,13 @@ pub fn Reconciler.backlog(self, take board: Board, now: MonotonicTime) -> Backlo
 
   claim every possession in result.uncorrected { @is_any_behind(possession) }
 
-  var posts = List<Post>()
-  while @next_post(board, now) is some(post) {
+  // Reviewing the whole scoreboard for each post would make a long report overrun the grace period.
+  var posts = List<Post>(), settled = 0
+  while @choose_post(board, now, settled) is some(post) {
+    invariant 0 <= settled <= board.published.size
+    invariant every index in 0..settled { @is_up_to_date(board, index + 1, now) }
     invariant if posts.is_empty() {
-      identical(board, old board)
+      identical(board, old board) and settled == 0
     } else {
       posts.first() == @next_post(old board, now)
     }
@@ -558,6 +598,7 @@ pub fn Reconciler.backlog(self, take board: Board, now: MonotonicTime) -> Backlo
     }
 
     board.apply(post) catch _ { panic("each post is made to follow the last") }
+    settled = post.possession - 1
     posts.push(post)
   }
 
@@ -594,8 +635,7 @@ fn Reconciler.awaiting_catch_up(self, board: Board) -> List<Possession> {
 fn Reconciler.review_as_read(self, possession: Possession, shown: Verdict) -> Verdict {
   claim every play in result.plays { not @is_lost_as_read(possession, play) }
 
-  [a, b, c] = @feeds
-  accounts = [a.account(possession), b.account(possession), c.account(possession)]
+  accounts = @accounts_as_read(possession)
   undropped = shown.plays.filter(play => scorers.all(scorer => {
     accounts[scorer].plays.has(play) or not @feeds[scorer].ever_logged(possession, play)
   }))
