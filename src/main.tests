@@ -216,6 +216,25 @@ test "a bad command line or setting exits with 2" {
   })
 }
 
+test "a game id that can't go in a URL exits with 2 at once, and says why" {
+  with_services(() => {
+    since = checkpoint()
+    worker = start_command(each("%2e%2e", "%2E"))
+    expect worker.wait_for_exit(100ms) == 2 and worker.stdout() == ""
+    expect worker.stderr().contains("can't go in a URL") and since.outgoing_calls("").is_empty()
+  })
+}
+
+test "a game id with a percent sign is followed" {
+  with_services(() => {
+    since = checkpoint()
+    worker = start_command("50%")
+    expect worker.wait_for_exit(1s) is none
+    expect not since.outgoing_calls("GET /games/50%25/feeds/1").is_empty()
+    expect not since.outgoing_calls("GET /games/50%25/posts").is_empty()
+  })
+}
+
 // ## Shutting down
 
 fn stop(worker: HostProcess) -> Int? {
