@@ -5,6 +5,8 @@ import server/scenarios {
   Behavior, HostProcess, PeerResponse, Peers, becomes_true, checkpoint, peer_address, run_command,
   set_peer, set_peer_behavior, set_peer_deadline, start_command, wait,
 }
+import shlex
+import web
 import ./board { Correction, Post }
 import ./fakes { Services }
 import ./feed { Entry, Event }
@@ -232,6 +234,49 @@ test "a game id with a percent sign is followed" {
     expect worker.wait_for_exit(1s) is none
     expect not since.outgoing_calls("GET /games/50%25/feeds/1").is_empty()
     expect not since.outgoing_calls("GET /games/50%25/posts").is_empty()
+  })
+}
+
+// Asks the HTTP client itself, by trying a call.
+fn can_be_called(game: Str) -> Bool {
+  api = web.Client { site: web.site("https://scoring.example") }
+  with Http = web.FakeHttp { replies: [web.reply(200)] } {
+    api.send("/games/{game}/posts", web.Request {}) is :response(_)
+  }
+}
+
+const id_parts = [
+  ".",
+  "..",
+  "%",
+  "%2e",
+  "%2E",
+  "%25",
+  "2e",
+  "%2f",
+  "%5c",
+  "%00",
+  "%C0",
+  `\`,
+  ";",
+  "#",
+  "?",
+  " ",
+  "\t",
+  "é",
+  "~~",
+  "a",
+]
+
+test "a game id is refused just when no call can be made with it" (seed: u64) {
+  var rng = random.new(seed)
+  game = List.filled_by(1 + rng.below(4), _ => id_parts[rng.below(id_parts.size)]).join("")
+  is_usable = can_be_called(game)
+  with_services(() => {
+    since = checkpoint()
+    worker = start_command(shlex.join([game]))
+    expect worker.wait_for_exit(100ms) == if is_usable { none } else { 2 }
+    expect since.outgoing_calls("").is_empty() == not is_usable
   })
 }
 
