@@ -17,6 +17,8 @@ None.
    stored.
 
 ## Other rules
+- A game id is refused, with exit code 2, if it's empty, has a slash, or is one that the HTTP client won't
+  send, such as `..`, `%2e`, `..;x` or `%00`. Any other is percent-encoded, so `50%` works.
 - A game has no end marker, since a retraction can come at any time. The worker runs until it's stopped.
 - Order comes before speed. If two scorers dispute one possession and agree on the next, the next
   waits, but only until the disputed one's deadline.

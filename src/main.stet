@@ -7,6 +7,7 @@ import io
 import settings
 import sockets { SignalQueue }
 import tasks
+import web
 import ./follower { Game }
 import ./publisher { Publisher }
 import ./reconciler { Reconciler }
@@ -30,10 +31,10 @@ data Options {
 
 Options is cli.Cli { game as "GAME" }
 
-// It's one part of a URL's path.
+// It's one part of a URL's path. `object_path` rejects just the names that the client won't send.
 type GameId = Text
-  where it != "" and it != "." and it != ".." and not it.contains("/"),
-    "can't be empty, . or .., or have a slash"
+  where not it.contains("/") and web.object_path("/games/", it) is not none,
+    "can't go in a URL: it's empty, has a slash, or could be decoded as . or .. or a bad byte"
 
 type Wait = Duration where it > 0s, "must be more than zero"
 
