@@ -61,5 +61,6 @@ None.
 - A deadline counts from when this run read the entry, so a restart begins it again.
 - A shutdown retries a feed that fails, and doesn't poll one that it has read to its end. But if it reads
   the scoreboard after that and finds posts there, it reads the feed again, to give it its say.
-- A shutdown doesn't bring a deadline forward, or wait for one. One that passes meanwhile is kept.
+- A shutdown doesn't bring a deadline forward, or wait for one. One that passes meanwhile is kept, going
+  by the entries that were read.
 - A second signal doesn't cut the grace period short, but a refused post does.

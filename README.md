@@ -80,9 +80,9 @@ exactly the latest play that stands at each position. An entry is recorded only 
 feed was asked for. A feed only counts as read to its end when its latest page had no entries.
 
 **The next post.** These hold each time the worker chooses one, for the entries that it has read by
-then and its own copy of the scoreboard. The claims are on `choose_post`, in the terms of src/rules.stet.
-- A post adds a play only if two different scorers' feeds back it, and leaves out none that two back.
-  None of its lists has a play twice, or two plays at one position.
+then and its own copy of the scoreboard. The claims are on `choose_post`, in src/rules.stet's terms.
+- However it goes out, a post adds a play only if two different scorers' feeds back it, and leaves out
+  none that two back. None of its lists has a play twice, or two plays at one position.
 - It's marked agreed exactly when two scorers agree. The next possession in order goes out once they do,
   whatever the third feed has. Otherwise it goes out when `--hold` has passed since the first sign that
   it's over, or when two back one of its plays and no entry has come for four holds, and no sooner.
@@ -97,6 +97,8 @@ then and its own copy of the scoreboard. The claims are on `choose_post`, in the
   their feed has no say. The exception ends when all three feeds have caught up.
 - A play is never withdrawn while the entries that were read show two scorers backing it, even in
   feeds with no say.
+- Even if no feed is ever heard from again, the next possession isn't held for good once two scorers back
+  one of its plays. Nor does a dropped play stay up for good, unless two scorers are seen to back it.
 - No post falls due during the time that an idle worker works out to sleep for, unless there's news.
 
 **Sending.** Nothing is posted until the scoreboard has been read, and then only what was chosen as
@@ -107,6 +109,9 @@ that was only ever turned away isn't kept, so the next post is chosen afresh.
 **What's left at shutdown.** The list that the report is printed from has the post that's in doubt,
 every unpublished possession that a scorer has begun, and every possession that's due a correction. It
 also has each one where a play that was dropped has lost its majority, even in a feed with no say yet.
+Only an unpublished possession is listed as held, and only one in which a feed has no say as uncorrected.
+Each feed is unread from the signal until it gives an empty page. The exit code is 0 only after a signal,
+and only if the scoreboard was read and the list has nothing but held possessions.
 
 ## What's only tested
 The proofs stop at the network, the clock and the printing. They don't show that the worker keeps running.
@@ -114,12 +119,15 @@ The proofs stop at the network, the clock and the printing. They don't show that
   turned away, stalled feeds and two workers at once. So "no basket counts twice" is tested from end to
   end, and relies on the scoreboard keeping to the rules above.
 - That the loops do their part: reading every entry, passing on the right time, waking on news, and
-  noticing that a feed has reached its end.
-- Signals, the grace period, the report's text and the exit code.
+  noticing that a feed has reached its end. That includes asking for the last empty page after the signal.
+- Signals, the grace period, the report's text and speed, which game ids are refused, and that a clean
+  stop does exit with 0.
 
 The tests run the real program against fakes of both services (src/fakes.tests), with simulated faults.
 Drawn games with restarts and stalled feeds are compared with a plain model (src/model.tests), for each
 post's plays, status and time. Others are cut short by a signal, to check that what's stored and what's
-reported are together all that was due. test/game.py plays the largest game over real sockets.
+reported are together all that was due, and that a broken feed is never a success. test/game.py plays the
+largest game over real sockets, and test/report.py times the longest report of each kind.
 
-The order and numbering of the posts that are read back from the scoreboard are checked at run time.
+The order and numbering of the posts that are read back from the scoreboard are checked at run time, and
+so is that entries are recorded in the order of their times.

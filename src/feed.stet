@@ -169,7 +169,7 @@ pub fn Feed.possessions(self) -> List<Possession> {
 // ## The terms that the claims use
 
 pub spec fn Feed.is_blank(self) -> Bool {
-  @heard == 0 and every possession: Possession {
+  @heard == 0 and @last_heard_at == MonotonicTime.distant_past() and every possession: Possession {
     @standing(possession).is_empty() and every play: Play { not @ever_logged(possession, play) }
   }
 }

@@ -59,7 +59,7 @@ fn work(feeds: Scoring, take destination: Scoreboard, grace: Duration, signals: 
   // It's only a success if the feeds were read after a signal, and the scoreboard lacks nothing.
   claim if result == 0 {
     Game.begin_shutdown called
-      and any Publisher.leftovers(_) returned left {
+      and every Publisher.leftovers(_) returned left {
         left.is_board_known
           and left.unread.is_empty()
           and left.unconfirmed is none
@@ -67,6 +67,8 @@ fn work(feeds: Scoring, take destination: Scoreboard, grace: Duration, signals: 
           and left.backlog.uncorrected.is_empty()
       }
   }
+
+  claim after Game.begin_shutdown(_) returned _ { Publisher.leftovers called }
 
   var publisher = Publisher.new(destination)
   {
