@@ -467,6 +467,20 @@ test "a post in doubt stays in doubt when its retries are turned away" {
   })
 }
 
+test "an attempt that the signal cuts short leaves its post in doubt" {
+  with_services(() => {
+    path = "/games/final/posts/1"
+    set_peer_behavior("scoreboard", Behavior { path, response: :status(429), delay: 2s })
+    Peers.log([1, 2], [ends(1)])
+    worker = start_command("final --grace 3s")
+    wait(1s)
+    set_peer("scoreboard", :status(429))
+    expect stop(worker) == 1
+    expect worker.stdout().lines()
+      == [`unconfirmed: {"number":1,"possession":1,"status":"agreed","plays":[]}`]
+  })
+}
+
 test "a scoreboard that comes back late in the grace period still gets its post" {
   with_services(() => {
     worker = start_command("final")
@@ -977,6 +991,17 @@ test "what's stored and what's reported are together all that was due" (seed: u6
   })
 }
 
+// Returns when an attempt at a post has just ended, and the next is over a second away. One that a
+// shutdown cut short would be in doubt, and not turned away.
+fn wait_for_long_backoff(refusal: Behavior) {
+  wait(3s)
+  set_peer("scoreboard", :status(429))  // A connection that's refused can't be seen from here.
+  since = checkpoint()
+  expect becomes_true(4s, () => not since.outgoing_calls("PUT").is_empty())
+  wait(10ms)
+  set_peer_behavior("scoreboard", refusal)
+}
+
 test "a post that's turned away leaves no mark on what's stored or reported" (seed: u64) {
   with_services(() => {
     var rng = random.new(seed), model = Model { hold: 1h, read_at: Clock.monotonic() }
@@ -989,7 +1014,8 @@ test "a post that's turned away leaves no mark on what's stored or reported" (se
       Behavior { response: :status(429) },
       Behavior { response: :status(503), headers: [("Retry-After", "1")] },
     ]
-    set_peer_behavior("scoreboard", refusals[rng.below(refusals.size)], optional: true)
+    refusal = refusals[rng.below(refusals.size)]
+    set_peer_behavior("scoreboard", refusal, optional: true)
     play_moves(edit rng, edit model, count: 8)
     due = model.post_all(Clock.monotonic())
     if rng.below(2) == 0 {
@@ -997,6 +1023,7 @@ test "a post that's turned away leaves no mark on what's stored or reported" (se
       wait(5s)
       expect as_posts(Peers.posts) == model.posts
     } else {
+      if not due.is_empty() { wait_for_long_backoff(refusal) }
       expect stop(worker) == if due.is_empty() { 0 } else { 1 }
       expect as_posts(reported(worker, "unsent: ")) == due
       expect reported(worker, "unconfirmed: ") == []

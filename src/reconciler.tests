@@ -283,7 +283,7 @@ test "a dropping in a feed that's behind doesn't take down a play that two other
   expect game.posts(after: 1h) == []
 }
 
-test "a possession is uncorrected if feeds that are behind would change it, but not if they're unread" {
+test "a correction that rests on feeds that are behind is reported, but a mere lack of entries isn't" {
   var game = restarted_game()
   game.hear([0], [logs(1, layup), ends(1)])
   expect game.reconciler.backlog(game.board, game.now) == no_backlog
