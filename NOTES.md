@@ -17,8 +17,8 @@ None.
    stored.
 
 ## Other rules
-- A game id is refused, with exit code 2, if it's empty, has a slash, or is one that the HTTP client won't
-  send, such as `..`, `%2e`, `..;x` or `%00`. Any other is percent-encoded, so `50%` works.
+- A game id is refused, with exit code 2, if it's empty, has a slash, or is one that the HTTP client
+  won't send, such as `..`, `%2e`, `..;x` or `%00`. Any other is percent-encoded, so `50%` works.
 - A game has no end marker, since a retraction can come at any time. The worker runs until it's stopped.
 - Order comes before speed. If two scorers dispute one possession and agree on the next, the next
   waits, but only until the disputed one's deadline.
@@ -51,16 +51,16 @@ None.
 - After the scoreboard is read, a feed has no say about the possessions already there until it has been
   read to its end. Meanwhile a play stays up if such feeds could give it a majority. But once `--hold`
   has passed since that reading, a play that a scorer has dropped is withdrawn unless two others are
-  seen to back it, with or without a say. If that scorer has no say, `--hold` must also have passed since
-  their feed's last new entry. The play only goes back up when two scorers with a say back it.
+  seen to back it, with or without a say. If that scorer has no say, `--hold` must also have passed
+  since their feed's last new entry. The play only goes back up when two scorers with a say back it.
 - A published possession is reported as uncorrected if the entries that were read would correct it, but
   some feed has no say yet. One whose play is merely in a feed that couldn't be read isn't reported.
 - A worker that a refused post stops before any signal reports no feed as unread.
 - Any new entry, in any feed, begins the four quiet holds again. A repeated delivery or an entry that
   can't be read doesn't, and a feed that's failing counts as quiet.
 - A deadline counts from when this run read the entry, so a restart begins it again.
-- A shutdown retries a feed that fails, and doesn't poll one that it has read to its end. But if it reads
-  the scoreboard after that and finds posts there, it reads the feed again, to give it its say.
+- A shutdown retries a feed that fails, and doesn't poll one that it has read to its end. But if it
+  reads the scoreboard after that and finds posts there, it reads the feed again, to give it its say.
 - A shutdown doesn't bring a deadline forward, or wait for one. One that passes meanwhile is kept, going
   by the entries that were read.
 - A second signal doesn't cut the grace period short, but a refused post does.

@@ -15,8 +15,8 @@ It keeps nothing on disk: after a restart, it carries on from what the scoreboar
 - A possession is **agreed** once two scorers have ended it and back exactly the same plays.
 - Otherwise it goes out **unresolved**, with only the plays that two back, when it has been over for
   `--hold` (30s). It's over once one scorer ends it, or two go on to later possessions.
-- The next possession in order also goes out unresolved if two scorers back one of its plays, and no feed
-  has given a new entry for four times `--hold`. So a buzzer-beater counts even if nobody ends it.
+- The next possession in order also goes out unresolved if two scorers back one of its plays, and no
+  feed has given a new entry for four times `--hold`. So a buzzer-beater counts even if nobody ends it.
 - A **correction** follows when a published possession's play loses or gains a majority, or an
   unresolved possession becomes agreed.
 
@@ -92,13 +92,14 @@ then and its own copy of the scoreboard. The claims are on `choose_post`, in src
   changes, and always changes a play or settles an unresolved possession.
 - There's one exception. After a restart or a conflict, a feed has no say about the possessions on the
   scoreboard until it has been read to its end. Meanwhile a published play stays if such feeds could
-  give it a majority. But if a scorer has dropped it and no two others are seen to back it, it only stays
-  until `--hold` has passed since the scoreboard was read, and since that scorer's last new entry if
-  their feed has no say. The exception ends when all three feeds have caught up.
+  give it a majority. But if a scorer has dropped it and no two others are seen to back it, it only
+  stays until `--hold` has passed since the scoreboard was read, and since that scorer's last new entry
+  if their feed has no say. The exception ends when all three feeds have caught up.
 - A play is never withdrawn while the entries that were read show two scorers backing it, even in
   feeds with no say.
-- Even if no feed is ever heard from again, the next possession isn't held for good once two scorers back
-  one of its plays. Nor does a dropped play stay up for good, unless two scorers are seen to back it.
+- Even if no feed is ever heard from again, the next possession isn't held for good once two scorers
+  back one of its plays. Nor does a dropped play stay up for good, unless two scorers are seen to back
+  it.
 - No post falls due during the time that an idle worker works out to sleep for, unless there's news.
 
 **Sending.** Nothing is posted until the scoreboard has been read, and then only what was chosen as
@@ -109,25 +110,27 @@ that was only ever turned away isn't kept, so the next post is chosen afresh.
 **What's left at shutdown.** The list that the report is printed from has the post that's in doubt,
 every unpublished possession that a scorer has begun, and every possession that's due a correction. It
 also has each one where a play that was dropped has lost its majority, even in a feed with no say yet.
-Only an unpublished possession is listed as held, and only one in which a feed has no say as uncorrected.
-Each feed is unread from the signal until it gives an empty page. The exit code is 0 only after a signal,
-and only if the scoreboard was read and the list has nothing but held possessions.
+Only an unpublished possession is listed as held, and only one in which a feed has no say as
+uncorrected. Each feed is unread from the signal until it gives an empty page. The exit code is 0 only
+after a signal, and only if the scoreboard was read and the list has nothing but held possessions.
 
 ## What's only tested
-The proofs stop at the network, the clock and the printing. They don't show that the worker keeps running.
+The proofs stop at the network, the clock and the printing. They don't show that the worker keeps
+running.
 - Everything that crosses the network: the URLs, the JSON, which replies lead to a retry or count as
   turned away, stalled feeds and two workers at once. So "no basket counts twice" is tested from end to
   end, and relies on the scoreboard keeping to the rules above.
 - That the loops do their part: reading every entry, passing on the right time, waking on news, and
-  noticing that a feed has reached its end. That includes asking for the last empty page after the signal.
+  noticing that a feed has reached its end. That includes asking for the last empty page after the
+  signal.
 - Signals, the grace period, the report's text and speed, which game ids are refused, and that a clean
   stop does exit with 0.
 
 The tests run the real program against fakes of both services (src/fakes.tests), with simulated faults.
 Drawn games with restarts and stalled feeds are compared with a plain model (src/model.tests), for each
 post's plays, status and time. Others are cut short by a signal, to check that what's stored and what's
-reported are together all that was due, and that a broken feed is never a success. test/game.py plays the
-largest game over real sockets, and test/report.py times the longest report of each kind.
+reported are together all that was due, and that a broken feed is never a success. test/game.py plays
+the largest game over real sockets, and test/report.py times the longest report of each kind.
 
 The order and numbering of the posts that are read back from the scoreboard are checked at run time, and
 so is that entries are recorded in the order of their times.
