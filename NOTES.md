@@ -1,7 +1,16 @@
 # Notes
 
 ## Open questions
-None.
+1. Which dropped baskets "counted toward a figure"? A restarted worker can't tell whether a basket was
+   dropped before or after the post. For now, any basket for that team or player counts, unless the
+   possession is agreed and its plays account for the figure, when only those plays do. So a jersey that
+   was put right before an agreed post costs nothing when a feed is dead, but before an unresolved one
+   it can.
+2. Should an agreed possession become unresolved when only its figures change? For now it stays agreed,
+   as it always has while its plays don't change. So its points too can differ from its plays' worth.
+3. An older post that lists one basket at two positions counts as giving both, which two scorers may
+   never have done. Should rule 9 outrank that? For now the figure gets the benefit of the doubt, and
+   comes down once two scorers with a say give less.
 
 ## Rules that must always hold
 1. However a possession goes out, two different scorers back each of its plays, however often one
@@ -15,6 +24,11 @@ None.
 7. On shutdown, everything is either sent or reported as unsent.
 8. Exit code 0 means that every entry logged before the signal was read, and every post that was due is
    stored.
+9. A team or a player gets points in a possession only if two different scorers each gave them at least
+   that many.
+10. Every post's score is the sum of the published points, and no point counts twice, whatever is
+    retried, corrected or restarted.
+11. A team's players never have more points than the team.
 
 ## Other rules
 - A game id is refused, with exit code 2, if it's empty, has a slash, or is one that the HTTP client
@@ -25,8 +39,8 @@ None.
 - An unresolved possession has the plays that two scorers do back, so a dispute about an assist doesn't
   cost a team its basket. Late agreement corrects it, with no need for a retraction.
 - Plays are matched by position, and not by order. If one scorer logs a steal before a basket and
-  another logs just the basket, they don't agree on it. If a third logs it at both positions, it counts
-  twice, in an unresolved possession.
+  another logs just the basket, they don't agree on it. If a third logs it at both positions, it's
+  listed twice, in an unresolved possession. Its points count once either way.
 - Each copy of a repeated play stands until it's retracted, so taking back a double tap keeps the play.
   Retracting a later play at a position brings back the earlier one. Retracting a retraction, or an
   entry that's still to come, does nothing.
@@ -53,8 +67,17 @@ None.
   has passed since that reading, a play that a scorer has dropped is withdrawn unless two others are
   seen to back it, with or without a say. If that scorer has no say, `--hold` must also have passed
   since their feed's last new entry. The play only goes back up when two scorers with a say back it.
+- A feed with no say counts as giving each team and player what's published, so it takes two scorers
+  with a say to move a figure. But once the dropping of a basket that counted toward a figure has had
+  its time, as above, the figure is no higher than two scorers are seen to give, with or without a say.
+- The limit on a team's players applies after that. A player that it left out is published as 0, so
+  while a feed has no say, the other two can put that player back, until the third is heard.
+- A stored post with no `points` or no `players` counts as giving the worth of its plays there, and is
+  never corrected just to add them. A stored `score` is never used. A stored figure that no possession
+  could have, below 0 or above 297, means that the scoreboard can't be read.
 - A published possession is reported as uncorrected if the entries that were read would correct it, but
-  some feed has no say yet. One whose play is merely in a feed that couldn't be read isn't reported.
+  some feed has no say yet. One whose play or points are merely in a feed that couldn't be read isn't
+  reported.
 - A worker that a refused post stops before any signal reports no feed as unread.
 - Any new entry, in any feed, begins the four quiet holds again. A repeated delivery or an entry that
   can't be read doesn't, and a feed that's failing counts as quiet.
