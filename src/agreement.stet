@@ -1,5 +1,6 @@
 // What counts as agreement between the three scorers.
 import ./feed { Account, has_one_play_per_position }
+import ./figures { Figures, second_highest, worth_of }
 import ./plays { Play }
 
 pub const scorer_count = 3
@@ -10,7 +11,7 @@ pub type Accounts = [Account; scorer_count]
 pub type Status = agreed | unresolved
 
 // What the scoreboard should say about a possession.
-pub data Verdict { status: Status, plays: Set<Play> }
+pub data Verdict { status: Status, plays: Set<Play>, figures: Figures }
 
 pub spec fn two_scorers_back(accounts: Accounts, play: Play) -> Bool {
   any one in 0..scorer_count {
@@ -43,7 +44,8 @@ pub fn judge(accounts: Accounts) -> Verdict {
   [a, b, c] = accounts
   plays = shared_plays(a, b).union(shared_plays(a, c)).union(shared_plays(b, c))
   status: Status = if agree(a, b) or agree(a, c) or agree(b, c) { :agreed } else { :unresolved }
-  Verdict { status, plays }
+  given = [worth_of(a.plays), worth_of(b.plays), worth_of(c.plays)]
+  Verdict { status, plays, figures: second_highest(given).within_team_points() }
 }
 
 fn shared_plays(one: Account, other: Account) -> Set<Play> { one.plays.intersection(other.plays) }
@@ -77,5 +79,5 @@ pub fn Verdict.keeping(self, earlier: Set<Play>) -> Verdict {
     if not plays.any(other => other.position == play.position) { plays.add(play) }
   }
 
-  Verdict { status: @status, plays }
+  Verdict { ..self, plays }
 }

@@ -2,19 +2,48 @@
 import json { Json }
 import ./agreement { Status, Verdict }
 import ./feed { has_one_play_per_position }
-import ./plays { Play, Possession, last_possession }
+import ./figures { Earner, Figures, Points, worth_of }
+import ./plays { Play, Possession, Team, last_possession }
 
 // Posts are numbered from 1, and the scoreboard takes each number once. A post has all of its
-// possession's plays, so a correction replaces what it amends.
+// possession's plays, so a correction replaces what it amends. Only an older worker's posts lack
+// `points`, `players` and `score`.
 pub data Post {
   number: Int,
   possession: Possession,
   status: Status,
   plays: List<Play>,
+  points: TeamPoints? = none,
+  players: List<PlayerPoints>? = none,
+  score: Score? = none,
   correction: Correction? = none,
 }
 
 pub Post is Json
+
+pub data TeamPoints { home: Points, away: Points }
+pub data PlayerPoints { team: Team, player: Text, points: Points }
+
+// The sum of every published possession's points.
+pub data Score { home: Int, away: Int }
+
+// An older post counts as giving the worth of its plays.
+pub fn Post.figures(self) -> Figures {
+  var figures = worth_of(Set.of(@plays))
+  if @players is some(players) {
+    figures = figures.without_players(Team.all)
+    for listed in players {
+      figures.set(Earner { team: listed.team, player: listed.player }, listed.points)
+    }
+  }
+
+  if @points is some(points) {
+    figures.set(Earner { team: :home }, points.home)
+    figures.set(Earner { team: :away }, points.away)
+  }
+
+  figures
+}
 
 Post is Shown {
   fn text(self) -> LogLine {
@@ -57,6 +86,11 @@ pub fn Board.next_possession(self) -> Possession? {
   claim if result is some(next) { next == @published.size + 1 }
 
   Possession.of(@published.size + 1)
+}
+
+// It's added up afresh, so a stored post's own `score` is never relied on.
+pub fn Board.score(self, team: Team) -> Int {
+  @published.sum(published => Int(published.verdict.figures.of(Earner { team })))
 }
 
 pub spec fn Board.shows(self, possession: Int, play: Play) -> Bool {
@@ -106,7 +140,7 @@ pub fn Board.apply(edit self, post: Post) {
 
   if not @can_take(post) { fail OutOfSequence { post: post.number } }
 
-  verdict = Verdict { status: post.status, plays: Set.of(post.plays) }
+  verdict = Verdict { status: post.status, plays: Set.of(post.plays), figures: post.figures() }
   if post.correction is none {
     @published.push(Published { verdict, post: post.number })
   } else {

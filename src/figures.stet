@@ -64,10 +64,13 @@ pub fn second_highest(given: [Figures; 3]) -> Figures {
 // Leaves out all of a team's players if they add up to more than the team, since there's no telling
 // which of them is wrong.
 pub fn Figures.within_team_points(self) -> Figures {
-  overcounted = Team.all.filter(team => @players_total(team) > @of(Earner { team }))
+  @without_players(Team.all.filter(team => @players_total(team) > @of(Earner { team })))
+}
+
+pub fn Figures.without_players(self, teams: [Team]) -> Figures {
   Figures {
     by_earner: @by_earner.filter(
-      (earner, _) => earner.player is none or not overcounted.has(earner.team)
+      (earner, _) => earner.player is none or not teams.has(earner.team)
     ),
   }
 }
