@@ -3,9 +3,9 @@
 ## Open questions
 1. Which dropped baskets "counted toward a figure"? A restarted worker can't tell whether a basket was
    dropped before or after the post. For now, any basket for that team or player counts, unless the
-   possession is agreed and its plays account for the figure, when only those plays do. So a jersey that
-   was put right before an agreed post costs nothing when a feed is dead, but before an unresolved one
-   it can.
+   possession is agreed and its figures are just what its plays are worth, when only those plays do. So
+   a jersey that was put right before an agreed post costs nothing when a feed is dead, but before an
+   unresolved one it can.
 2. Should an agreed possession become unresolved when only its figures change? For now it stays agreed,
    as it always has while its plays don't change. So its points too can differ from its plays' worth.
 3. An older post that lists one basket at two positions counts as giving both, which two scorers may

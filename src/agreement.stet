@@ -44,8 +44,13 @@ pub fn judge(accounts: Accounts) -> Verdict {
   [a, b, c] = accounts
   plays = shared_plays(a, b).union(shared_plays(a, c)).union(shared_plays(b, c))
   status: Status = if agree(a, b) or agree(a, c) or agree(b, c) { :agreed } else { :unresolved }
-  given = [worth_of(a.plays), worth_of(b.plays), worth_of(c.plays)]
-  Verdict { status, plays, figures: second_highest(given).within_team_points() }
+  Verdict { status, plays, figures: figures_of(accounts).within_team_points() }
+}
+
+// Returns the figures before the limit on a team's players.
+pub fn figures_of(accounts: Accounts) -> Figures {
+  [a, b, c] = accounts
+  second_highest([worth_of(a.plays), worth_of(b.plays), worth_of(c.plays)])
 }
 
 fn shared_plays(one: Account, other: Account) -> Set<Play> { one.plays.intersection(other.plays) }
@@ -59,6 +64,12 @@ fn agree(one: Account, other: Account) -> Bool {
 // match any longer.
 pub fn needs_correction(shown: Verdict, current: Verdict) -> Bool {
   shown.plays != current.plays or (shown.status == :unresolved and current.status == :agreed)
+}
+
+// Whether no basket but its own plays can have counted toward its figures. Otherwise there's no
+// telling which ones did.
+pub fn Verdict.rests_on_its_plays(self) -> Bool {
+  @status == :agreed and @figures == worth_of(@plays)
 }
 
 // Adds each of these plays whose position is free.

@@ -26,7 +26,7 @@ pub type Feed {
   pub readonly heard: Size = 0,
   pub readonly last_heard_at: MonotonicTime = MonotonicTime.distant_past(),
   by_possession: Map<Possession, List<Standing>> = Map(),
-  logged: Set<LoggedPlay> = Set(),
+  logged: Map<Possession, Set<Play>> = Map(),
 }
   // A possession's entries are kept in the order that the scorer logged them.
   claim every _, entries in @by_possession { is_in_order(entries, @heard) }
@@ -75,7 +75,7 @@ pub fn Feed.record(edit self, entry: Entry, now: MonotonicTime) {
   @last_heard_at = now
   match entry.event {
     :play(logged) => {
-      @logged.add(logged)
+      @logged.get_or_insert(logged.possession, Set()).add(logged.play)
       @by_possession.get_or_insert(logged.possession, [])
         .push(Standing { number: entry.number, play: logged.play, heard_at: now })
     }
@@ -126,7 +126,13 @@ pub fn Feed.account(self, possession: Possession) -> Account {
 
 // It's true even if the scorer has since retracted or replaced the play.
 pub fn Feed.ever_logged(self, possession: Possession, play: Play) -> Bool {
-  @logged.has(LoggedPlay { possession, play })
+  @logged.get(possession) is some(plays) and plays.has(play)
+}
+
+// Returns the plays that the scorer logged, and has since retracted or replaced.
+pub fn Feed.dropped(self, possession: Possession) -> Set<Play> {
+  logged = @logged.get(possession) else return Set()
+  logged.difference(@account(possession).plays)
 }
 
 // Returns when the scorer first ended this possession.

@@ -36,6 +36,13 @@ test "a later play replaces the one at its position, unless it's retracted" {
   expect backed([logs(1, layup), logs(1, three), retracts(2)]) == [layup]
 }
 
+test "a play is dropped while it's retracted or replaced, and only in its own possession" {
+  events = [logs(1, layup), logs(1, three), logs(1, assist), retracts(3), logs(2, layup)]
+  expect feed_of(events).dropped(1) == Set.of([layup, assist])
+  expect feed_of(events).dropped(each(2, 3)).is_empty()
+  expect feed_of(events + [retracts(2)]).dropped(1) == Set.of([three, assist])
+}
+
 test "retracting an end reopens the possession" {
   expect not feed_of([ends(1), retracts(1)]).account(1).has_ended
 }

@@ -2,11 +2,14 @@
 // of posts, so a play that's retracted before its turn never goes out.
 part rules
 
+import arrays
 import ./agreement {
-  Accounts, Verdict, judge, needs_correction, scorer_count, two_scorers_agree, two_scorers_back,
+  Accounts, Verdict, figures_of, judge, needs_correction, scorer_count, two_scorers_agree,
+  two_scorers_back,
 }
 import ./board { Board, Post, lists_each_position_once }
 import ./feed { Account, Entry, Feed, MissingEntry, has_one_play_per_position }
+import ./figures { Figures, second_highest, worth_of }
 import ./plays { Play, Possession }
 
 pub type Scorer = Int where 0 <= it < scorer_count
@@ -225,7 +228,49 @@ fn Reconciler.review(self, possession: Possession, shown: Verdict, now: Monotoni
     every other in verdict.plays { other.position != play.position }
   }
 
-  verdict.keeping(in_doubt)
+  figures = @figures_in_doubt(accounts, possession, shown, now).within_team_points()
+  Verdict { ..verdict.keeping(in_doubt), figures }
+}
+
+// A feed that's behind counts as giving what's published, until a dropped basket casts doubt on it.
+fn Reconciler.figures_in_doubt(
+  self,
+  accounts: Accounts,
+  possession: Possession,
+  shown: Verdict,
+  now: MonotonicTime,
+) -> Figures {
+  var figures = second_highest(arrays.map(scorers, scorer => {
+    if @is_behind(scorer, possession) { shown.figures } else { worth_of(accounts[scorer].plays) }
+  }))
+
+  dropped = @dropped_from(shown, possession, scorers.filter(scorer => @is_out_of_time(scorer, now)))
+  if dropped.is_empty() { return figures }
+
+  seen = figures_of(@accounts_as_read(possession))
+  for earner in figures.earners() {
+    if dropped.any(play => earner.scores_by(play)) {
+      figures.set(earner, min(figures.of(earner), seen.of(earner)))
+    }
+  }
+
+  figures
+}
+
+// Returns the plays that these scorers have dropped, and that may have counted toward what's shown.
+fn Reconciler.dropped_from(
+  self,
+  shown: Verdict,
+  possession: Possession,
+  droppers: [Scorer],
+) -> Set<Play> {
+  var dropped = Set<Play>()
+  for scorer in droppers { dropped.add_all(@feeds[scorer].dropped(possession)) }
+  if not dropped.is_empty() and shown.rests_on_its_plays() {
+    dropped.intersection(shown.plays)
+  } else {
+    dropped
+  }
 }
 
 // A published play stays while feeds that are behind could give it a majority, or else a restart

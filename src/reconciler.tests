@@ -1,7 +1,9 @@
 import random
-import ./board { Correction }
+import ./board { Correction, PlayerPoints, TeamPoints }
 import ./feed { Event }
+import ./figures { Earner }
 import ./model { Heard, Model }
+import ./plays { Action }
 import ./samples { assist, draw_move, ends, layup, logs, retracts, three }
 
 const hold = 30s
@@ -306,6 +308,90 @@ test "a feed that was asked before the signal is still unread" {
   expect not game.reconciler.reach_end(0, game.now - 1us)
   expect game.reconciler.reach_end(1, game.now)
   expect game.reconciler.unread() == [0, 2]
+}
+
+// ## Figures after a restart
+
+const late_layup = Play { ..layup, position: 2 }
+
+// An earlier run gave home 23 two points for a layup whose position was in dispute.
+fn restarted_after_dispute() -> Game {
+  var game = Game.new()
+  game.board.apply(Post {
+    number: 1,
+    possession: 1,
+    status: :unresolved,
+    plays: [],
+    points: TeamPoints { home: 2, away: 0 },
+    players: [PlayerPoints { team: :home, player: "23", points: 2 }],
+  })
+
+  game.reconciler.take_over(game.board, game.now)
+  game
+}
+
+// Lets this much time pass, and returns what the home team and its 23 should have in possession 1.
+fn Game.figures(edit self, after: Duration = 0s) -> (Int, Int) {
+  @now += after
+  figures = @reconciler.review(1, @board.published[0].verdict, @now).figures
+  (figures.of(Earner { team: :home }), figures.of(Earner { team: :home, player: "23" }))
+}
+
+test "it takes two scorers with a say to move a figure" {
+  var game = restarted_after_dispute()
+  (events, moved): (List<Event>, Int) = each(([], 0), ([logs(1, three)], 3))
+  game.catch_up([0], events)
+  game.hear([1], events)
+  expect game.figures(after: 1h) == (2, 2)
+
+  game.catch_up([1], [])
+  expect game.figures() == (moved, moved)
+}
+
+test "once a basket's dropping counts, a figure is what two scorers are seen to give" {
+  var game = restarted_after_dispute()
+  game.catch_up([0], [logs(1, layup), retracts(1)])
+  (action, seen): (Action, Int) = each((:foul, 0), (:made_free_throw, 1), (:made_three, 2))
+  game.hear([1, 2], [logs(1, Play { ..layup, action })])
+  expect game.figures(after: hold - 1ms) == (2, 2)
+  expect game.figures(after: 1ms) == (seen, seen)
+}
+
+test "a basket that's dropped in a feed that's behind waits a hold from that feed's last entry" {
+  var game = restarted_after_dispute()
+  game.now += 1h
+  game.hear([0], [logs(1, layup), retracts(1)])
+  expect game.figures(after: hold - 1ms) == (2, 2)
+  expect game.figures(after: 1ms) == (0, 0)
+}
+
+test "dropping a miss, or a basket for the other team or in another possession, moves no figure" {
+  var game = restarted_after_dispute()
+  miss = Play { ..layup, action: :missed_two }
+  game.catch_up(
+    [0],
+    [each(logs(1, miss), logs(1, Play { ..layup, team: :away }), logs(2, layup)), retracts(1)],
+  )
+  expect game.figures(after: 1h) == (2, 2)
+}
+
+test "a teammate's dropped basket only costs a player their points through the team's limit" {
+  var game = restarted_after_dispute()
+  game.catch_up([0], [logs(1, Play { ..layup, player: "7" }), retracts(1)])
+  expect game.figures(after: hold) == (0, 0)
+
+  game.hear([1, 2], [logs(1, Play { ..layup, player: "5" })])
+  expect game.figures() == (2, 2)
+}
+
+test "a jersey that was put right before an agreed post costs nothing while a feed is dead" {
+  var game = restarted_game()
+  game.catch_up([0], [logs(1, Play { ..layup, player: "32" }), logs(1, layup), ends(1)])
+  game.catch_up([2], [])
+  expect game.figures(after: 1h) == (2, 2)
+
+  game.hear([0], [retracts(2), retracts(1), logs(1, late_layup)])
+  expect game.figures() == (0, 0)
 }
 
 // ## A plain model
