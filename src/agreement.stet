@@ -60,10 +60,20 @@ fn agree(one: Account, other: Account) -> Bool {
   one.has_ended and other.has_ended and one.plays == other.plays
 }
 
-// An agreed possession whose plays all keep their majority isn't corrected, even if no two accounts
-// match any longer.
+// An agreed possession isn't corrected just because no two accounts match any longer.
 pub fn needs_correction(shown: Verdict, current: Verdict) -> Bool {
-  shown.plays != current.plays or (shown.status == :unresolved and current.status == :agreed)
+  shown.plays != current.plays
+    or shown.figures != current.figures
+    or (shown.status == :unresolved and current.status == :agreed)
+}
+
+// An agreed possession stays agreed while its plays don't change, even if its figures do.
+pub fn Verdict.amending(self, shown: Verdict) -> Verdict {
+  if shown.status == :agreed and shown.plays == @plays {
+    Verdict { ..self, status: :agreed }
+  } else {
+    self
+  }
 }
 
 // Whether no basket but its own plays can have counted toward its figures. Otherwise there's no

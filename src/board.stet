@@ -168,8 +168,34 @@ pub fn Board.post_for(self, possession: Possession, verdict: Verdict) -> Post {
     possession,
     status: verdict.status,
     plays: in_order(verdict.plays),
+    points: TeamPoints {
+      home: verdict.figures.of(Earner { team: :home }),
+      away: verdict.figures.of(Earner { team: :away }),
+    },
+    players: players_in(verdict.figures),
+    score: Score {
+      home: @score_with(possession, verdict.figures, :home),
+      away: @score_with(possession, verdict.figures, :away),
+    },
     correction: @correction_for(possession, verdict),
   }
+}
+
+// Returns the team's score once the possession has these figures, in place of any that it had.
+fn Board.score_with(self, possession: Possession, figures: Figures, team: Team) -> Int {
+  earlier = @published.get(possession - 1)?.verdict.figures.of(Earner { team }) else 0
+  @score(team) - earlier + figures.of(Earner { team })
+}
+
+// The home team's come first, and each team's are in byte order.
+fn players_in(figures: Figures) -> List<PlayerPoints> {
+  figures.earners()
+    .filter_map(earner => PlayerPoints {
+      team: earner.team,
+      player: try earner.player,
+      points: figures.of(earner),
+    })
+    .sorted_by(listed => (listed.team == :away, listed.player[..]))
 }
 
 fn Board.correction_for(self, possession: Possession, verdict: Verdict) -> Correction? {

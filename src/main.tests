@@ -12,7 +12,7 @@ import ./fakes { Services }
 import ./feed { Entry, Event }
 import ./model { Heard, Model }
 import ./plays { Play }
-import ./samples { assist, draw_move, ends, layup, logs, retracts, three }
+import ./samples { assist, draw_move, ends, for_23, layup, logs, retracts, three, with_figures }
 
 with scenarios
 with Peers = Services {}
@@ -33,6 +33,18 @@ fn expect_posts(count: Int, within: Duration = 2s) {
 const timeout = `{"type":"play","possession":1,`
   + `"play":{"position":2,"team":"home","player":"23","action":"timeout"}}`
 
+// The body of an agreed possession with no plays, when only the home team has scored.
+fn empty_post(number: Int, possession: Int, score: Int) -> Text {
+  `{"number":`
+    + "{number}"
+    + `,"possession":`
+    + "{possession}"
+    + `,"status":"agreed","plays":[],`
+    + `"points":{"home":0,"away":0},"players":[],"score":{"home":`
+    + "{score}"
+    + `,"away":0}}`
+}
+
 // ## Following and posting
 
 test "an agreed play is posted, and corrected after a retraction" {
@@ -48,8 +60,13 @@ test "an agreed play is posted, and corrected after a retraction" {
 
     play = `{"position":1,"team":"home","player":"23","action":"made_three"}`
     expect Peers.posts == [
-      `{"number":1,"possession":1,"status":"agreed","plays":[` + play + `]}`,
+      `{"number":1,"possession":1,"status":"agreed","plays":[`
+        + play
+        + `],`
+        + `"points":{"home":3,"away":0},"players":[{"team":"home","player":"23","points":3}],`
+        + `"score":{"home":3,"away":0}}`,
       `{"number":2,"possession":1,"status":"unresolved","plays":[],`
+        + `"points":{"home":0,"away":0},"players":[],"score":{"home":0,"away":0},`
         + `"correction":{"number":1,"amends":1,"withdrawn":[`
         + play
         + `],"added":[]}}`,
@@ -97,7 +114,8 @@ test "a buzzer-beater that nobody ends goes out after four quiet holds" {
     expect_posts(1, within: 200ms)
     Peers.log([1, 2], [ends(1)])
     expect_posts(2)
-    post = Post { number: 1, possession: 1, status: :unresolved, plays: [buzzer_beater] }
+    bare = Post { number: 1, possession: 1, status: :unresolved, plays: [buzzer_beater] }
+    post = with_figures(bare, points: (0, 3), players: [(:away, "7", 3)], score: (0, 3))
     correction = Correction { number: 1, amends: 1, withdrawn: [], added: [] }
     expect as_posts(Peers.posts) == [post, Post { ..post, number: 2, status: :agreed, correction }]
   })
@@ -191,7 +209,7 @@ test "a basket that's retracted while the scoreboard can't be reached is never p
     wait(1m)
     set_peer("scoreboard", :ok)
     wait(5s)
-    expect Peers.posts == [`{"number":1,"possession":1,"status":"agreed","plays":[]}`]
+    expect Peers.posts == [empty_post(1, 1, score: 0)]
   })
 }
 
@@ -307,8 +325,13 @@ test "a possession that's logged just before the signal is posted" {
     Peers.log([1, 2, 3], [logs(2, layup), ends(2)])
     worker.signal(:term)
     expect worker.wait_for_exit(1s) == 0 and worker.stdout() == ""
-    expect as_posts(Peers.posts[1..])
-      == [Post { number: 2, possession: 2, status: :agreed, plays: [layup] }]
+    expect as_posts(Peers.posts[1..]) == [
+      for_23(
+        Post { number: 2, possession: 2, status: :agreed, plays: [layup] },
+        points: 2,
+        score: 4,
+      ),
+    ]
   })
 }
 
@@ -330,7 +353,7 @@ test "a retraction that's logged just before the signal is posted" {
 
     Peers.log([1], [retracts(1)])
     expect stop(worker) == 0 and worker.stdout() == ""
-    expect as_posts(Peers.posts[1..]) == [withdrawal]
+    expect as_posts(Peers.posts[1..]) == [for_23(withdrawal, points: 0, score: 0)]
   })
 }
 
@@ -378,8 +401,13 @@ test "a stalled feed doesn't delay a play during a shutdown" {
     Peers.log([1, 2], [logs(1, layup), ends(1)])
     worker.signal(:term)
     wait(1s)
-    expect as_posts(Peers.posts)
-      == [Post { number: 1, possession: 1, status: :agreed, plays: [layup] }]
+    expect as_posts(Peers.posts) == [
+      for_23(
+        Post { number: 1, possession: 1, status: :agreed, plays: [layup] },
+        points: 2,
+        score: 2,
+      ),
+    ]
     expect worker.wait_for_exit(900ms) is none
     expect worker.wait_for_exit(200ms) == 1 and worker.stdout() == "unread: feed 3\n"
   })
@@ -432,9 +460,9 @@ test "what can't be sent within the grace period is reported" {
   with_services(() => {
     report = report_after_outage(each(:stall, :status(503)))
     [unconfirmed, correction, possession, held] = report else panic("{report}")
-    expect unconfirmed == `unconfirmed: {"number":2,"possession":2,"status":"agreed","plays":[]}`
+    expect unconfirmed == "unconfirmed: {empty_post(2, 2, score: 2)}"
     expect correction.starts_with(`unsent: {"number":3,"possession":1,`)
-    expect possession == `unsent: {"number":4,"possession":3,"status":"agreed","plays":[]}`
+    expect possession == "unsent: {empty_post(4, 3, score: 0)}"
     expect held == "held: possession 4"
   })
 }
@@ -444,8 +472,8 @@ test "what was only ever turned away is reported as unsent" {
     report = report_after_outage(each(:down, :status(429)))
     [correction, second, third, held] = report else panic("{report}")
     expect correction.starts_with(`unsent: {"number":2,"possession":1,`)
-    expect second == `unsent: {"number":3,"possession":2,"status":"agreed","plays":[]}`
-    expect third == `unsent: {"number":4,"possession":3,"status":"agreed","plays":[]}`
+    expect second == "unsent: {empty_post(3, 2, score: 0)}"
+    expect third == "unsent: {empty_post(4, 3, score: 0)}"
     expect held == "held: possession 4"
   })
 }
@@ -476,8 +504,7 @@ test "an attempt that the signal cuts short leaves its post in doubt" {
     wait(1s)
     set_peer("scoreboard", :status(429))
     expect stop(worker) == 1
-    expect worker.stdout().lines()
-      == [`unconfirmed: {"number":1,"possession":1,"status":"agreed","plays":[]}`]
+    expect worker.stdout().lines() == ["unconfirmed: {empty_post(1, 1, score: 0)}"]
   })
 }
 
@@ -508,8 +535,7 @@ test "a post that's accepted but not yet stored is reported" {
     worker = start_command("final --grace 1s")
     wait(2s)
     expect stop(worker) == 1 and Peers.posts == []
-    expect reported(worker, "unconfirmed: ")
-      == [`{"number":1,"possession":1,"status":"agreed","plays":[]}`]
+    expect reported(worker, "unconfirmed: ") == [empty_post(1, 1, score: 0)]
   })
 }
 
@@ -523,8 +549,7 @@ test "a post that's refused ends the worker, and is reported" {
     Peers.log([1, 2], [ends(1)])
     run = run_command("final")
     expect run.exit_code == 1 and run.stderr.contains("the scoreboard refused a post")
-    expect run.stdout
-      == `unconfirmed: {"number":1,"possession":1,"status":"agreed","plays":[]}` + "\n"
+    expect run.stdout == "unconfirmed: {empty_post(1, 1, score: 0)}\n"
   })
 }
 
@@ -538,7 +563,7 @@ test "a post that's refused during a shutdown ends it at once" {
     worker.signal(:term)
     expect worker.wait_for_exit(400ms) == 1
     expect worker.stdout().lines()
-      == ["unread: feed 3", `unconfirmed: {"number":1,"possession":1,"status":"agreed","plays":[]}`]
+      == ["unread: feed 3", "unconfirmed: {empty_post(1, 1, score: 0)}"]
   })
 }
 
@@ -628,8 +653,8 @@ test "the report's lines come in order" {
     expect worker.stdout().lines() == [
       "unread: feed 1",
       "unread: feed 3",
-      `unconfirmed: {"number":3,"possession":3,"status":"agreed","plays":[]}`,
-      `unsent: {"number":4,"possession":4,"status":"agreed","plays":[]}`,
+      "unconfirmed: {empty_post(3, 3, score: 4)}",
+      "unsent: {empty_post(4, 4, score: 4)}",
       "uncorrected: possession 1",
       "uncorrected: possession 2",
       "held: possession 6",
@@ -660,7 +685,7 @@ test "a retraction is posted even if the scoreboard is only read during the shut
     // When it's slow, the feeds reach their ends first, and have to be asked again.
     set_peer("scoreboard", each(:ok, :slow(1s)))
     expect stop(worker) == 0 and worker.stdout() == ""
-    expect as_posts(Peers.posts[1..]) == [withdrawal]
+    expect as_posts(Peers.posts[1..]) == [for_23(withdrawal, points: 0, score: 0)]
   })
 }
 
@@ -732,7 +757,7 @@ test "after a restart, a retraction counts in time though its feed can't be read
     expect Peers.posts.size == 1
 
     expect_posts(2, within: 200ms)
-    expect as_posts(Peers.posts[1..]) == [withdrawal]
+    expect as_posts(Peers.posts[1..]) == [for_23(withdrawal, points: 0, score: 0)]
   })
 }
 

@@ -3,11 +3,15 @@
 import ./agreement { Status }
 import ./board { Correction, Post }
 import ./feed { Event }
-import ./plays { Play }
-import ./samples { assist, layup, retracts, three }
+import ./plays { Play, Team }
+import ./samples { assist, layup, retracts, three, with_figures }
 
 // These are the only plays that the model knows, in the order that a post lists them.
 const known_plays = [layup, three, assist]
+const teams: [Team] = [:home, :away]
+
+// These are the only players who score, in the order that a post lists them.
+const known_players: List<(Team, Text)> = [(:home, "23")]
 const scorers = [0, 1, 2]
 const pairs = [(0, 1), (0, 2), (1, 2)]
 
@@ -44,7 +48,7 @@ pub fn Model.unpublished(self) -> List<Int> {
 }
 
 // Returns the published possessions that the entries read so far show to be wrong, with or without
-// a say. A play that merely lacks backers isn't wrong until one of them drops it.
+// a say. A play or a figure that merely lacks backers isn't wrong until one of them drops a play.
 pub fn Model.uncorrected(self) -> List<Int> {
   as_read = Model { ..self, is_behind: [false; 3] }
   var wrong = List<Int>()
@@ -57,7 +61,16 @@ pub fn Model.uncorrected(self) -> List<Int> {
 
     is_missing = majority.any(play => not latest.plays.has(play))
     is_settled = latest.status == :unresolved and as_read.status(possession) == :agreed
-    if is_lost or is_missing or is_settled { wrong.push(possession) }
+    refigured = @with_totals(latest, (team, player) => {
+      is_shaken = baskets_behind(latest, team, player)
+        .any(play => scorers.any(scorer => @has_dropped(scorer, possession, play)))
+      seen = @seen(possession, team, player)
+      if is_shaken { seen } else { max(seen, gives(latest, team, player)) }
+    })
+
+    if is_lost or is_missing or is_settled or not has_same_figures(refigured, latest) {
+      wrong.push(possession)
+    }
   }
 
   wrong
@@ -67,7 +80,7 @@ pub fn Model.uncorrected(self) -> List<Int> {
 pub fn Model.post_all(edit self, now: MonotonicTime) -> List<Post> {
   start = @posts.size
   for possession in 1..=@published_count() {
-    if @correction(possession, now) is some(post) { @posts.push(post) }
+    while @correction(possession, now) is some(post) { @posts.push(post) }
   }
 
   loop {
@@ -76,7 +89,8 @@ pub fn Model.post_all(edit self, now: MonotonicTime) -> List<Post> {
     is_overdue = @was_over(possession, now - @hold)
       or (@majority(possession) != [] and @is_quiet_since(now - @hold * 4))
     if status == :unresolved and not is_overdue { break }
-    @posts.push(Post { number: @posts.size + 1, possession, status, plays: @majority(possession) })
+    post = Post { number: @posts.size + 1, possession, status, plays: @majority(possession) }
+    @posts.push(@with_totals(post, (team, player) => @seen(possession, team, player)))
   }
 
   copy @posts[start..]
@@ -84,12 +98,16 @@ pub fn Model.post_all(edit self, now: MonotonicTime) -> List<Post> {
 
 fn Model.correction(self, possession: Int, now: MonotonicTime) -> Post? {
   latest = @latest_post(possession)
-  status = @status(possession)
   right = known_plays.filter(play => {
     @majority(possession).has(play) or (latest.plays.has(play) and @may_stay(possession, play, now))
   })
 
-  if right == latest.plays and (status == :unresolved or latest.status == :agreed) { return none }
+  status = if right == latest.plays and latest.status == :agreed {
+    latest.status
+  } else {
+    @status(possession)
+  }
+
   correction = Correction {
     number: @posts.size - @published_count() + 1,
     amends: latest.number,
@@ -97,7 +115,101 @@ fn Model.correction(self, possession: Int, now: MonotonicTime) -> Post? {
     added: right.filter(play => not latest.plays.has(play)),
   }
 
-  Post { number: @posts.size + 1, possession, status, plays: right, correction }
+  post = @with_totals(
+    Post { number: @posts.size + 1, possession, status, plays: right, correction },
+    (team, player) => @figure(possession, team, player, now),
+  )
+
+  if right == latest.plays and status == latest.status and has_same_figures(post, latest) {
+    none
+  } else {
+    post
+  }
+}
+
+// Gives a post the figures that `figure` finds for each team and player, and the score that
+// follows.
+fn Model.with_totals(self, post: Post, figure: fn(Team, Text?) -> Int) -> Post {
+  players = known_players.map(known => (known.0, known.1, figure(known.0, known.1)))
+  listed = players.filter(one => {
+    one.2 > 0
+      and players.filter(other => other.0 == one.0).sum(other => other.2) <= figure(one.0, none)
+  })
+
+  points = (figure(:home, none), figure(:away, none))
+  var score = copy points
+  for other in 1..=@published_count() {
+    if other == post.possession { continue }
+    score.0 += gives(@latest_post(other), :home, none)
+    score.1 += gives(@latest_post(other), :away, none)
+  }
+
+  with_figures(post, points, listed, score)
+}
+
+// Returns a published possession's figure for a player, or with none, for the team.
+fn Model.figure(self, possession: Int, team: Team, player: Text?, now: MonotonicTime) -> Int {
+  latest = @latest_post(possession)
+  totals = scorers.map(scorer => if @with_say(possession).has(scorer) {
+    worth(@backed(scorer, possession), team, player)
+  } else {
+    gives(latest, team, player)
+  })
+
+  is_shaken = baskets_behind(latest, team, player).any(play => {
+    scorers.any(scorer => @has_dropped(scorer, possession, play) and @has_had_time(scorer, now))
+  })
+
+  if is_shaken {
+    min(totals.sorted()[1], @seen(possession, team, player))
+  } else {
+    totals.sorted()[1]
+  }
+}
+
+fn Model.has_had_time(self, scorer: Int, now: MonotonicTime) -> Bool {
+  now >= @read_at + @hold
+    and (not @is_behind[scorer] or @feeds[scorer].all(heard => heard.at <= now - @hold))
+}
+
+// Returns the baskets that may have counted toward one of this post's figures.
+fn baskets_behind(post: Post, team: Team, player: Text?) -> List<Play> {
+  is_plain =
+    post.status == :agreed and has_same_figures(post, Post { ..post, points: none, players: none })
+  known_plays.filter(
+    play => worth([play], team, player) > 0 and (post.plays.has(play) or not is_plain)
+  )
+}
+
+// Returns what two scorers are seen to give, with or without a say.
+fn Model.seen(self, possession: Int, team: Team, player: Text?) -> Int {
+  scorers.map(scorer => worth(@backed(scorer, possession), team, player)).sorted()[1]
+}
+
+fn has_same_figures(one: Post, other: Post) -> Bool {
+  teams.all(team => gives(one, team, none) == gives(other, team, none))
+    and known_players.all(known => gives(one, known.0, known.1) == gives(other, known.0, known.1))
+}
+
+fn gives(post: Post, team: Team, player: Text?) -> Int {
+  (some(points), some(players)) =
+    (post.points, post.players) else return worth(post.plays, team, player)
+  if player is none {
+    return if team == :home { points.home } else { points.away }
+  }
+
+  players.first_where(listed => listed.team == team and listed.player == player)?.points else 0
+}
+
+fn worth(plays: [Play], team: Team, player: Text?) -> Int {
+  plays
+    .filter(play => play.team == team and (player is none or play.player == player))
+    .sum(play => match play.action {
+      :made_three => 3
+      :made_two => 2
+      :made_free_throw => 1
+      else => 0
+    })
 }
 
 fn Model.may_stay(self, possession: Int, play: Play, now: MonotonicTime) -> Bool {

@@ -553,7 +553,9 @@ fn Reconciler.choose_post(self, board: Board, now: MonotonicTime, settled: Size)
   for index, published in board.published {
     if index < settled { continue }
     verdict = @review(index + 1, published.verdict, now)
-    if needs_correction(published.verdict, verdict) { return board.post_for(index + 1, verdict) }
+    if needs_correction(published.verdict, verdict) {
+      return board.post_for(index + 1, verdict.amending(published.verdict))
+    }
   }
 
   possession = try board.next_possession()
@@ -666,7 +668,7 @@ fn Reconciler.awaiting_catch_up(self, board: Board) -> List<Possession> {
 }
 
 // Like `review`, but every feed has its say. A play that no scorer is seen to have dropped stays,
-// since its backers' entries may be unread.
+// since its backers' entries may be unread. So does a figure.
 fn Reconciler.review_as_read(self, possession: Possession, shown: Verdict) -> Verdict {
   claim every play in result.plays { not @is_lost_as_read(possession, play) }
 
@@ -675,5 +677,13 @@ fn Reconciler.review_as_read(self, possession: Possession, shown: Verdict) -> Ve
     accounts[scorer].plays.has(play) or not @feeds[scorer].ever_logged(possession, play)
   }))
 
-  judge(accounts).keeping(undropped)
+  var figures = figures_of(accounts)
+  dropped = @dropped_from(shown, possession, scorers)
+  for earner in shown.figures.earners() {
+    if not dropped.any(play => earner.scores_by(play)) {
+      figures.set(earner, max(figures.of(earner), shown.figures.of(earner)))
+    }
+  }
+
+  Verdict { ..judge(accounts).keeping(undropped), figures: figures.within_team_points() }
 }

@@ -4,7 +4,7 @@ import ./feed { Event }
 import ./figures { Earner }
 import ./model { Heard, Model }
 import ./plays { Action }
-import ./samples { assist, draw_move, ends, layup, logs, retracts, three }
+import ./samples { assist, draw_move, ends, for_23, layup, logs, retracts, three }
 
 const hold = 30s
 
@@ -42,8 +42,13 @@ test "a possession goes out once, as soon as two scorers agree" {
   expect game.posts() == []
 
   game.hear([2], [ends(1)])
-  expect game.posts()
-    == [Post { number: 1, possession: 1, status: :agreed, plays: [layup, assist] }]
+  expect game.posts() == [
+    for_23(
+      Post { number: 1, possession: 1, status: :agreed, plays: [layup, assist] },
+      points: 2,
+      score: 2,
+    ),
+  ]
 
   game.hear([1], [logs(1, three), ends(1)])
   expect game.posts(after: 1h) == []
@@ -52,8 +57,9 @@ test "a possession goes out once, as soon as two scorers agree" {
 test "a scorer who repeats a play doesn't second it" {
   var game = Game.new()
   game.hear([1], [logs(1, layup), ends(1), logs(1, layup), ends(1)])
-  expect game.posts(after: hold)
-    == [Post { number: 1, possession: 1, status: :unresolved, plays: [] }]
+  expect game.posts(after: hold) == [
+    for_23(Post { number: 1, possession: 1, status: :unresolved, plays: [] }, points: 0, score: 0),
+  ]
 }
 
 test "a disputed possession holds up the next one until its deadline" {
@@ -62,8 +68,12 @@ test "a disputed possession holds up the next one until its deadline" {
   game.hear([0, 1], [logs(1, layup), ends(1), logs(2, three), ends(2)])
   expect game.posts(after: hold - 1ms) == []
   expect game.posts(after: 1ms) == [
-    Post { number: 1, possession: 1, status: :unresolved, plays: [layup] },
-    Post { number: 2, possession: 2, status: :agreed, plays: [three] },
+    for_23(
+      Post { number: 1, possession: 1, status: :unresolved, plays: [layup] },
+      points: 2,
+      score: 2,
+    ),
+    for_23(Post { number: 2, possession: 2, status: :agreed, plays: [three] }, points: 3, score: 5),
   ]
 }
 
@@ -116,8 +126,13 @@ test "any new entry puts off a possession that nobody ends, but a repeated deliv
   game.reconciler.record(0, Entry { number: 1, event: logs(1, three) }, game.now)
   expect game.reconciler.time_to_deadline(game.board, game.now) == hold
   expect game.posts(after: hold - 1ms) == []
-  expect game.posts(after: 1ms)
-    == [Post { number: 1, possession: 1, status: :unresolved, plays: [three] }]
+  expect game.posts(after: 1ms) == [
+    for_23(
+      Post { number: 1, possession: 1, status: :unresolved, plays: [three] },
+      points: 3,
+      score: 3,
+    ),
+  ]
 }
 
 // ## Corrections
@@ -128,26 +143,38 @@ test "a play that loses its majority is withdrawn, and its replacement is added"
   expect game.posts().size == 2
 
   game.hear([0], [retracts(1)])
-  expect game.posts() == [
-    Post {
-      number: 3,
-      possession: 1,
-      status: :unresolved,
-      plays: [assist],
-      correction: Correction { number: 1, amends: 1, withdrawn: [layup], added: [] },
-    },
-  ]
+  withdrawal = Post {
+    number: 3,
+    possession: 1,
+    status: :unresolved,
+    plays: [assist],
+    correction: Correction { number: 1, amends: 1, withdrawn: [layup], added: [] },
+  }
+
+  expect game.posts() == [for_23(withdrawal, points: 0, score: 0)]
 
   game.hear([0, 1], [logs(1, three)])
-  expect game.posts() == [
-    Post {
-      number: 4,
-      possession: 1,
-      status: :agreed,
-      plays: [three, assist],
-      correction: Correction { number: 2, amends: 3, withdrawn: [], added: [three] },
-    },
-  ]
+  addition = Post {
+    number: 4,
+    possession: 1,
+    status: :agreed,
+    plays: [three, assist],
+    correction: Correction { number: 2, amends: 3, withdrawn: [], added: [three] },
+  }
+
+  expect game.posts() == [for_23(addition, points: 3, score: 3)]
+}
+
+test "an agreed possession stays agreed when only its figures are corrected" {
+  var game = Game.new()
+  game.hear([0, 1], [logs(1, layup), ends(1)])
+  expect game.posts().size == 1
+
+  game.hear([0], [logs(1, Play { ..three, position: 2 })])
+  game.hear([1], [logs(1, Play { ..three, position: 3 })])
+  correction = Correction { number: 1, amends: 1, withdrawn: [], added: [] }
+  post = Post { number: 2, possession: 1, status: :agreed, plays: [layup], correction }
+  expect game.posts() == [for_23(post, points: 5, score: 5)]
 }
 
 test "a retraction needs no correction while two others back the play" {
@@ -163,7 +190,8 @@ test "a retraction needs no correction while two others back the play" {
 test "a play that's retracted before its turn is never posted" {
   var game = Game.new()
   game.hear([0, 1], [logs(1, layup), ends(1), retracts(1)])
-  expect game.posts() == [Post { number: 1, possession: 1, status: :agreed, plays: [] }]
+  expect game.posts()
+    == [for_23(Post { number: 1, possession: 1, status: :agreed, plays: [] }, points: 0, score: 0)]
 }
 
 test "late agreement corrects an unresolved possession" {
@@ -173,7 +201,13 @@ test "late agreement corrects an unresolved possession" {
 
   game.hear([2], [ends(1)])
   correction = Correction { number: 1, amends: 1, withdrawn: [], added: [] }
-  expect game.posts() == [Post { number: 2, possession: 1, status: :agreed, plays: [], correction }]
+  expect game.posts() == [
+    for_23(
+      Post { number: 2, possession: 1, status: :agreed, plays: [], correction },
+      points: 0,
+      score: 0,
+    ),
+  ]
 }
 
 test "a post is refused if it repeats, skips a number, clashes or amends the wrong post" {
@@ -392,6 +426,17 @@ test "a jersey that was put right before an agreed post costs nothing while a fe
 
   game.hear([0], [retracts(2), retracts(1), logs(1, late_layup)])
   expect game.figures() == (0, 0)
+}
+
+test "a figure that the entries would change is reported, but one that merely lacks entries isn't" {
+  var game = restarted_after_dispute()
+  game.hear([0], [logs(1, late_layup)])
+  expect game.reconciler.backlog(game.board, game.now) == no_backlog
+
+  event = each(retracts(1), logs(1, three))
+  game.hear([0], [event])
+  game.hear([1], [logs(1, Play { ..three, position: 3 })])
+  expect game.reconciler.backlog(game.board, game.now) == Backlog { ..no_backlog, uncorrected: [1] }
 }
 
 // ## A plain model

@@ -1,7 +1,8 @@
 // Plays and entries for the tests to share.
 import random { Rng }
+import ./board { PlayerPoints, Post, Score, TeamPoints }
 import ./feed { End, Event, LoggedPlay, Retraction }
-import ./plays { Play, Possession }
+import ./plays { Play, Possession, Team }
 
 pub const layup = Play { position: 1, team: :home, player: "23", action: :made_two }
 pub const three = Play { position: 1, team: :home, player: "23", action: :made_three }
@@ -10,6 +11,30 @@ pub const assist = Play { position: 2, team: :home, player: "00", action: :assis
 pub fn logs(possession: Possession, play: Play) -> Event { :play(LoggedPlay { possession, play }) }
 pub fn ends(possession: Possession) -> Event { :end(End { possession }) }
 pub fn retracts(entry: Int) -> Event { :retraction(Retraction { entry }) }
+
+// Gives the post these figures. Each pair has the home team's first.
+pub fn with_figures(
+  post: Post,
+  points: (Int, Int),
+  players: List<(Team, Text, Int)>,
+  score: (Int, Int),
+) -> Post {
+  Post {
+    ..post,
+    points: TeamPoints { home: points.0, away: points.1 },
+    players: players.map(listed => PlayerPoints {
+      team: listed.0,
+      player: listed.1,
+      points: listed.2,
+    }),
+    score: Score { home: score.0, away: score.1 },
+  }
+}
+
+// Like `with_figures`, in a game where only home 23 scores.
+pub fn for_23(post: Post, points: Int, score: Int) -> Post {
+  with_figures(post, (points, 0), if points > 0 { [(:home, "23", points)] } else { [] }, (score, 0))
+}
 
 // Draws what some scorers log next, and returns their indexes with it. The ranges are small, so
 // that scorers often speak of the same thing.
