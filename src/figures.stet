@@ -28,6 +28,8 @@ pub fn Figures.new() -> Figures { Figures {} }
 
 pub fn Figures.of(self, earner: Earner) -> Points { @by_earner.get(earner) else 0 }
 
+pub fn Figures.is_empty(self) -> Bool { @by_earner.is_empty() }
+
 // Returns those who have points.
 pub fn Figures.earners(self) -> List<Earner> { @by_earner.keys() }
 

@@ -123,10 +123,27 @@ test "a buzzer-beater that nobody ends goes out after four quiet holds" {
 
 test "a buzzer-beater that only one scorer logs stays held" {
   with_services(() => {
-    Peers.log([1], [logs(1, buzzer_beater)])
+    for position in 1..=each(1, 3) {
+      Peers.log([1], [logs(1, Play { ..buzzer_beater, position })])
+    }
+
     worker = start_command("final --hold 1s")
     wait(10s)
     expect stop(worker) == 0 and worker.stdout() == "held: possession 1\n" and Peers.posts == []
+  })
+}
+
+test "a buzzer-beater whose jersey is in dispute goes out after four quiet holds" {
+  with_services(() => {
+    Peers.log([1], [logs(1, buzzer_beater)])
+    Peers.log([2], [logs(1, Play { ..buzzer_beater, player: "1" })])
+    _ = start_command("final --hold 1s")
+    wait(3.99s)
+    expect Peers.posts == []
+
+    expect_posts(1, within: 200ms)
+    post = Post { number: 1, possession: 1, status: :unresolved, plays: [] }
+    expect as_posts(Peers.posts) == [with_figures(post, points: (0, 3), players: [], score: (0, 3))]
   })
 }
 

@@ -86,8 +86,9 @@ pub fn Model.post_all(edit self, now: MonotonicTime) -> List<Post> {
   loop {
     possession = @published_count() + 1
     status = @status(possession)
+    has_points = teams.any(team => @seen(possession, team, none) > 0)
     is_overdue = @was_over(possession, now - @hold)
-      or (@majority(possession) != [] and @is_quiet_since(now - @hold * 4))
+      or ((@majority(possession) != [] or has_points) and @is_quiet_since(now - @hold * 4))
     if status == :unresolved and not is_overdue { break }
     post = Post { number: @posts.size + 1, possession, status, plays: @majority(possession) }
     @posts.push(@with_totals(post, (team, player) => @seen(possession, team, player)))

@@ -388,13 +388,15 @@ fn Reconciler.deadline(self, board: Board) -> MonotonicTime? {
   earliest([@over_at(possession).map(at => at + @hold), @quiet_deadline(possession)])
 }
 
-// Nobody may ever end a game's last possession, so its plays go out once the game is quiet.
+// Nobody may ever end a game's last possession, so its plays and points go out once the game is
+// quiet.
 fn Reconciler.quiet_deadline(self, possession: Possession) -> MonotonicTime? {
   claim every now: MonotonicTime {
     (result is some(deadline) and deadline <= now) == @is_left_open(possession, now)
   }
 
-  if judge(@accounts(possession)).plays.is_empty() { return none }
+  verdict = judge(@accounts(possession))
+  if verdict.plays.is_empty() and verdict.figures.is_empty() { return none }
   [a, b, c] = @feeds
   max(a.last_heard_at, max(b.last_heard_at, c.last_heard_at)) + @hold * holds_until_quiet
 }
