@@ -6,11 +6,14 @@ import ./feed { Entry, Event }
 
 const page_size = 3
 
-// `feeds` has each entry's JSON. `points` is the running score of both teams together.
+// `feeds` has each entry's JSON. `points` is what both teams' published plays are worth together,
+// and `given` has each possession's latest points, home and away.
 pub shared type Services {
   pub feeds: List<List<Text>> = [[], [], []],
+  pub failing_feeds: List<Text> = [],
   pub posts: List<Text> = [],
   pub points: Int = 0,
+  pub given: List<(Int, Int)> = [],
   pub corrections: Int = 0,
   pub last_post_of: List<Int> = [],
 }
@@ -20,12 +23,14 @@ pub Services is Peers {
     after = request.query.get("after")?.to_int()
     match (request.peer[..], request.route) {
       ("scoring", ["GET", "games", "final", "feeds", feed]) => {
+        if @failing_feeds.has(feed) { return FakeResponse { status: 500 } }
         entries = @feeds[(feed.to_int() else panic("a feed has a number")) - 1]
         page("entries", entries, after)
       }
       ("scoreboard", ["GET", "games", "final", "posts"]) => page("posts", @posts, after)
       ("scoreboard", ["PUT", "games", "final", "posts", number]) => {
         expect "{request.int_at("number")}" == number
+        expect ["points", "players", "score"].all(field => request.body.contains("\"{field}\":"))
         FakeResponse { status: @store(request.int_at("number"), request.body) }
       }
       else => FakeResponse { status: 404 }
@@ -71,7 +76,13 @@ fn Services.store(edit self, number: Int, body: Str) -> Int {
 
   if number != @posts.size + 1 { return 409 }
 
-  @count(number, body) catch e { panic("the scoreboard can't read a post: {e}") }
+  {
+    @count(number, body)
+    @check_figures(json.parse(body).root())
+  } catch e {
+    panic("the scoreboard can't read a post: {e}")
+  }
+
   @posts.push(body)
   201
 }
@@ -94,9 +105,37 @@ fn Services.count(edit self, number: Int, body: Str) fails json.Error {
   }
 }
 
-fn points_in(plays: json.Node) -> Int {
+pub fn Services.score(self) -> (Int, Int) {
+  (@given.sum(points => points.0), @given.sum(points => points.1))
+}
+
+fn Services.check_figures(edit self, post: json.Node) fails json.Error {
+  possession = post.at("possession").int()
+  @given.grow_to(possession, (0, 0))
+  if post.at("points").at("home").opt_int() is none {
+    plays = post.at("plays")
+    @given[possession - 1] = (points_in(plays, ["home"]), points_in(plays, ["away"]))
+    return
+  }
+
+  @given[possession - 1] = home_and_away(post.at("points"))
+  expect home_and_away(post.at("score")) == @score()
+  for team in ["home", "away"] {
+    var total = 0
+    for player in post.at("players").items() {
+      if player.at("team").text() == team { total += player.at("points").int(min: 1) }
+    }
+
+    expect total <= post.at("points").at(team).int()
+  }
+}
+
+fn home_and_away(pair: json.Node) -> (Int, Int) { (pair.at("home").int(), pair.at("away").int()) }
+
+fn points_in(plays: json.Node, teams: [Str] = ["home", "away"]) -> Int {
   var points = 0
   for play in plays.items() {
+    if not teams.has(play.at("team").text()) { continue }
     points += match play.at("action").text() {
       "made_three" => 3
       "made_two" => 2
