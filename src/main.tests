@@ -12,7 +12,9 @@ import ./fakes { Services }
 import ./feed { Entry, Event }
 import ./model { Heard, Model }
 import ./plays { Action, Play, Position, Team }
-import ./samples { assist, draw_move, ends, for_23, layup, logs, retracts, three, with_figures }
+import ./samples {
+  assist, draw_move, ends, for_23, late_layup, layup, logs, retracts, three, with_figures,
+}
 
 with scenarios
 with Peers = Services {}
@@ -935,7 +937,6 @@ fn play_at(position: Position, team: Team, player: Str, action: Action) -> Play 
   Play { position, team, player, action }
 }
 
-const late_layup = Play { ..layup, position: 2 }
 const unresolved = Post { number: 1, possession: 1, status: :unresolved, plays: [] }
 const first_correction = Correction { number: 1, amends: 1, withdrawn: [], added: [] }
 

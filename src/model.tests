@@ -1,17 +1,16 @@
 // A slow, plain version of the rules in README.md and NOTES.md, for generated games to be compared
-// with. It works from the raw entries and posts, and calls none of the worker's code.
+// with. It works from the raw entries and posts, and calls none of the worker's code. The only
+// plays that it knows are `drawn_plays`.
 import ./agreement { Status }
 import ./board { Correction, Post }
 import ./feed { Event }
 import ./plays { Play, Team }
-import ./samples { assist, layup, retracts, three, with_figures }
+import ./samples { drawn_plays, retracts, with_figures }
 
-// These are the only plays that the model knows, in the order that a post lists them.
-const known_plays = [layup, three, assist]
 const teams: [Team] = [:home, :away]
 
 // These are the only players who score, in the order that a post lists them.
-const known_players: List<(Team, Text)> = [(:home, "23")]
+const known_players: List<(Team, Text)> = [(:home, "23"), (:home, "7"), (:away, "7")]
 const scorers = [0, 1, 2]
 const pairs = [(0, 1), (0, 2), (1, 2)]
 
@@ -76,6 +75,12 @@ pub fn Model.uncorrected(self) -> List<Int> {
   wrong
 }
 
+// Whether a possession's latest post has the figures that the scorers give, with or without a say.
+pub fn Model.has_right_figures(self, possession: Int) -> Bool {
+  latest = @latest_post(possession)
+  has_same_figures(latest, @with_totals(latest, (team, player) => @seen(possession, team, player)))
+}
+
 // Returns the posts that are due, and adds them to the scoreboard.
 pub fn Model.post_all(edit self, now: MonotonicTime) -> List<Post> {
   start = @posts.size
@@ -99,7 +104,7 @@ pub fn Model.post_all(edit self, now: MonotonicTime) -> List<Post> {
 
 fn Model.correction(self, possession: Int, now: MonotonicTime) -> Post? {
   latest = @latest_post(possession)
-  right = known_plays.filter(play => {
+  right = drawn_plays.filter(play => {
     @majority(possession).has(play) or (latest.plays.has(play) and @may_stay(possession, play, now))
   })
 
@@ -177,7 +182,7 @@ fn Model.has_had_time(self, scorer: Int, now: MonotonicTime) -> Bool {
 fn baskets_behind(post: Post, team: Team, player: Text?) -> List<Play> {
   is_plain =
     post.status == :agreed and has_same_figures(post, Post { ..post, points: none, players: none })
-  known_plays.filter(
+  drawn_plays.filter(
     play => worth([play], team, player) > 0 and (post.plays.has(play) or not is_plain)
   )
 }
@@ -236,7 +241,7 @@ fn Model.with_say(self, possession: Int) -> List<Int> {
 }
 
 fn Model.majority(self, possession: Int) -> List<Play> {
-  known_plays.filter(play => {
+  drawn_plays.filter(play => {
     @with_say(possession).count(scorer => @backed(scorer, possession).has(play)) >= 2
   })
 }
@@ -278,7 +283,7 @@ fn Model.backed(self, scorer: Int, possession: Int) -> List<Play> {
     }
   }
 
-  known_plays.filter(play => at_position.get(play.position) == play)
+  drawn_plays.filter(play => at_position.get(play.position) == play)
 }
 
 fn Model.standing(self, scorer: Int) -> List<Heard> {

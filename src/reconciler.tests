@@ -4,7 +4,9 @@ import ./feed { Event }
 import ./figures { Earner }
 import ./model { Heard, Model }
 import ./plays { Action }
-import ./samples { assist, draw_move, ends, for_23, layup, logs, retracts, three }
+import ./samples {
+  assist, draw_move, drawn_plays, ends, for_23, late_layup, layup, logs, retracts, three,
+}
 
 const hold = 30s
 
@@ -346,8 +348,6 @@ test "a feed that was asked before the signal is still unread" {
 
 // ## Figures after a restart
 
-const late_layup = Play { ..layup, position: 2 }
-
 // An earlier run gave home 23 two points for a layup whose position was in dispute.
 fn restarted_after_dispute() -> Game {
   var game = Game.new()
@@ -581,7 +581,9 @@ fn Twins.expect_whole_backlog(self) {
   }
 }
 
-test "each post has the model's plays and status, and goes out when the model's does" (seed: u64) {
+test "each post has the model's plays, figures and status, and goes out when the model's does" (
+  seed: u64,
+) {
   var rng = random.new(seed)
   game = Game.new()
   var twins = Twins { game, model: Model { hold, read_at: game.now } }
@@ -614,10 +616,9 @@ test "each post has the model's plays and status, and goes out when the model's 
   for scorer in scorers { twins.catch_up(scorer) }
   twins.expect_same_posts()
   for index, published in twins.game.board.published {
+    expect twins.model.has_right_figures(index + 1)
     expect published.verdict.plays == Set.of(
-      [layup, three, assist].filter(
-        play => twins.logged.count(events => backs(events, index + 1, play)) >= 2
-      )
+      drawn_plays.filter(play => twins.logged.count(events => backs(events, index + 1, play)) >= 2)
     )
   }
 }

@@ -7,6 +7,19 @@ import ./plays { Play, Possession, Team }
 pub const layup = Play { position: 1, team: :home, player: "23", action: :made_two }
 pub const three = Play { position: 1, team: :home, player: "23", action: :made_three }
 pub const assist = Play { position: 2, team: :home, player: "00", action: :assist }
+pub const late_layup = Play { ..layup, position: 2 }
+
+// These are all that's drawn, in the order of their positions.
+pub const drawn_plays = [
+  layup,
+  three,
+  Play { ..layup, player: "7" },
+  assist,
+  late_layup,
+  Play { position: 2, team: :away, player: "7", action: :made_three },
+  Play { position: 3, team: :home, player: "7", action: :made_two },
+  Play { position: 3, team: :away, player: "7", action: :made_free_throw },
+]
 
 pub fn logs(possession: Possession, play: Play) -> Event { :play(LoggedPlay { possession, play }) }
 pub fn ends(possession: Possession) -> Event { :end(End { possession }) }
@@ -41,7 +54,12 @@ pub fn for_23(post: Post, points: Int, score: Int) -> Post {
 pub fn draw_move(edit rng: Rng) -> (List<Int>, List<Event>) {
   groups: List<List<Int>> = [[0], [1], [2], [0, 1], [0, 2], [1, 2]]
   possession = 1 + rng.below(3)
-  play = [layup, three, assist][rng.below(3)]
+  play = if rng.below(2) == 0 {
+    [layup, three, assist][rng.below(3)]
+  } else {
+    drawn_plays[rng.below(drawn_plays.size)]
+  }
+
   events: List<Event> = match rng.below(6) {
     0 => [logs(possession, play)]
     1 => [ends(possession)]
