@@ -42,9 +42,16 @@ pub fn judge(accounts: Accounts) -> Verdict {
   }
 
   [a, b, c] = accounts
+  if agree(a, b) or agree(a, c) { return agreed_on(a.plays) }
+  if agree(b, c) { return agreed_on(b.plays) }
+
   plays = shared_plays(a, b).union(shared_plays(a, c)).union(shared_plays(b, c))
-  status: Status = if agree(a, b) or agree(a, c) or agree(b, c) { :agreed } else { :unresolved }
-  Verdict { status, plays, figures: figures_of(accounts).within_team_points() }
+  Verdict { status: :unresolved, plays, figures: figures_of(accounts).within_team_points() }
+}
+
+// When two scorers agree, the third's account changes nothing, so no time is spent on it.
+fn agreed_on(plays: Set<Play>) -> Verdict {
+  Verdict { status: :agreed, plays, figures: worth_of(plays) }
 }
 
 // Returns the figures before the limit on a team's players.

@@ -218,7 +218,7 @@ fn Reconciler.review(self, possession: Possession, shown: Verdict, now: Monotoni
 
   accounts = @accounts(possession)
   verdict = judge(accounts)
-  if not @is_any_behind(possession) { return verdict }
+  if verdict.status == :agreed or not @is_any_behind(possession) { return verdict }
 
   prove every play: Play { verdict.plays.has(play) == @two_back(possession, play) }
   in_doubt = @plays_in_doubt(accounts, possession, shown.plays.difference(verdict.plays), now)

@@ -115,3 +115,11 @@ assert [
     (each["number"], each["amends"], [play["position"] for play in each["withdrawn"]], each["added"])
     for each in corrections
 ] == [(1, POSSESSIONS, [PLAYS], []), (2, 1, [1], [])]
+
+worth = 2 * PLAYS
+totals = [(worth, worth * possession) for possession in range(1, POSSESSIONS + 1)]
+totals += [(worth - 2, worth * POSSESSIONS - 2), (worth - 2, worth * POSSESSIONS - 4)]
+for post, (points, score) in zip(posts, totals):
+    assert post["points"] == {"home": points, "away": 0}, post["points"]
+    assert post["players"] == [{"team": "home", "player": "23", "points": points}], post["players"]
+    assert post["score"] == {"home": score, "away": 0}, post["score"]

@@ -16,8 +16,11 @@ TIME_TO_REPORT = 3
 UNREADABLE = [{"type": "timeout"}]
 
 
+# Each play has a player of its own, so that a post has as many figures as it can.
 def plays(action):
-    return [{"position": at, "team": "home", "player": "23", "action": action} for at in POSITIONS]
+    return [
+        {"position": at, "team": "home", "player": f"{at:02}", "action": action} for at in POSITIONS
+    ]
 
 
 def logs(action):
@@ -94,11 +97,18 @@ def report(feeds, posts=[], hold="1h"):
     return [tuple(line.split(": ", 1)) for line in output.splitlines()]
 
 
-def expect_unsent(lines, status, plays):
+# Each player gets `worth`, and each possession had `earlier` points before its post.
+def expect_unsent(lines, status, plays, worth, earlier=0):
     assert [label for label, _ in lines] == ["unsent"] * len(POSSESSIONS)
     for possession, (_, body) in zip(POSSESSIONS, lines):
         post = json.loads(body)
         assert (post["possession"], post["status"], post["plays"]) == (possession, status, plays), body
+
+        points = worth * len(POSITIONS)
+        score = points * possession + earlier * (len(POSSESSIONS) - possession)
+        players = [{"team": "home", "player": f"{at:02}", "points": worth} for at in POSITIONS]
+        assert (post["points"], post["players"]) == ({"home": points, "away": 0}, players), body
+        assert post["score"] == {"home": score, "away": 0}, body
 
 
 server = http.server.ThreadingHTTPServer(("127.0.0.1", int(os.environ["PORT"])), Services)
@@ -110,13 +120,14 @@ published = [
 ]
 
 # Every possession is agreed.
-expect_unsent(report([twos + ends()] * 3), "agreed", plays("made_two"))
+expect_unsent(report([twos + ends()] * 3), "agreed", plays("made_two"), 2)
 
 # Every possession is past its deadline.
-expect_unsent(report([twos] * 3, hold="1ms"), "unresolved", plays("made_two"))
+expect_unsent(report([twos] * 3, hold="1ms"), "unresolved", plays("made_two"), 2)
 
 # Every possession is due a correction.
-expect_unsent(report([threes + ends()] * 2 + [[]], published), "agreed", plays("made_three"))
+lines = report([threes + ends()] * 2 + [[]], published)
+expect_unsent(lines, "agreed", plays("made_three"), 3, earlier=2 * len(POSITIONS))
 
 # No feed has a say, and the first scorer has dropped every play. Each one then waits for the feeds,
 # or has had its time and comes down, or stays up because the other two are seen to back it.
@@ -127,6 +138,8 @@ assert report([dropped, backed, UNREADABLE], published) == unread + uncorrected
 
 lines = report([dropped, backed, UNREADABLE], published, hold="1ms")
 assert lines[:3] == unread
-expect_unsent(lines[3:], "unresolved", [])
+
+# The first scorer's threes and the second's twos still give each player two points.
+expect_unsent(lines[3:], "unresolved", [], 2, earlier=2 * len(POSITIONS))
 
 assert report([dropped, backed, backed], published, hold="1ms") == unread
