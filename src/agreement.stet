@@ -1,7 +1,10 @@
 // What counts as agreement between the three scorers.
 import ./feed { Account, has_one_play_per_position }
-import ./figures { Figures, second_highest, worth_of }
-import ./plays { Play }
+import ./figures {
+  Earner, Figures, equal_if_same_figures, middle, same_plays_have_same_totals, second_highest,
+  worth_of,
+}
+import ./plays { Play, Team }
 
 pub const scorer_count = 3
 
@@ -32,9 +35,26 @@ pub spec fn two_scorers_agree(accounts: Accounts) -> Bool {
   }
 }
 
+pub spec fn two_scorers_give(accounts: Accounts, earner: Earner) -> Int {
+  middle(
+    earner.total(accounts[0].plays),
+    earner.total(accounts[1].plays),
+    earner.total(accounts[2].plays),
+  )
+}
+
 pub fn judge(accounts: Accounts) -> Verdict {
   claim every play: Play { result.plays.has(play) == two_scorers_back(accounts, play) }
   claim (result.status == :agreed) == two_scorers_agree(accounts)
+
+  claim any found: Figures {
+    result.figures.is_limited_from(found)
+      and every earner: Earner { found.of(earner) == two_scorers_give(accounts, earner) }
+  }
+
+  claim every team: Team {
+    result.figures.players_total(team) <= result.figures.of(Earner { team })
+  }
 
   // One shot never counts as both a two and a three.
   claim if accounts.all(account => has_one_play_per_position(account.plays)) {
@@ -51,11 +71,21 @@ pub fn judge(accounts: Accounts) -> Verdict {
 
 // When two scorers agree, the third's account changes nothing, so no time is spent on it.
 fn agreed_on(plays: Set<Play>) -> Verdict {
+  claim result.status == :agreed and identical(result.plays, plays)
+  claim every earner: Earner { result.figures.of(earner) == earner.total(plays) }
+  claim every team: Team {
+    result.figures.players_total(team) == result.figures.of(Earner { team })
+  }
+
+  claim result.figures.is_limited_from(result.figures)
+
   Verdict { status: :agreed, plays, figures: worth_of(plays) }
 }
 
 // Returns the figures before the limit on a team's players.
 pub fn figures_of(accounts: Accounts) -> Figures {
+  claim every earner: Earner { result.of(earner) == two_scorers_give(accounts, earner) }
+
   [a, b, c] = accounts
   second_highest([worth_of(a.plays), worth_of(b.plays), worth_of(c.plays)])
 }
@@ -64,6 +94,13 @@ fn shared_plays(one: Account, other: Account) -> Set<Play> { one.plays.intersect
 
 // Without the ends, two scorers would seem to agree on the first half of a possession.
 fn agree(one: Account, other: Account) -> Bool {
+  claim result == (one.has_ended and other.has_ended and one.plays == other.plays)
+  claim if result {
+    every earner: Earner { earner.total(one.plays) == earner.total(other.plays) }
+  } by {
+    same_plays_have_same_totals(one.plays, other.plays)
+  }
+
   one.has_ended and other.has_ended and one.plays == other.plays
 }
 
@@ -76,6 +113,10 @@ pub fn needs_correction(shown: Verdict, current: Verdict) -> Bool {
 
 // An agreed possession stays agreed while its plays don't change, even if its figures do.
 pub fn Verdict.amending(self, shown: Verdict) -> Verdict {
+  claim identical(result, Verdict { ..self, status: result.status })
+  claim (result.status == :agreed)
+    == (@status == :agreed or (shown.status == :agreed and shown.plays == @plays))
+
   if shown.status == :agreed and shown.plays == @plays {
     Verdict { ..self, status: :agreed }
   } else {
@@ -86,12 +127,16 @@ pub fn Verdict.amending(self, shown: Verdict) -> Verdict {
 // Whether no basket but its own plays can have counted toward its figures. Otherwise there's no
 // telling which ones did.
 pub fn Verdict.rests_on_its_plays(self) -> Bool {
+  claim result
+    == (@status == :agreed and every earner: Earner { @figures.of(earner) == earner.total(@plays) })
+
+  proof equal_if_same_figures(@figures, worth_of(@plays))
   @status == :agreed and @figures == worth_of(@plays)
 }
 
 // Adds each of these plays whose position is free.
 pub fn Verdict.keeping(self, earlier: Set<Play>) -> Verdict {
-  claim result.status == @status
+  claim result.status == @status and identical(result.figures, @figures)
   claim every play in @plays { result.plays.has(play) }
   claim every play in result.plays { @plays.has(play) or earlier.has(play) }
   claim if has_one_play_per_position(@plays) { has_one_play_per_position(result.plays) }

@@ -29,11 +29,55 @@ pub data Score { home: Int, away: Int }
 
 // An older post counts as giving the worth of its plays.
 pub fn Post.figures(self) -> Figures {
+  claim every figures: Figures {
+    if @carries(figures) {
+      every earner: Earner { result.of(earner) == figures.of(earner) }
+    }
+  }
+
+  claim if @points is none and @players is none {
+    every earner: Earner { result.of(earner) == earner.total(Set.of(@plays)) }
+  }
+
+  claim if @points is some(points) {
+    result.of(Earner { team: :home }) == points.home
+      and result.of(Earner { team: :away }) == points.away
+  }
+
   var figures = worth_of(Set.of(@plays))
   if @players is some(players) {
     figures = figures.without_players(Team.all)
-    for listed in players {
+    for at, listed in players {
+      invariant every team: Team {
+        every player: Text {
+          found = figures.of(Earner { team, player })
+          if players[..at].any(done => done.team == team and done.player == player) {
+            players[..at].has(PlayerPoints { team, player, points: found })
+          } else {
+            found == 0
+          }
+        }
+      }
+
       figures.set(Earner { team: listed.team, player: listed.player }, listed.points)
+    }
+
+    prove every carried: Figures {
+      every earner: Earner {
+        if lists_players(players, carried)
+            and earner.player is some(player)
+            and carried.of(earner) > 0 {
+          players.has(PlayerPoints { team: earner.team, player, points: carried.of(earner) })
+        }
+      }
+    }
+
+    prove every carried: Figures {
+      every earner: Earner {
+        if lists_players(players, carried) and earner.player is some(player) {
+          figures.of(Earner { team: earner.team, player }) == carried.of(earner)
+        }
+      }
     }
   }
 
@@ -134,6 +178,17 @@ pub fn Board.apply(edit self, post: Post) {
       and @published[post.possession - 1].verdict.plays == Set.of(post.plays)
   }
 
+  claim every figures: Figures {
+    if succeeds and post.carries(figures) {
+      every earner: Earner { @gives(post.possession, earner) == figures.of(earner) }
+    }
+  }
+
+  // Its points take the place of the possession's earlier ones, so none counts twice.
+  claim if succeeds and (old self).has_right_score(post) {
+    post.score is some(score) and score.home == @score(:home) and score.away == @score(:away)
+  }
+
   claim every index, earlier in old @published {
     index == post.possession - 1 or identical(@published[index], earlier)
   }
@@ -158,6 +213,11 @@ pub fn Board.post_for(self, possession: Possession, verdict: Verdict) -> Post {
 
   claim result.possession == possession and result.status == verdict.status
   claim every play: Play { result.plays.has(play) == verdict.plays.has(play) }
+
+  claim result.carries(verdict.figures) and @has_right_score(result)
+  claim every team: Team {
+    result.players_total(team) == verdict.figures.players_total(team)
+  }
 
   claim (result.correction is none) == (possession > @published.size)
   claim @is_change_named(result)
@@ -189,13 +249,38 @@ fn Board.score_with(self, possession: Possession, figures: Figures, team: Team) 
 
 // The home team's come first, and each team's are in byte order.
 fn players_in(figures: Figures) -> List<PlayerPoints> {
-  figures.earners()
-    .filter_map(earner => PlayerPoints {
-      team: earner.team,
-      player: try earner.player,
-      points: figures.of(earner),
-    })
-    .sorted_by(listed => (listed.team == :away, listed.player[..]))
+  claim lists_players(result, figures)
+  claim every team: Team { listed_total(result, team) == figures.players_total(team) }
+
+  var players = List<PlayerPoints>()
+  earners = figures.earners()
+  for at, earner in earners {
+    invariant every team: Team {
+      listed_total(players, team)
+        == earners[..at].sum(done => if done.team == team and done.player is not none {
+          figures.of(done)
+        } else {
+          0
+        })
+    }
+
+    invariant every listed: PlayerPoints {
+      done = Earner { team: listed.team, player: listed.player }
+      players.has(listed) == (earners[..at].has(done) and listed.points == figures.of(done))
+    }
+
+    invariant every i in 0..players.size {
+      every j in 0..i {
+        players[j].team != players[i].team or players[j].player != players[i].player
+      }
+    }
+
+    if earner.player is some(player) {
+      players.push(PlayerPoints { team: earner.team, player, points: figures.of(earner) })
+    }
+  }
+
+  players.sorted_by(listed => (listed.team == :away, listed.player[..]))
 }
 
 fn Board.correction_for(self, possession: Possession, verdict: Verdict) -> Correction? {
@@ -223,6 +308,64 @@ pub spec fn Board.is_change_named(self, post: Post) -> Bool {
     correction.withdrawn.has(play) == (was_shown and not post.plays.has(play))
       and correction.added.has(play) == (post.plays.has(play) and not was_shown)
   }
+}
+
+// Whether a post's `points` and `players` are just these figures.
+pub spec fn Post.carries(self, figures: Figures) -> Bool {
+  opaque
+  @points is some(points)
+    and points.home == figures.of(Earner { team: :home })
+    and points.away == figures.of(Earner { team: :away })
+    and @players is some(players)
+    and lists_players(players, figures)
+}
+
+// Whether these are the players with points, each once, home first and then in byte order.
+spec fn lists_players(players: [PlayerPoints], figures: Figures) -> Bool {
+  has_each = every listed: PlayerPoints {
+    figure = figures.of(Earner { team: listed.team, player: listed.player })
+    players.has(listed) == (figure > 0 and listed.points == figure)
+  }
+
+  has_each and every i in 0..players.size {
+    every j in 0..i {
+      if players[j].team == players[i].team {
+        players[j].player < players[i].player
+      } else {
+        players[j].team == :home
+      }
+    }
+  }
+}
+
+pub spec fn Post.players_total(self, team: Team) -> Int {
+  if @players is some(players) { listed_total(players, team) } else { 0 }
+}
+
+spec fn listed_total(players: [PlayerPoints], team: Team) -> Int {
+  players.sum(listed => if listed.team == team { listed.points } else { 0 })
+}
+
+// Returns what the scoreboard gives this team or player in a possession.
+pub spec fn Board.gives(self, possession: Int, earner: Earner) -> Int {
+  if @published.get(possession - 1) is some(published) {
+    published.verdict.figures.of(earner)
+  } else {
+    0
+  }
+}
+
+// Whether a post's score is its own points, and those of every other possession that's published.
+pub spec fn Board.has_right_score(self, post: Post) -> Bool {
+  opaque
+  post.points is some(points)
+    and post.score is some(score)
+    and score.home == points.home + @points_outside(post.possession, Earner { team: :home })
+    and score.away == points.away + @points_outside(post.possession, Earner { team: :away })
+}
+
+spec fn Board.points_outside(self, possession: Int, team: Earner) -> Int {
+  @published.sum(published => published.verdict.figures.of(team)) - @gives(possession, team)
 }
 
 // A scoreboard that adds up a list would count a play twice if it were there twice.

@@ -131,6 +131,8 @@ pub fn Feed.ever_logged(self, possession: Possession, play: Play) -> Bool {
 
 // Returns the plays that the scorer logged, and has since retracted or replaced.
 pub fn Feed.dropped(self, possession: Possession) -> Set<Play> {
+  claim every play: Play { result.has(play) == @has_dropped(possession, play) }
+
   logged = @logged.get(possession) else return Set()
   logged.difference(@account(possession).plays)
 }
@@ -210,6 +212,11 @@ pub spec fn Feed.backs(self, possession: Possession, play: Play) -> Bool {
       other.play?.position != play.position or other.number <= entry.number
     }
   }
+}
+
+pub spec fn Feed.has_dropped(self, possession: Possession, play: Play) -> Bool {
+  opaque
+  @ever_logged(possession, play) and not @backs(possession, play)
 }
 
 pub spec fn Feed.has_ended(self, possession: Possession) -> Bool {

@@ -1,16 +1,17 @@
 // Decides what to post next, from the three feeds, the scoreboard and the time. It keeps no queue
 // of posts, so a play that's retracted before its turn never goes out.
-part rules
+part rules, lemmas
 
-import arrays
 import ./agreement {
   Accounts, Verdict, figures_of, judge, needs_correction, scorer_count, two_scorers_agree,
-  two_scorers_back,
+  two_scorers_back, two_scorers_give,
 }
 import ./board { Board, Post, lists_each_position_once }
 import ./feed { Account, Entry, Feed, MissingEntry, has_one_play_per_position }
-import ./figures { Figures, second_highest, worth_of }
-import ./plays { Play, Possession }
+import ./figures {
+  Earner, Figures, equal_if_same_figures, limit_has_one_answer, middle, second_highest, worth_of,
+}
+import ./plays { Play, Possession, Team }
 
 pub type Scorer = Int where 0 <= it < scorer_count
 
@@ -166,6 +167,10 @@ fn Reconciler.account(self, scorer: Scorer, possession: Possession) -> Account {
   claim every play: Play { result.plays.has(play) == @backs(scorer, possession, play) }
   claim result.has_ended == @has_ended(scorer, possession)
   claim has_one_play_per_position(result.plays)
+  claim every earner: Earner {
+    earner.total(result.plays)
+      == if @has_say(scorer, possession) { @gives_as_read(scorer, possession, earner) } else { 0 }
+  }
 
   if @is_behind(scorer, possession) { Account {} } else { @feeds[scorer].account(possession) }
 }
@@ -180,6 +185,17 @@ fn Reconciler.accounts(self, possession: Possession) -> Accounts {
 
   claim every play: Play {
     two_scorers_back(result, play) == @two_back(possession, play)
+  }
+
+  claim every scorer: Scorer {
+    every earner: Earner {
+      earner.total(result[scorer].plays)
+        == if @has_say(scorer, possession) { @gives_as_read(scorer, possession, earner) } else { 0 }
+    }
+  }
+
+  claim every earner: Earner {
+    two_scorers_give(result, earner) == @two_give(possession, earner, 0)
   }
 
   claim two_scorers_agree(result) == @two_agree(possession)
@@ -200,6 +216,10 @@ fn Reconciler.accounts_as_read(self, possession: Possession) -> Accounts {
     }
   }
 
+  claim every earner: Earner {
+    two_scorers_give(result, earner) == @two_give_as_read(possession, earner)
+  }
+
   [a, b, c] = @feeds
   [a.account(possession), b.account(possession), c.account(possession)]
 }
@@ -214,6 +234,11 @@ fn Reconciler.review(self, possession: Possession, shown: Verdict, now: Monotoni
     result.plays.has(play)
       == (@two_back(possession, play)
         or (shown.plays.has(play) and @may_stay(possession, play, now)))
+  }
+
+  claim @should_give(possession, shown, result.figures, now)
+  claim every team: Team {
+    result.figures.players_total(team) <= result.figures.of(Earner { team })
   }
 
   accounts = @accounts(possession)
@@ -240,15 +265,53 @@ fn Reconciler.figures_in_doubt(
   shown: Verdict,
   now: MonotonicTime,
 ) -> Figures {
-  var figures = second_highest(arrays.map(scorers, scorer => {
-    if @is_behind(scorer, possession) { shown.figures } else { worth_of(accounts[scorer].plays) }
-  }))
+  proved require every scorer: Scorer {
+    every earner: Earner {
+      if @has_say(scorer, possession) {
+        earner.total(accounts[scorer].plays) == @gives_as_read(scorer, possession, earner)
+      }
+    }
+  }
+
+  claim every earner: Earner { result.of(earner) == @figure(possession, shown, earner, now) }
+
+  [a, b, c] = accounts
+  var figures = second_highest([
+    if @is_behind(0, possession) { shown.figures } else { worth_of(a.plays) },
+    if @is_behind(1, possession) { shown.figures } else { worth_of(b.plays) },
+    if @is_behind(2, possession) { shown.figures } else { worth_of(c.plays) },
+  ])
 
   dropped = @dropped_from(shown, possession, scorers.filter(scorer => @is_out_of_time(scorer, now)))
+  prove every earner: Earner {
+    figures.of(earner) == @two_give(possession, earner, shown.figures.of(earner))
+  }
+
+  prove every play: Play {
+    dropped.has(play)
+      == ((shown.plays.has(play) or not shown.rests_on_its_plays())
+        and @is_dropped(possession, play, now))
+  }
+
+  prove every earner: Earner {
+    dropped.any(play => earner.scores_by(play)) == @is_shaken(possession, shown, earner, now)
+  }
+
   if dropped.is_empty() { return figures }
 
   seen = figures_of(@accounts_as_read(possession))
-  for earner in figures.earners() {
+  earners = figures.earners()
+  spec before = figures
+  for at, earner in earners {
+    invariant every other: Earner {
+      figures.of(other)
+        == if earners[..at].has(other) and dropped.any(play => other.scores_by(play)) {
+          min(before.of(other), seen.of(other))
+        } else {
+          before.of(other)
+        }
+    }
+
     if dropped.any(play => earner.scores_by(play)) {
       figures.set(earner, min(figures.of(earner), seen.of(earner)))
     }
@@ -264,8 +327,21 @@ fn Reconciler.dropped_from(
   possession: Possession,
   droppers: [Scorer],
 ) -> Set<Play> {
+  claim every play: Play {
+    result.has(play)
+      == ((shown.plays.has(play) or not shown.rests_on_its_plays())
+        and any scorer in droppers { @feeds[scorer].has_dropped(possession, play) })
+  }
+
   var dropped = Set<Play>()
-  for scorer in droppers { dropped.add_all(@feeds[scorer].dropped(possession)) }
+  for at, scorer in droppers {
+    invariant every play: Play {
+      dropped.has(play) == any done in droppers[..at] { @feeds[done].has_dropped(possession, play) }
+    }
+
+    dropped.add_all(@feeds[scorer].dropped(possession))
+  }
+
   if not dropped.is_empty() and shown.rests_on_its_plays() {
     dropped.intersection(shown.plays)
   } else {
@@ -396,7 +472,13 @@ fn Reconciler.quiet_deadline(self, possession: Possession) -> MonotonicTime? {
   }
 
   verdict = judge(@accounts(possession))
-  if verdict.plays.is_empty() and verdict.figures.is_empty() { return none }
+  prove every play: Play { verdict.plays.has(play) == @two_back(possession, play) }
+  prove verdict.plays.is_empty() == not any play: Play { @two_back(possession, play) }
+  prove every team: Team {
+    verdict.figures.of(Earner { team }) == @two_give(possession, Earner { team }, 0)
+  }
+
+  if verdict.plays.is_empty() and not verdict.figures.has_points() { return none }
   [a, b, c] = @feeds
   max(a.last_heard_at, max(b.last_heard_at, c.last_heard_at)) + @hold * holds_until_quiet
 }
@@ -486,16 +568,50 @@ fn Reconciler.choose_post(self, board: Board, now: MonotonicTime, settled: Size)
     lists_each_position_once(post) and board.is_change_named(post)
   }
 
+  // A post has the figures that the rules give, and lists its players in order.
+  claim if result is some(post) {
+    any figures: Figures {
+      post.carries(figures) and @are_due(board, post.possession, figures, now)
+    }
+  }
+
+  // Nobody gets points unless two scorers each give that many, and no team loses any that two do.
+  claim if result is some(post) {
+    any figures: Figures {
+      post.carries(figures) and @is_fair(board, post.possession, figures)
+    }
+  }
+
+  // A team's players never have more points than the team.
+  claim if result is some(post) {
+    post.points is some(points)
+      and post.players_total(:home) <= points.home
+      and post.players_total(:away) <= points.away
+  }
+
+  // The score has each possession's latest points, once.
+  claim if result is some(post) { board.has_right_score(post) }
+
   // A correction always changes something.
   claim if result is some(post) and post.correction is some(correction) {
     not correction.withdrawn.is_empty()
       or not correction.added.is_empty()
+      or (any figures: Figures {
+        post.carries(figures) and board.published[post.possession - 1].verdict.figures != figures
+      })
       or (board.published[post.possession - 1].verdict.status == :unresolved
         and post.status == :agreed)
   }
 
   // A possession is held until two scorers agree or its deadline passes.
-  claim if result is some(post) { (post.status == :agreed) == @two_agree(post.possession) }
+  // Once it's agreed, it stays so while its plays don't change.
+  claim if result is some(post) {
+    (post.status == :agreed)
+      == (@two_agree(post.possession)
+        or (board.published.get(post.possession - 1) is some(published)
+          and published.verdict.status == :agreed
+          and every play: Play { post.plays.has(play) == published.verdict.plays.has(play) }))
+  }
 
   claim if result is some(post) and post.correction is none and post.status == :unresolved {
     @has_run_out(post.possession, now)
@@ -512,6 +628,14 @@ fn Reconciler.choose_post(self, board: Board, now: MonotonicTime, settled: Size)
       not (board.next_possession() is some(next) and @two_back(next, play))
     }
   }
+
+  // Nor are points that two scorers give.
+  claim if result is none and now == MonotonicTime.distant_future() {
+    not (board.next_possession() is some(next) and @has_points(next))
+  }
+
+  // Only a possession that's wrong is corrected.
+  claim if result is some(post) { not @is_up_to_date(board, post.possession, now) }
 
   // No correction is left out.
   claim if result is none {
@@ -552,18 +676,85 @@ fn Reconciler.choose_post(self, board: Board, now: MonotonicTime, settled: Size)
     }
   }
 
-  for index, published in board.published {
-    if index < settled { continue }
-    verdict = @review(index + 1, published.verdict, now)
-    if needs_correction(published.verdict, verdict) {
-      return board.post_for(index + 1, verdict.amending(published.verdict))
+  // Nor does it keep up points for good.
+  claim if result is none and now == MonotonicTime.distant_future() {
+    every index, published in board.published {
+      every earner: Earner {
+        not @is_too_high_as_read(index + 1, published.verdict, earner)
+      }
     }
+  }
+
+  for index in settled..board.published.size {
+    invariant every earlier in 0..index { @is_up_to_date(board, earlier + 1, now) }
+
+    if @amendment(board, index + 1, now) is some(verdict) {
+      proof due_figures_are_fair(self, board, index + 1, verdict.figures, now)
+      return board.post_for(index + 1, verdict)
+    }
+  }
+
+  prove every index, published in board.published {
+    if now == MonotonicTime.distant_future() {
+      every earner: Earner {
+        not @is_too_high_as_read(index + 1, published.verdict, earner)
+      }
+    }
+  } by {
+    too_high_is_not_due(self, index + 1, published.verdict)
   }
 
   possession = try board.next_possession()
   verdict = judge(@accounts(possession))
   if verdict.status == :unresolved and not @is_overdue(board, now) { return none }
+  prove @should_first_give(possession, verdict.figures)
+  proof due_figures_are_fair(self, board, possession, verdict.figures, now)
   board.post_for(possession, verdict)
+}
+
+// Returns what a published possession should be corrected to, or none if it's up to date.
+fn Reconciler.amendment(
+  self,
+  board: Board,
+  possession: Possession,
+  now: MonotonicTime,
+) -> Verdict? {
+  proved require possession <= board.published.size
+
+  spec published = board.published[possession - 1].verdict
+  claim (result is none) == @is_up_to_date(board, possession, now)
+  claim if result is some(verdict) {
+    needs_correction(published, verdict)
+      and has_one_play_per_position(verdict.plays)
+      and @should_give(possession, published, verdict.figures, now)
+  }
+
+  claim if result is some(verdict) {
+    every play: Play {
+      verdict.plays.has(play) == @should_show(board, possession, play, now)
+    }
+  }
+
+  claim if result is some(verdict) {
+    (verdict.status == :agreed)
+      == (@two_agree(possession)
+        or (published.status == :agreed
+          and every play: Play { verdict.plays.has(play) == published.plays.has(play) }))
+  }
+
+  claim if result is some(verdict) {
+    every team: Team {
+      verdict.figures.players_total(team) <= verdict.figures.of(Earner { team })
+    }
+  }
+
+  shown = board.published[possession - 1].verdict
+  verdict = @review(possession, shown, now)
+  proof only_one_set_of_figures_is_due(self, possession, shown, verdict.figures, shown.figures, now)
+  proof equal_if_same_figures(verdict.figures, shown.figures)
+  proof equal_if_same_figures(shown.figures, verdict.figures)
+  proof equal_if_same_plays(shown.plays, verdict.plays)
+  if needs_correction(shown, verdict) { verdict.amending(shown) } else { none }
 }
 
 // A worker with nothing to post can sleep for `time_to_deadline`, and be late with nothing.
@@ -578,7 +769,15 @@ pub proof fn nothing_falls_due_in_sleep(
 
   claim reconciler.next_post(board, later) is none
 
-  prove every index in 0..board.published.size { reconciler.is_up_to_date(board, index + 1, later) }
+  prove every scorer: Scorer {
+    reconciler.is_catch_up_over(scorer, now) == reconciler.is_catch_up_over(scorer, later)
+  }
+
+  prove every index in 0..board.published.size {
+    reconciler.is_up_to_date(board, index + 1, later)
+  } by {
+    same_figures_are_due(reconciler, index + 1, board.published[index].verdict, now, later)
+  }
 }
 
 fn Reconciler.is_overdue(self, board: Board, now: MonotonicTime) -> Bool {
@@ -607,6 +806,13 @@ pub fn Reconciler.backlog(self, take board: Board, now: MonotonicTime) -> Backlo
   // So is every retraction that costs a play its majority, even in a feed that has no say yet.
   claim every index, published in old board.published {
     if any play in published.verdict.plays { @is_lost_as_read(index + 1, play) } {
+      has_post_for(result.posts, index + 1) or result.uncorrected.has(index + 1)
+    }
+  }
+
+  // And so is every one that leaves a figure higher than two scorers are seen to give.
+  claim every index, published in old board.published {
+    if any earner: Earner { @is_too_high_as_read(index + 1, published.verdict, earner) } {
       has_post_for(result.posts, index + 1) or result.uncorrected.has(index + 1)
     }
   }
@@ -656,6 +862,13 @@ fn Reconciler.awaiting_catch_up(self, board: Board) -> List<Possession> {
     }
   }
 
+  claim every index, published in board.published {
+    if @is_any_behind(index + 1)
+        and any earner: Earner { @is_too_high_as_read(index + 1, published.verdict, earner) } {
+      result.has(index + 1)
+    }
+  }
+
   claim every possession in result { @is_any_behind(possession) }
 
   var waiting = List<Possession>()
@@ -673,6 +886,11 @@ fn Reconciler.awaiting_catch_up(self, board: Board) -> List<Possession> {
 // since its backers' entries may be unread. So does a figure.
 fn Reconciler.review_as_read(self, possession: Possession, shown: Verdict) -> Verdict {
   claim every play in result.plays { not @is_lost_as_read(possession, play) }
+  claim every earner: Earner {
+    if @is_too_high_as_read(possession, shown, earner) {
+      result.figures.of(earner) < shown.figures.of(earner)
+    }
+  }
 
   accounts = @accounts_as_read(possession)
   undropped = shown.plays.filter(play => scorers.all(scorer => {
@@ -687,5 +905,8 @@ fn Reconciler.review_as_read(self, possession: Possession, shown: Verdict) -> Ve
     }
   }
 
-  Verdict { ..judge(accounts).keeping(undropped), figures: figures.within_team_points() }
+  verdict = judge(accounts)
+  prove every play in verdict.plays { @two_back_as_read(possession, play) }
+  prove every play in undropped { not @is_lost_as_read(possession, play) }
+  Verdict { ..verdict.keeping(undropped), figures: figures.within_team_points() }
 }

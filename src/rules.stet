@@ -1,5 +1,6 @@
 // The rules that the reconciler's claims are stated in. They read the feeds themselves, and call
-// none of the code that chooses a post, so that one slip can't change both.
+// none of the code that chooses a post, so that one slip can't change both. The two exceptions,
+// `Feed.account` and `Verdict.rests_on_its_plays`, claim exactly what they return.
 part of reconciler
 
 // A feed has no say about what was on the scoreboard until it has been read to its end since.
@@ -42,10 +43,11 @@ spec fn Reconciler.was_over_by(self, possession: Possession, time: MonotonicTime
     or two_scorers(scorer => @feeds[scorer].had_moved_on_by(possession, time))
 }
 
-// Whether two scorers back one of its plays, and no feed has had a new entry for four times `hold`.
+// Whether it has points or two scorers back one of its plays, and no feed has had a new entry for
+// four times `hold`.
 spec fn Reconciler.is_left_open(self, possession: Possession, now: MonotonicTime) -> Bool {
   @feeds.all(feed => feed.last_heard_at + @hold * 4 <= now)
-    and any play: Play { @two_back(possession, play) }
+    and (@has_points(possession) or any play: Play { @two_back(possession, play) })
 }
 
 // Whether this possession has been over for `hold`, or is left open.
@@ -107,7 +109,125 @@ spec fn Reconciler.should_show(
     or (board.shows(possession, play) and @may_stay(possession, play, now))
 }
 
-// Whether a possession shows the right plays, and isn't left unresolved though two scorers agree.
+// What this scorer's feed is seen to give this team or player, with or without a say.
+spec fn Reconciler.gives_as_read(
+  self,
+  scorer: Scorer,
+  possession: Possession,
+  earner: Earner,
+) -> Int {
+  earner.total(@feeds[scorer].account(possession).plays)
+}
+
+spec fn Reconciler.two_give_as_read(self, possession: Possession, earner: Earner) -> Int {
+  middle(
+    @gives_as_read(0, possession, earner),
+    @gives_as_read(1, possession, earner),
+    @gives_as_read(2, possession, earner),
+  )
+}
+
+// The second highest total, where a feed with no say counts as giving `assumed`.
+spec fn Reconciler.two_give(self, possession: Possession, earner: Earner, assumed: Int) -> Int {
+  middle(
+    if @has_say(0, possession) { @gives_as_read(0, possession, earner) } else { assumed },
+    if @has_say(1, possession) { @gives_as_read(1, possession, earner) } else { assumed },
+    if @has_say(2, possession) { @gives_as_read(2, possession, earner) } else { assumed },
+  )
+}
+
+spec fn Reconciler.has_points(self, possession: Possession) -> Bool {
+  any team: Team { @two_give(possession, Earner { team }, 0) > 0 }
+}
+
+// Whether this basket may have counted toward this team's or player's figure.
+spec fn may_have_counted(shown: Verdict, earner: Earner, play: Play) -> Bool {
+  earner.credit(play) > 0 and (shown.plays.has(play) or not shown.rests_on_its_plays())
+}
+
+// Whether a basket that may have counted toward this figure is dropped, and that counts by now.
+spec fn Reconciler.is_shaken(
+  self,
+  possession: Possession,
+  shown: Verdict,
+  earner: Earner,
+  now: MonotonicTime,
+) -> Bool {
+  any play: Play {
+    may_have_counted(shown, earner, play) and @is_dropped(possession, play, now)
+  }
+}
+
+// A published possession's figure, before the limit on a team's players.
+spec fn Reconciler.figure(
+  self,
+  possession: Possession,
+  shown: Verdict,
+  earner: Earner,
+  now: MonotonicTime,
+) -> Int {
+  opaque
+  figure = @two_give(possession, earner, shown.figures.of(earner))
+  if @is_shaken(possession, shown, earner, now) {
+    min(figure, @two_give_as_read(possession, earner))
+  } else {
+    figure
+  }
+}
+
+// Whether these are the figures that should take the place of what's shown.
+spec fn Reconciler.should_give(
+  self,
+  possession: Possession,
+  shown: Verdict,
+  figures: Figures,
+  now: MonotonicTime,
+) -> Bool {
+  opaque
+  any found: Figures {
+    figures.is_limited_from(found)
+      and every earner: Earner { found.of(earner) == @figure(possession, shown, earner, now) }
+  }
+}
+
+// Whether these are the figures for a possession's first post.
+spec fn Reconciler.should_first_give(self, possession: Possession, figures: Figures) -> Bool {
+  opaque
+  any found: Figures {
+    figures.is_limited_from(found)
+      and every earner: Earner { found.of(earner) == @two_give(possession, earner, 0) }
+  }
+}
+
+// Whether nobody has points that two scorers don't each give, unless they're published already and
+// a feed has no say. Nor does a team lack any that two scorers with a say give it.
+spec fn Reconciler.is_fair(self, board: Board, possession: Possession, figures: Figures) -> Bool {
+  opaque
+  is_backed = every earner: Earner {
+    two_scorers(scorer => @gives_as_read(scorer, possession, earner) >= figures.of(earner))
+      or (@is_any_behind(possession) and figures.of(earner) <= board.gives(possession, earner))
+  }
+
+  is_backed and every team: Team {
+    figures.of(Earner { team }) >= @two_give(possession, Earner { team }, 0)
+  }
+}
+
+// Whether these are the figures for a possession's next post, be it the first or a correction.
+spec fn Reconciler.are_due(
+  self,
+  board: Board,
+  possession: Possession,
+  figures: Figures,
+  now: MonotonicTime,
+) -> Bool {
+  published =
+    board.published.get(possession - 1) else return @should_first_give(possession, figures)
+  @should_give(possession, published.verdict, figures, now)
+}
+
+// Whether a possession has the right plays and figures, and isn't left unresolved though two
+// scorers agree.
 spec fn Reconciler.is_up_to_date(
   self,
   board: Board,
@@ -115,9 +235,11 @@ spec fn Reconciler.is_up_to_date(
   now: MonotonicTime,
 ) -> Bool {
   published = board.published.get(possession - 1) else return false
-  (published.verdict.status == :agreed or not @two_agree(possession)) and every play: Play {
-    published.verdict.plays.has(play) == @should_show(board, possession, play, now)
-  }
+  @should_give(possession, published.verdict, published.verdict.figures, now)
+    and (published.verdict.status == :agreed or not @two_agree(possession))
+    and every play: Play {
+      published.verdict.plays.has(play) == @should_show(board, possession, play, now)
+    }
 }
 
 spec fn Reconciler.is_begun(self, possession: Possession) -> Bool {
@@ -130,6 +252,23 @@ spec fn Reconciler.is_lost_as_read(self, possession: Possession, play: Play) -> 
     and not @two_back_as_read(possession, play)
 }
 
+// Whether a scorer has dropped a basket that may have counted toward this figure, and no two are
+// seen to give that much, counting feeds that have no say.
+spec fn Reconciler.is_too_high_as_read(
+  self,
+  possession: Possession,
+  shown: Verdict,
+  earner: Earner,
+) -> Bool {
+  opaque
+  shown.figures.of(earner) > @two_give_as_read(possession, earner) and any play: Play {
+    may_have_counted(shown, earner, play)
+      and @feeds.any(
+        feed => feed.ever_logged(possession, play) and not feed.backs(possession, play)
+      )
+  }
+}
+
 spec fn has_post_for(posts: [Post], possession: Int) -> Bool {
   any post in posts { post.possession == possession }
 }
@@ -137,8 +276,4 @@ spec fn has_post_for(posts: [Post], possession: Int) -> Bool {
 // Whether this is true of two different scorers.
 spec fn two_scorers(is_true: fn(Scorer) -> Bool) -> Bool {
   (is_true(0) and is_true(1)) or (is_true(0) and is_true(2)) or (is_true(1) and is_true(2))
-}
-
-proof fn equal_if_same_plays(one: Set<Play>, other: Set<Play>) {
-  claim (one == other) == every play: Play { one.has(play) == other.has(play) }
 }
