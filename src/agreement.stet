@@ -1,9 +1,6 @@
 // What counts as agreement between the three scorers.
 import ./feed { Account, has_one_play_per_position }
-import ./figures {
-  Earner, Figures, equal_if_same_figures, middle, same_plays_have_same_totals, second_highest,
-  worth_of,
-}
+import ./figures { Earner, Figures, middle, same_plays_have_same_totals, second_highest, worth_of }
 import ./plays { Play, Team }
 
 pub const scorer_count = 3
@@ -130,7 +127,6 @@ pub fn Verdict.rests_on_its_plays(self) -> Bool {
   claim result
     == (@status == :agreed and every earner: Earner { @figures.of(earner) == earner.total(@plays) })
 
-  proof equal_if_same_figures(@figures, worth_of(@plays))
   @status == :agreed and @figures == worth_of(@plays)
 }
 

@@ -194,7 +194,6 @@ proof fn same_figures_have_same_totals(one: Figures, other: Figures) {
 
   claim every team: Team { one.players_total(team) == other.players_total(team) }
 
-  equal_if_same_figures(one, other)
   permutation_of_equal_maps(one.by_earner, other.by_earner)
 }
 
@@ -211,7 +210,6 @@ pub proof fn limit_has_one_answer(
   claim one == other
 
   same_figures_have_same_totals(one_found, other_found)
-  equal_if_same_figures(one, other)
 }
 
 pub proof fn same_plays_have_same_totals(one: Set<Play>, other: Set<Play>) {

@@ -899,7 +899,19 @@ fn Reconciler.review_as_read(self, possession: Possession, shown: Verdict) -> Ve
 
   var figures = figures_of(accounts)
   dropped = @dropped_from(shown, possession, scorers)
+  prove every earner: Earner {
+    if @is_too_high_as_read(possession, shown, earner) {
+      dropped.any(play => earner.scores_by(play))
+    }
+  }
+
   for earner in shown.figures.earners() {
+    invariant every other: Earner {
+      if dropped.any(play => other.scores_by(play)) {
+        figures.of(other) == @two_give_as_read(possession, other)
+      }
+    }
+
     if not dropped.any(play => earner.scores_by(play)) {
       figures.set(earner, max(figures.of(earner), shown.figures.of(earner)))
     }
