@@ -428,6 +428,25 @@ test "a jersey that was put right before an agreed post costs nothing while a fe
   expect game.figures() == (0, 0)
 }
 
+test "two scorers can put back a player whom the limit left out, until the third has a say" {
+  var game = Game.new()
+  rival = Play { ..late_layup, player: "7" }
+  accounts: List<List<Event>> = [
+    [logs(1, layup)],
+    [logs(1, layup), logs(1, rival)],
+    [logs(1, rival)],
+  ]
+  for scorer in scorers { game.hear([scorer], accounts[scorer]) }
+  expect game.posts(after: hold * 4).map(post => post.players?.size) == [0]
+
+  game.reconciler.take_over(game.board, game.now)
+  game.catch_up([0, 1], [])
+  expect game.posts().map(post => post.players?.size) == [1]
+
+  game.catch_up([2], [])
+  expect game.posts().map(post => post.players?.size) == [0]
+}
+
 test "a figure that the entries would change is reported, but one that merely lacks entries isn't" {
   var game = restarted_after_dispute()
   game.hear([0], [logs(1, late_layup)])
