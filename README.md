@@ -1,7 +1,7 @@
 # Courtside Feed Reconciler
 
 A worker that follows three basketball scorers' live feeds, posts the plays that two agree on to a
-scoreboard, and issues numbered corrections when that agreement changes.
+scoreboard with the score, and issues numbered corrections when that agreement changes.
 
     stet build
     SCORING_URL=http://localhost:8001 SCOREBOARD_URL=http://localhost:8002 tmp/main final --hold 30s
@@ -15,10 +15,24 @@ It keeps nothing on disk: after a restart, it carries on from what the scoreboar
 - A possession is **agreed** once two scorers have ended it and back exactly the same plays.
 - Otherwise it goes out **unresolved**, with only the plays that two back, when it has been over for
   `--hold` (30s). It's over once one scorer ends it, or two go on to later possessions.
-- The next possession in order also goes out unresolved if two scorers back one of its plays, and no
-  feed has given a new entry for four times `--hold`. So a buzzer-beater counts even if nobody ends it.
-- A **correction** follows when a published possession's play loses or gains a majority, or an
-  unresolved possession becomes agreed.
+- The next possession in order also goes out unresolved if it has points or two scorers back one of its
+  plays, and no feed has given a new entry for four times `--hold`. So a buzzer-beater counts even if
+  nobody ends it.
+- A **correction** follows when a published possession's play loses or gains a majority, its points or
+  players change, or an unresolved possession becomes agreed.
+
+## The score
+**A scoreboard should show the latest post's `score`, and not add up plays,** since an unresolved
+possession's plays can be worth more or less than its points.
+- A scorer **gives** a team, and a player of that team, the worth of the plays that they back in a
+  possession: 3 for `made_three`, 2 for `made_two` and 1 for `made_free_throw`.
+- `points` has the second highest of the three scorers' totals for each team, whatever the positions and
+  jerseys.
+- `players` has each player's figure, found in the same way, if it's above 0. Home's come first, and
+  each team's are in byte order. If a team's players add up to more than its points, none of them is
+  listed. So a team can have points that go to no player.
+- `score` is the sum of every published possession's latest `points`, once this post is stored. So a
+  correction to an early possession carries the whole game's score.
 
 ## Stopping
 After a signal, the worker reads each feed to its end once more, and sends whatever is due. It stops as
@@ -39,9 +53,13 @@ stored. A bad argument or setting gives 2, and 3 means that standard output fail
 to standard error.
 
 ## Limits
+- Points are matched only within a possession. A basket that two scorers put in different possessions
+  counts in neither.
+- A shot that one scorer calls a two and another a three counts as two until someone settles it.
 - After a restart or a conflict, a dead feed can cost a good basket until it's back. If one scorer has
   dropped the basket and only one is seen to back it, it comes down after `--hold`, though the feed that
-  can't be read may back it too.
+  can't be read may back it too. That team's points in the possession then come down to what two
+  scorers are seen to give, which can cost its other baskets there too.
 - An idle worker doesn't notice that the scoreboard has lost posts, or has another worker's. It finds
   out when it next posts, or when it's restarted.
 
@@ -65,13 +83,19 @@ changes nothing if it already has that very post, and otherwise 409. That's what
 `GET /games/GAME/posts?after=N` returns a page of the later posts, as `{"posts": […]}`.
 
     {"number": 1, "possession": 1, "status": "agreed",
-     "plays": [{"position": 1, "team": "home", "player": "23", "action": "made_two"}]}
+     "plays": [{"position": 1, "team": "home", "player": "23", "action": "made_two"}],
+     "points": {"home": 2, "away": 0},
+     "players": [{"team": "home", "player": "23", "points": 2}],
+     "score": {"home": 2, "away": 0}}
 
     {"number": 2, "possession": 1, "status": "unresolved", "plays": [],
+     "points": {"home": 0, "away": 0}, "players": [], "score": {"home": 0, "away": 0},
      "correction": {"number": 1, "amends": 1, "added": [],
        "withdrawn": [{"position": 1, "team": "home", "player": "23", "action": "made_two"}]}}
 
-`plays` is always the whole possession. `amends` is the number of the previous post about it.
+`plays`, `points` and `players` are always the whole possession's. `amends` is the number of the
+previous post about it. `withdrawn` and `added` may both be empty. An older worker's post, with no
+`points` or `players`, counts as giving the worth of its plays.
 
 ## What's proved
 **A scorer's feed.** A play or an end stands for its own possession, and a retraction removes the entry
@@ -83,23 +107,29 @@ feed was asked for. A feed only counts as read to its end when its latest page h
 then and its own copy of the scoreboard. The claims are on `choose_post`, in src/rules.stet's terms.
 - However it goes out, a post adds a play only if two different scorers' feeds back it, and leaves out
   none that two back. None of its lists has a play twice, or two plays at one position.
-- It's marked agreed exactly when two scorers agree. The next possession in order goes out once they do,
-  whatever the third feed has. Otherwise it goes out when `--hold` has passed since the first sign that
-  it's over, or when two back one of its plays and no entry has come for four holds, and no sooner.
+- Its `points` and `players` are just those described above. Nobody gets points unless two different
+  scorers each give that many, a team gets all that two do, and its players never have more than it.
+- Its `score` is its own points plus the latest of every other published possession, each once.
+- It's marked agreed exactly when two scorers agree, or it was agreed and its plays are the same. The
+  next possession in order goes out once two agree, whatever the third feed has. Otherwise it goes out
+  when `--hold` has passed since the first sign that it's over, or when it has points or a play that two
+  back and no entry has come for four holds, and no sooner.
 - No new possession goes out, and the worker isn't idle, while a published play has lost its majority,
-  a play that two back is missing, or an unresolved possession has become agreed.
+  a play that two back is missing, a figure is wrong, or an unresolved possession has become agreed.
 - A correction takes the next number, names the post that it amends and exactly the plays that it
-  changes, and always changes a play or settles an unresolved possession.
+  changes, and always changes a play or a figure, or settles an unresolved possession.
 - There's one exception. After a restart or a conflict, a feed has no say about the possessions on the
   scoreboard until it has been read to its end. Meanwhile a published play stays if such feeds could
   give it a majority. But if a scorer has dropped it and no two others are seen to back it, it only
   stays until `--hold` has passed since the scoreboard was read, and since that scorer's last new entry
-  if their feed has no say. The exception ends when all three feeds have caught up.
+  if their feed has no say. Likewise such a feed counts as giving the published figures, until a basket
+  that may have counted toward one has been dropped for that long. That figure is then no higher than
+  two scorers are seen to give. The exception ends when all three feeds have caught up.
 - A play is never withdrawn while the entries that were read show two scorers backing it, even in
   feeds with no say.
-- Even if no feed is ever heard from again, the next possession isn't held for good once two scorers
-  back one of its plays. Nor does a dropped play stay up for good, unless two scorers are seen to back
-  it.
+- Even if no feed is ever heard from again, the next possession isn't held for good once it has points
+  or two scorers back one of its plays. Nor does a dropped play stay up for good, or a figure that it
+  may have counted toward, unless two scorers are seen to back it.
 - No post falls due during the time that an idle worker works out to sleep for, unless there's news.
 
 **Sending.** Nothing is posted until the scoreboard has been read, and then only what was chosen as
@@ -109,17 +139,19 @@ that was only ever turned away isn't kept, so the next post is chosen afresh.
 
 **What's left at shutdown.** The list that the report is printed from has the post that's in doubt,
 every unpublished possession that a scorer has begun, and every possession that's due a correction. It
-also has each one where a play that was dropped has lost its majority, even in a feed with no say yet.
-Only an unpublished possession is listed as held, and only one in which a feed has no say as
-uncorrected. Each feed is unread from the signal until it gives an empty page. The exit code is 0 only
-after a signal, and only if the scoreboard was read and the list has nothing but held possessions.
+also has each one where a play that was dropped has lost its majority, or has left a figure higher than
+two scorers are seen to give, even in a feed with no say yet. Only an unpublished possession is listed
+as held, and only one in which a feed has no say as uncorrected. Each feed is unread from the signal
+until it gives an empty page. The exit code is 0 only after a signal, and only if the scoreboard was
+read and the list has nothing but held possessions.
 
 ## What's only tested
 The proofs stop at the network, the clock and the printing. They don't show that the worker keeps
 running.
 - Everything that crosses the network: the URLs, the JSON, which replies lead to a retry or count as
   turned away, stalled feeds and two workers at once. So "no basket counts twice" is tested from end to
-  end, and relies on the scoreboard keeping to the rules above.
+  end, and relies on the scoreboard keeping to the rules above. The same goes for the score across retries
+  and restarts, and for reading older posts.
 - That the loops do their part: reading every entry, passing on the right time, waking on news, and
   noticing that a feed has reached its end. That includes asking for the last empty page after the
   signal.
@@ -128,9 +160,10 @@ running.
 
 The tests run the real program against fakes of both services (src/fakes.tests), with simulated faults.
 Drawn games with restarts and stalled feeds are compared with a plain model (src/model.tests), for each
-post's plays, status and time. Others are cut short by a signal, to check that what's stored and what's
-reported are together all that was due, and that a broken feed is never a success. test/game.py plays
-the largest game over real sockets, and test/report.py times the longest report of each kind.
+post's plays, figures, status and time. Others are cut short by a signal, to check that what's stored
+and what's reported are together all that was due, and that a broken feed is never a success.
+test/game.py plays the largest game over real sockets, and test/report.py times the longest report of
+each kind.
 
 The order and numbering of the posts that are read back from the scoreboard are checked at run time, and
 so is that entries are recorded in the order of their times.
