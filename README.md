@@ -54,7 +54,7 @@ to standard error.
 
 ## Limits
 - Points are matched only within a possession. A basket that two scorers put in different possessions
-  counts in neither.
+  counts in neither, unless the third sides with one of them.
 - A shot that one scorer calls a two and another a three counts as two until someone settles it.
 - After a restart or a conflict, a dead feed can cost a good basket until it's back. If one scorer has
   dropped the basket and only one is seen to back it, it comes down after `--hold`, though the feed that
@@ -150,8 +150,8 @@ The proofs stop at the network, the clock and the printing. They don't show that
 running.
 - Everything that crosses the network: the URLs, the JSON, which replies lead to a retry or count as
   turned away, stalled feeds and two workers at once. So "no basket counts twice" is tested from end to
-  end, and relies on the scoreboard keeping to the rules above. The same goes for the score across retries
-  and restarts, and for reading older posts.
+  end, and relies on the scoreboard keeping to the rules above. The same goes for the score across
+  retries and restarts, and for reading older posts.
 - That the loops do their part: reading every entry, passing on the right time, waking on news, and
   noticing that a feed has reached its end. That includes asking for the last empty page after the
   signal.
