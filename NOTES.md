@@ -1,16 +1,9 @@
 # Notes
 
 ## Open questions
-1. Which dropped baskets "counted toward a figure"? A restarted worker can't tell whether a basket was
-   dropped before or after the post. For now, any basket for that team or player counts, unless the
-   possession is agreed and its figures are just what its plays are worth, when only those plays do. So
-   a jersey that was put right before an agreed post costs nothing when a feed is dead, but before an
-   unresolved one it can.
-2. Should an agreed possession become unresolved when only its figures change? For now it stays agreed,
-   as it always has while its plays don't change. So its points too can differ from its plays' worth.
-3. An older post that lists one basket at two positions counts as giving both, which two scorers may
-   never have done. Should rule 9 outrank that? For now the figure gets the benefit of the doubt, and
-   comes down once two scorers with a say give less.
+1. May `--feeds` name a feed twice, as in `table,table,video`? The ticket doesn't list that as a bad
+   argument, but one scorer would count as two, against rules 1 and 9. For now it's refused, with exit
+   code 2.
 
 ## Rules that must always hold
 1. However a possession goes out, two different scorers back each of its plays, however often one
@@ -29,10 +22,16 @@
 10. Every post's score is the sum of the published points, and no point counts twice, whatever is
     retried, corrected or restarted.
 11. A team's players never have more points than the team.
+12. The worker only ever asks for the feeds that are named.
 
 ## Other rules
 - A game id is refused, with exit code 2, if it's empty, has a slash, or is one that the HTTP client
   won't send, such as `..`, `%2e`, `..;x` or `%00`. Any other is percent-encoded, so `50%` works.
+- `--feeds` takes three different names, each of 1 to 40 ASCII letters, digits, `-` or `_`, and is
+  `1,2,3` by default. Names are used and compared as they're written, so `a` and `A` are two feeds, as
+  are `7` and `007`. Whatever follows `--feeds` is its value, so the first name may begin with `-`.
+- A restart with other names is an ordinary restart. So a new feed has no say until it has been read to
+  its end, and one that can't be read, as when its name is mistyped, gets the benefit of the doubt.
 - A game has no end marker, since a retraction can come at any time. The worker runs until it's stopped.
 - Order comes before speed. If two scorers dispute one possession and agree on the next, the next
   waits, but only until the disputed one's deadline.
@@ -47,7 +46,8 @@
 - A late start doesn't wait for the feeds. A possession that isn't on the scoreboard goes out on the
   pages read so far, so a basket that's retracted on a later page is posted and then corrected.
 - A stalled feed goes on backing what it had logged.
-- An agreed possession stays agreed while its plays don't change, even if no two accounts still match.
+- An agreed possession stays agreed while its plays don't change, even if no two accounts still match
+  or its figures are corrected. So its points too can differ from its plays' worth.
 - Corrections go out before new possessions.
 - A feed that fails, skips an entry, sends only old ones or sends one that can't be read is logged and
   asked again. Its entries are never skipped, but those before a bad one count. A quiet feed is asked
@@ -72,9 +72,14 @@
   its time, as above, the figure is no higher than two scorers are seen to give, with or without a say.
 - The limit on a team's players applies after that. A player that it left out is published as 0, so
   while a feed has no say, the other two can put that player back, until the third is heard.
+- Any dropped basket for a team or player "counted toward" their figure, unless the possession is agreed
+  and its figures are just what its plays are worth, when only those plays did. So a jersey that was put
+  right before an agreed post costs nothing when a feed is dead, but before an unresolved one it can.
 - A stored post with no `points` or no `players` counts as giving the worth of its plays there, and is
   never corrected just to add them. A stored `score` is never used. A stored figure that no possession
   could have, below 0 or above 297, means that the scoreboard can't be read.
+- An older post that lists one basket at two positions counts as giving both. That figure gets the
+  benefit of the doubt, and comes down once two scorers with a say give less.
 - A published possession is reported as uncorrected if the entries that were read would correct it, but
   some feed has no say yet. One whose play or points are merely in a feed that couldn't be read isn't
   reported.
