@@ -1,0 +1,35 @@
+// The names that the scoring service has for the three feeds that are followed.
+import ./agreement { scorer_count }
+import ./reconciler { Scorer }
+
+const longest_name = 40
+
+pub type FeedNames { by_scorer: [Text; scorer_count] }
+  // No feed speaks for two scorers, or it would be a majority by itself.
+  claim every one: Scorer {
+    every other: Scorer {
+      if one != other { @by_scorer[one] != @by_scorer[other] }
+    }
+  }
+
+pub table BadList | message: LogLine {
+  wrong_count     | "takes three names, with commas between them"
+  bad_name        | "takes names of 1 to 40 characters, each an ASCII letter, a digit, - or _"
+  repeated_name   | "names a feed twice, which would count one scorer as two"
+}
+
+// Reads a list such as "table,baseline,video".
+pub fn parse(list: Str) -> FeedNames {
+  names = list.split(',').list()
+  [a, b, c] = names else fail BadList.wrong_count
+  if not names.all(is_name) { fail BadList.bad_name }
+  if a == b or a == c or b == c { fail BadList.repeated_name }
+  FeedNames { by_scorer: [a, b, c] }
+}
+
+fn is_name(text: Str) -> Bool {
+  1 <= text.size <= longest_name
+    and text.bytes.all(byte => byte.is_letter() or byte.is_digit() or byte is '-' | '_')
+}
+
+pub fn FeedNames.of(self, scorer: Scorer) -> Str { @by_scorer[scorer] }
