@@ -9,6 +9,16 @@ scoreboard with the score, and issues numbered corrections when that agreement c
 `final` is the game's id. The worker logs to standard error, and runs until SIGTERM, SIGINT or SIGHUP.
 It keeps nothing on disk: after a restart, it carries on from what the scoreboard has.
 
+## Choosing the feeds
+`--feeds A,B,C` names the three feeds to follow, and is `1,2,3` by default.
+
+    tmp/main final --feeds table,baseline,video
+
+A name has 1 to 40 characters, each an ASCII letter, a digit, `-` or `_`. It's used just as it's
+written, with its capitals and leading zeros, in calls, the log and the report. Posts don't name the
+feeds. Too few names, too many or one of another form is a bad argument. So is naming a feed twice,
+since one scorer would then count as two.
+
 ## Agreement
 - A scorer **backs** their latest unretracted play at each position of a possession. Two scorers back
   the same play if its position, team, player and action all match.
@@ -47,10 +57,10 @@ soon as that's done, or else when `--grace` (10s) is up. Then it prints what's l
 | `uncorrected: possession N` | This is published, and its correction is waiting on a feed |
 | `held: possession N` | This isn't published, and is still waiting for the scorers |
 
-The lines come in that order, with numbers rising within each kind. Any line but `held` makes the exit
-code 1. So 0 means that every entry logged before the signal was read, and every post that was due is
-stored. A bad argument or setting gives 2, and 3 means that standard output failed, so the report went
-to standard error.
+The lines come in that order, with the feeds in the order of `--feeds`, and numbers rising within each
+other kind. Any line but `held` makes the exit code 1. So 0 means that every entry logged before the
+signal was read, and every post that was due is stored. A bad argument or setting gives 2, and 3 means
+that standard output failed, so the report went to standard error.
 
 ## Limits
 - Points are matched only within a possession. A basket that two scorers put in different possessions
@@ -64,7 +74,7 @@ to standard error.
   out when it next posts, or when it's restarted.
 
 ## The scoring service
-`GET /games/GAME/feeds/F?after=N`, where F is 1, 2 or 3, returns a page of the entries that follow
+`GET /games/GAME/feeds/F?after=N`, where F is a feed's name, returns a page of the entries that follow
 entry N. It's empty only if there are none yet. Each feed numbers its entries from 1, and never changes
 one.
 

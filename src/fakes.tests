@@ -6,10 +6,10 @@ import ./feed { Entry, Event }
 
 const page_size = 3
 
-// `feeds` has each entry's JSON. `points` is what both teams' published plays are worth together,
-// and `given` has each possession's latest points, home and away.
+// `feeds` has each entry's JSON, by its feed's name. `points` is what both teams' published plays
+// are worth together, and `given` has each possession's latest points, home and away.
 pub shared type Services {
-  pub feeds: List<List<Text>> = [[], [], []],
+  pub feeds: Map<Text, List<Text>> = Map(),
   pub failing_feeds: List<Text> = [],
   pub posts: List<Text> = [],
   pub points: Int = 0,
@@ -24,8 +24,7 @@ pub Services is Peers {
     match (request.peer[..], request.route) {
       ("scoring", ["GET", "games", "final", "feeds", feed]) => {
         if @failing_feeds.has(feed) { return FakeResponse { status: 500 } }
-        entries = @feeds[(feed.to_int() else panic("a feed has a number")) - 1]
-        page("entries", entries, after)
+        page("entries", @feeds.get_or_insert(feed, []), after)
       }
       ("scoreboard", ["GET", "games", "final", "posts"]) => page("posts", @posts, after)
       ("scoreboard", ["PUT", "games", "final", "posts", number]) => {
@@ -45,10 +44,14 @@ fn page(name: Str, items: [Text], after: Int?) -> FakeResponse {
   }
 }
 
-// Adds these events to each of these feeds, which are numbered from 1.
+// Adds these events to each of these feeds, whose names are numbers.
 pub fn Services.log(edit self, feeds: [Int], events: [Event]) {
+  @log_named(feeds.map(feed => "{feed}"), events)
+}
+
+pub fn Services.log_named(edit self, feeds: [Text], events: [Event]) {
   for feed in feeds {
-    edit entries = @feeds[feed - 1]
+    edit entries = @feeds.get_or_insert(feed, [])
     for event in events {
       entries.push(json.encode(Entry { number: entries.size + 1, event }))
     }
@@ -57,7 +60,7 @@ pub fn Services.log(edit self, feeds: [Int], events: [Event]) {
 
 // Adds an entry whose event is this JSON, which needn't make sense.
 pub fn Services.log_raw(edit self, feed: Int, event: Str) {
-  edit entries = @feeds[feed - 1]
+  edit entries = @feeds.get_or_insert("{feed}", [])
   entries.push(`{"number":` + "{entries.size + 1}" + `,"event":` + event + `}`)
 }
 

@@ -55,7 +55,7 @@ fn read_to_end(scoring: Scoring, scorer: Scorer) {
     ended == scorer and last Scoring.entries(_, scorer, _) returned page and page.is_empty()
   }
 
-  var outage = Outage.new("feed {scorer + 1}")
+  var outage = Outage.new("feed {scoring.names.of(scorer)}")
   while not tasks.is_canceled() {
     heard = Game.heard(scorer)
     asked_at = Clock.monotonic()

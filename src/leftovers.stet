@@ -1,6 +1,7 @@
 // What the worker reports when it stops.
 import json
 import ./board { Post }
+import ./feed_names { FeedNames }
 import ./reconciler { Backlog, Scorer }
 
 // `unconfirmed` was sent, but may not have been stored. The backlog comes after it. Unless
@@ -21,13 +22,13 @@ pub fn Leftovers.is_success(self) -> Bool {
     and @backlog.uncorrected.is_empty()
 }
 
-pub fn Leftovers.report(self) -> Text {
+pub fn Leftovers.report(self, names: FeedNames) -> Text {
   var report = ""
   if not @is_board_known {
     report.add("unknown: the scoreboard couldn't be read, so this report may be out of date\n")
   }
 
-  for scorer in @unread { report.add("unread: feed {scorer + 1}\n") }
+  for scorer in @unread { report.add("unread: feed {names.of(scorer)}\n") }
   if @unconfirmed is some(post) { report.add("unconfirmed: {json.encode(post)}\n") }
   for post in @backlog.posts { report.add("unsent: {json.encode(post)}\n") }
   for possession in @backlog.uncorrected { report.add("uncorrected: possession {possession}\n") }

@@ -1,4 +1,4 @@
-// courtside GAME [--hold DURATION] [--grace DURATION]
+// courtside GAME [--feeds A,B,C] [--hold DURATION] [--grace DURATION]
 //
 // Follows a game's three scorers at SCORING_URL, and posts what two agree on to SCOREBOARD_URL.
 import cli
@@ -8,6 +8,7 @@ import settings
 import sockets { SignalQueue }
 import tasks
 import web
+import ./feed_names { FeedNames }
 import ./follower { Game }
 import ./publisher { Publisher }
 import ./reconciler { Reconciler }
@@ -25,11 +26,12 @@ const time_to_report = 1m
 // Follows a game's three scorers at SCORING_URL, and posts what two agree on to SCOREBOARD_URL.
 data Options {
   game: GameId,
-  hold: Wait = 30s,   // how long a possession that's over may wait for agreement
-  grace: Wait = 10s,  // how long to go on reading and sending after a signal to stop
+  feeds: cli.AnyText = "1,2,3",  // the names of three different feeds to follow (1,2,3 by default)
+  hold: Wait = 30s,              // how long a possession that's over may wait for agreement
+  grace: Wait = 10s,             // how long to go on reading and sending after a signal to stop
 }
 
-Options is cli.Cli { game as "GAME" }
+Options is cli.Cli { game as "GAME", feeds as "--feeds A,B,C" }
 
 // It's one part of a URL's path. `object_path` rejects just the names that the client won't send.
 type GameId = Text
@@ -38,10 +40,10 @@ type GameId = Text
 
 type Wait = Duration where it > 0s, "must be more than zero"
 
-fn services(game: Str) -> (Scoring, Scoreboard) {
+fn services(game: Str, take names: FeedNames) -> (Scoring, Scoreboard) {
   scoring_url = settings.url("SCORING_URL") else fail error.other("SCORING_URL isn't set")
   scoreboard_url = settings.url("SCOREBOARD_URL") else fail error.other("SCOREBOARD_URL isn't set")
-  (scoring.at(scoring_url, game), scoreboard.at(scoreboard_url, game))
+  (scoring.at(scoring_url, game, names), scoreboard.at(scoreboard_url, game))
 }
 
 fn follow_until_signal(feeds: Scoring, signals: SignalQueue) {
@@ -82,8 +84,8 @@ fn work(feeds: Scoring, take destination: Scoreboard, grace: Duration, signals: 
   }
 
   leftovers = publisher.leftovers()
-  print_report(leftovers.report()) catch e {
-    io.print_error(leftovers.report().trim_end())
+  print_report(leftovers.report(feeds.names)) catch e {
+    io.print_error(leftovers.report(feeds.names).trim_end())
     return io.report(3, "courtside: the report above couldn't be printed: {e}")
   }
 
@@ -92,7 +94,13 @@ fn work(feeds: Scoring, take destination: Scoreboard, grace: Duration, signals: 
 
 fn main() -> u8 {
   options = cli.read<Options>("courtside") catch e { return cli.report(e) }
-  (feeds, destination) = services(options.game) catch e { return io.report(2, "courtside: {e}") }
+  names = feed_names.parse(options.feeds.text()) catch e {
+    return cli.report(cli.invalid("courtside", "--feeds {e.message}"))
+  }
+
+  (feeds, destination) = services(options.game, names) catch e {
+    return io.report(2, "courtside: {e}")
+  }
 
   // `until_signal` would carry on if it couldn't catch the signals, and then there'd be no report.
   sockets.receive_signals([:term, :int, :hup], signals => {

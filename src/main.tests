@@ -2,8 +2,8 @@
 import json
 import random { Rng }
 import server/scenarios {
-  Behavior, HostProcess, PeerResponse, Peers, becomes_true, checkpoint, peer_address, run_command,
-  set_peer, set_peer_behavior, set_peer_deadline, start_command, wait,
+  Behavior, Checkpoint, HostProcess, PeerResponse, Peers, becomes_true, checkpoint, peer_address,
+  run_command, set_peer, set_peer_behavior, set_peer_deadline, start_command, wait,
 }
 import shlex
 import web
@@ -1102,6 +1102,120 @@ test "an older post is corrected if the scorers give something else, and not jus
 
     expect as_posts(Peers.posts[2..])
       == [with_figures(post, points: (0, 3), players: [(:away, "7", 3)], score: (2, 3))]
+  })
+}
+
+// ## Named feeds
+
+const basket = [logs(1, layup), ends(1)]
+const agreed_basket = Post { number: 1, possession: 1, status: :agreed, plays: [layup] }
+
+fn start_following(feeds: Str) -> HostProcess {
+  start_command(shlex.join(["final", "--feeds", feeds, "--hold", "1s", "--grace", "1s"]))
+}
+
+// The scoring service was asked for each of these feeds, and for nothing else.
+fn expect_asked_for(since: Checkpoint, feeds: [Str]) {
+  calls = since.outgoing_calls("").filter(call => call.peer == "scoring")
+  expect Set.of(calls.map(call => "{call.text.cut('?').0}"))
+    == Set.of(feeds.map(feed => "GET /games/final/feeds/{feed}"))
+}
+
+test "the feeds that are named are followed" {
+  with_services(() => {
+    since = checkpoint()
+    worker = start_following("table,baseline,video")
+    Peers.log_named(["table", "video"], basket)
+    expect_posts(1)
+    expect stop(worker) == 0 and worker.stdout() == ""
+    expect as_posts(Peers.posts) == [for_23(agreed_basket, points: 2, score: 2)]
+    expect_asked_for(since, ["table", "baseline", "video"])
+  })
+}
+
+test "feeds 1, 2 and 3 are followed by default" {
+  with_services(() => {
+    since = checkpoint()
+    worker = start_command("final")
+    wait(1s)
+    expect stop(worker) == 0
+    expect_asked_for(since, ["1", "2", "3"])
+  })
+}
+
+test "a feed that isn't named backs nothing" {
+  with_services(() => {
+    since = checkpoint()
+    Peers.log([1, 3], basket)
+    worker = start_following("1,2,4")
+    wait(990ms)
+    expect Peers.posts == []
+
+    expect_posts(1)
+    Peers.log([4], basket)
+    expect_posts(2)
+    expect stop(worker) == 0
+    correction = Correction { number: 1, amends: 1, withdrawn: [], added: [layup] }
+    expect as_posts(Peers.posts) == [
+      for_23(Post { ..agreed_basket, status: :unresolved, plays: [] }, points: 0, score: 0),
+      for_23(Post { ..agreed_basket, number: 2, correction }, points: 2, score: 2),
+    ]
+    expect_asked_for(since, ["1", "2", "4"])
+  })
+}
+
+test "the log and the report use the feeds' names, and the report keeps their order" {
+  with_services(() => {
+    Peers.failing_feeds = ["video", "007"]
+    worker = start_following("video,Table_2,007")
+    wait(1s)
+    expect stop(worker) == 1 and worker.stdout() == "unread: feed video\nunread: feed 007\n"
+    for start in ["feed video:", "feed 007:"] {
+      expect worker.stderr().lines().any(line => line.starts_with(start))
+    }
+  })
+}
+
+fn expect_refused(feeds: Str) {
+  since = checkpoint()
+  worker = start_following(feeds)
+  expect worker.wait_for_exit(100ms) == 2 and worker.stdout() == ""
+  expect worker.stderr().contains("--feeds") and since.outgoing_calls("").is_empty()
+}
+
+test "a bad list of feeds exits with 2 before any call" {
+  with_services(() => {
+    for feeds in ["a,b", "a,b,c,d", "a,,c", "a,b,c,", "a, b,c", "a,b,..", "a,b,c/d", "a,b,é", ""] {
+      expect_refused(feeds)
+    }
+
+    expect_refused("a,b," + "x".repeat(41))
+  })
+}
+
+test "one scorer can't be made a majority by naming their feed twice" {
+  with_services(() => {
+    Peers.log_named(["table"], basket)
+    expect_refused(each("table,table,video", "table,video,table", "video,table,table"))
+  })
+}
+
+test "a name is asked for just as it's written, even if it's long or looks like an option" {
+  with_services(() => {
+    name: Text = each("x".repeat(40), "A", "007", "-north", "-", "--help", "_")
+    since = checkpoint()
+    worker = start_following("{name},a,7")
+    wait(1s)
+    expect stop(worker) == 0
+    expect_asked_for(since, [name, "a", "7"])
+  })
+}
+
+test "the help describes --feeds" {
+  with_services(() => {
+    help = run_command("--help")
+    expect help.exit_code == 0
+    expect help.stdout.contains("--feeds A,B,C") and help.stdout.contains("1,2,3")
   })
 }
 

@@ -3,12 +3,13 @@ import error
 import json { Json }
 import web
 import ./feed { Entry }
+import ./feed_names { FeedNames }
 import ./reconciler { Scorer }
 
-pub type Scoring { api: web.Client, game: Text }
+pub type Scoring { api: web.Client, game: Text, pub readonly names: FeedNames }
 
-pub fn at(url: Url, game: Str) -> Scoring {
-  Scoring { api: web.Client { site: web.site(url), timeout: 5s }, game }
+pub fn at(url: Url, game: Str, take names: FeedNames) -> Scoring {
+  Scoring { api: web.Client { site: web.site(url), timeout: 5s }, game, names }
 }
 
 data Page is Json { entries: List<json.RawJson> }
@@ -16,7 +17,7 @@ data Page is Json { entries: List<json.RawJson> }
 // Returns the next few entries, or an empty list if there are none yet. It stops short of an entry
 // that can't be read, and fails if that's the next one.
 pub fn Scoring.entries(self, scorer: Scorer, after: Int) -> List<Entry> {
-  page = @api.get_json<Page>("/games/{@game}/feeds/{scorer + 1}?after={after}")
+  page = @api.get_json<Page>("/games/{@game}/feeds/{@names.of(scorer)}?after={after}")
   var entries = List<Entry>()
   for raw in page.entries {
     entry = raw.decode<Entry>() catch e {

@@ -16,7 +16,7 @@ type FewEvents = List<Event> where it.size <= 6
 fn read_page(entries: [Text]) -> List<Entry> {
   body = json.object().raw_list("entries", entries).finish()
   with Http = web.FakeHttp { replies: [web.reply(200, body)] } {
-    at("https://scoring.example", "final").entries(0, after: 0)
+    at("https://scoring.example", "final", feed_names.parse("1,2,3")).entries(0, after: 0)
   }
 }
 
