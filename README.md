@@ -19,6 +19,10 @@ written, with its capitals and leading zeros, in calls, the log and the report. 
 feeds. Too few names, too many or one of another form is a bad argument. So is naming a feed twice,
 since one scorer would then count as two.
 
+To bring in a relief scorer, restart the worker with another list. What's on the scoreboard is then
+judged by the feeds that are named now. **A feed that's no longer named backs nothing, so a basket that
+needed it comes down unless the new feed has it too.** That goes for the whole game so far.
+
 ## Agreement
 - A scorer **backs** their latest unretracted play at each position of a possession. Two scorers back
   the same play if its position, team, player and action all match.

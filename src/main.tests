@@ -1219,6 +1219,55 @@ test "the help describes --feeds" {
   })
 }
 
+// An earlier run published a basket that table and baseline logged.
+fn publish_before_relief() {
+  Peers.log_named(["table", "baseline"], basket)
+  worker = start_following("table,baseline,video")
+  expect_posts(1)
+  expect stop(worker) == 0
+}
+
+test "a basket stays up if the relief scorer has it too" {
+  with_services(() => {
+    publish_before_relief()
+    Peers.log_named(["relief"], basket)
+    since = checkpoint()
+    worker = start_following("video,relief,table")
+    wait(10s)
+    expect stop(worker) == 0 and worker.stdout() == "" and since.outgoing_calls("PUT").is_empty()
+  })
+}
+
+test "a basket comes down if it needed a feed that's no longer named" {
+  with_services(() => {
+    publish_before_relief()
+    since = checkpoint()
+
+    // It takes one correction, whichever feed is the last to have its say.
+    path = "/games/final/feeds/{each("video", "relief", "table")}"
+    set_peer_behavior("scoring", Behavior { path, response: each(:ok, :slow(200ms)) })
+    worker = start_following("video,relief,table")
+    wait(10s)
+    expect stop(worker) == 0
+    expect as_posts(Peers.posts[1..]) == [for_23(withdrawal, points: 0, score: 0)]
+    expect_asked_for(since, ["video", "relief", "table"])
+  })
+}
+
+test "a relief scorer's feed gets the benefit of the doubt until it can be read" {
+  with_services(() => {
+    publish_before_relief()
+    Peers.failing_feeds = ["relief"]
+    _ = start_following("video,relief,table")
+    wait(10s)
+    expect Peers.posts.size == 1
+
+    Peers.failing_feeds = []
+    expect_posts(2, within: 5s)
+    expect as_posts(Peers.posts[1..]) == [for_23(withdrawal, points: 0, score: 0)]
+  })
+}
+
 // ## Drawn games, cut short by a signal
 
 // Steps come every 2 s and a feed is read within 0.5 s. With a hold of 4.75 s, no deadline falls
