@@ -112,6 +112,11 @@ previous post about it. `withdrawn` and `added` may both be empty. An older work
 `points` or `players`, counts as giving the worth of its plays.
 
 ## What's proved
+**The feeds' names.** A list is accepted exactly when it has three different names of the form above,
+and each is kept as it's written, in order. Every page is asked for by its own scorer's name in
+`--feeds`, so no feed speaks for two scorers. Putting that name in the URL, the log and the report is
+only tested, as is the default list.
+
 **A scorer's feed.** A play or an end stands for its own possession, and a retraction removes the entry
 that it names and no other. A repeated delivery changes nothing, and no entry is skipped. A scorer backs
 exactly the latest play that stands at each position. An entry is recorded only for the scorer whose

@@ -20,11 +20,25 @@ pub table BadList | message: LogLine {
 
 // Reads a list such as "table,baseline,video".
 pub fn parse(list: Str) -> FeedNames {
+  // It takes just the lists of three different names, and keeps each as it's written, in order.
+  spec given = list.bytes.parts(',')
+  claim succeeds
+    == (given.size == 3
+      and every name in given { is_well_formed(name) and given.count_of(name) == 1 })
+  claim if succeeds {
+    every scorer: Scorer { result.of(scorer).bytes == given[scorer] }
+  }
+
   names = list.split(',').list()
   [a, b, c] = names else fail BadList.wrong_count
   if not names.all(is_name) { fail BadList.bad_name }
   if a == b or a == c or b == c { fail BadList.repeated_name }
   FeedNames { by_scorer: [a, b, c] }
+}
+
+spec fn is_well_formed(name: [u8]) -> Bool {
+  1 <= name.size <= 40
+    and every byte in name { byte is 'a'..='z' | 'A'..='Z' | '0'..='9' | '-' | '_' }
 }
 
 fn is_name(text: Str) -> Bool {

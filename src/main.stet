@@ -21,6 +21,15 @@ claim never uses follower.Game.reach_end except [follower.read_to_end]
 claim never uses Scoreboard.put except [Publisher.step]
 claim never uses network except [Scoring.entries, Scoreboard.read, Scoreboard.put]
 
+// A feed is only ever asked for by one of the names in --feeds.
+claim before Scoring.entries(service, _, _) {
+  any cli.read<Options>(_, _, _, _, _) returned options {
+    any feed_names.parse(list) returned names {
+      list == options.feeds.text() and identical(service.names, names)
+    }
+  }
+}
+
 const time_to_report = 1m
 
 // Follows a game's three scorers at SCORING_URL, and posts what two agree on to SCOREBOARD_URL.

@@ -14,10 +14,17 @@ pub fn at(url: Url, game: Str, take names: FeedNames) -> Scoring {
 
 data Page is Json { entries: List<json.RawJson> }
 
+fn page_path(game: Str, name: Str, after: Int) -> Url { "/games/{game}/feeds/{name}?after={after}" }
+
 // Returns the next few entries, or an empty list if there are none yet. It stops short of an entry
 // that can't be read, and fails if that's the next one.
 pub fn Scoring.entries(self, scorer: Scorer, after: Int) -> List<Entry> {
-  page = @api.get_json<Page>("/games/{@game}/feeds/{@names.of(scorer)}?after={after}")
+  // It only asks for the feed that has this scorer's name.
+  claim before web.Client.get_json(_, path) { path == page_path(@game, @names.of(scorer), after) }
+
+  claim never uses network except [web.Client.get_json]
+
+  page = @api.get_json<Page>(page_path(@game, @names.of(scorer), after))
   var entries = List<Entry>()
   for raw in page.entries {
     entry = raw.decode<Entry>() catch e {
