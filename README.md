@@ -117,65 +117,76 @@ and each is kept as it's written, in order. Every page is asked for by its own s
 `--feeds`, so no feed speaks for two scorers. Putting that name in the URL, the log and the report is
 only tested, as is the default list.
 
-**A scorer's feed.** A play or an end stands for its own possession, and a retraction removes the entry
+**A scorer's feed.** A play or an end counts for its own possession, and a retraction removes the entry
 that it names and no other. A repeated delivery changes nothing, and no entry is skipped. A scorer backs
-exactly the latest play that stands at each position. An entry is recorded only for the scorer whose
-feed was asked for. A feed only counts as read to its end when its latest page had no entries.
+exactly their latest unretracted play at each position. An entry is recorded only for the scorer whose
+feed was asked for. A feed only counts as read to its end when its latest page gave no entries. That an
+unreadable page is never taken for an empty one is only tested.
 
-**The next post.** These hold each time the worker chooses one, for the entries that it has read by
-then and its own copy of the scoreboard. The claims are on `choose_post`, in src/rules.stet's terms.
-- However it goes out, a post adds a play only if two different scorers' feeds back it, and leaves out
-  none that two back. None of its lists has a play twice, or two plays at one position.
-- Its `points` and `players` are just those described above. Nobody gets points unless two different
+**The next post.** These rules hold each time the worker chooses a post, going by the entries that it
+has read and its own copy of the scoreboard. Their one exception is under "Catching up", below. The
+claims are on `choose_post`, in src/reconciler.stet.
+- A post adds a play only if two different scorers back it, and leaves out none that two back. None of
+  its lists has a play twice, or two plays at one position.
+- Its `points` and `players` are as "The score" describes. Nobody gets points unless two different
   scorers each give that many, a team gets all that two do, and its players never have more than it.
 - Its `score` is its own points plus the latest of every other published possession, each once.
-- It's marked agreed exactly when two scorers agree, or it was agreed and its plays are the same. The
-  next possession in order goes out once two agree, whatever the third feed has. Otherwise it goes out
-  when `--hold` has passed since the first sign that it's over, or when it has points or a play that two
-  back and no entry has come for four holds, and no sooner.
-- No new possession goes out, and the worker isn't idle, while a published play has lost its majority,
-  a play that two back is missing, a figure is wrong, or an unresolved possession has become agreed.
-- A correction takes the next number, names the post that it amends and exactly the plays that it
-  changes, and always changes a play or a figure, or settles an unresolved possession.
-- There's one exception. After a restart or a conflict, a feed has no say about the possessions on the
-  scoreboard until it has been read to its end. Meanwhile a published play stays if such feeds could
-  give it a majority. But if a scorer has dropped it and no two others are seen to back it, it only
-  stays until `--hold` has passed since the scoreboard was read, and since that scorer's last new entry
-  if their feed has no say. Likewise such a feed counts as giving the published figures, until a basket
-  that may have counted toward one has been dropped for that long. That figure is then no higher than
-  two scorers are seen to give. The exception ends when all three feeds have caught up.
-- A play is never withdrawn while the entries that were read show two scorers backing it, even in
-  feeds with no say.
-- Even if no feed is ever heard from again, the next possession isn't held for good once it has points
-  or two scorers back one of its plays. Nor does a dropped play stay up for good, or a figure that it
-  may have counted toward, unless two scorers are seen to back it.
-- No post falls due during the time that an idle worker works out to sleep for, unless there's news.
+- It's marked agreed exactly when two scorers agree, or it was agreed and its plays are the same.
+- The next possession in order is due once two agree, whatever the third feed has. Otherwise it's due at
+  the first of the two deadlines under "Agreement", and no sooner. So once it has points or a play that
+  two back, it isn't held for good, even if no feed is heard from again.
+- A correction is due when a published play has lost its majority, a play that two back is missing, a
+  team's or a player's points are wrong, or an unresolved possession has become agreed. It's chosen
+  before any new possession.
+- A correction takes the next number, and names the post that it amends and exactly the plays that it
+  changes. It always changes a play or some points, or settles an unresolved possession.
+- The sleep that an idle worker works out never runs past the next deadline.
 
-**Sending.** Nothing is posted until the scoreboard has been read, and then only what was chosen as
-above. A post counts as sent only once the scoreboard answers 200 or 201, and never twice. While a
-post is in doubt, only that very post can be sent, unless a conflict has the scoreboard read again. One
-that was only ever turned away isn't kept, so the next post is chosen afresh.
+**Catching up.** After a restart or a conflict (a 409), the worker reads the scoreboard. Each feed is
+then *behind* (it "has no say", in NOTES.md) until it has been read to its end. These rules are proved
+for the possessions that were already on the scoreboard:
+- A feed that's behind can't help to add a play or points.
+- A published play stays if feeds that are behind could give it a majority, and those feeds count as
+  giving the published points. This has no time limit, unless a scorer has *dropped* the play, by
+  retracting or replacing it. Leaving a feed out of `--feeds` drops nothing.
+- A dropped play comes down, unless two other scorers are seen to back it, once `--hold` has passed since
+  the scoreboard was read. If the scorer who dropped it is behind, `--hold` must also have passed since
+  their last new entry. Points that it may have counted toward are then no higher than two scorers are
+  seen to give.
+- A play is never withdrawn while two scorers are seen to back it, even in feeds that are behind.
 
-**What's left at shutdown.** The list that the report is printed from has the post that's in doubt,
-every unpublished possession that a scorer has begun, and every possession that's due a correction. It
-also has each one where a play that was dropped has lost its majority, or has left a figure higher than
-two scorers are seen to give, even in a feed with no say yet. Only an unpublished possession is listed
-as held, and only one in which a feed has no say as uncorrected. Each feed is unread from the signal
-until it gives an empty page. The exit code is 0 only after a signal, and only if the scoreboard was
-read and the list has nothing but held possessions.
+**Sending.** These rules are proved for each attempt. Nothing is posted until the scoreboard has been
+read, and then only what was chosen as above. A post counts as sent only once the scoreboard answers 200
+or 201, and never twice. If a post may have been stored, only that very post can be sent next, unless a
+conflict has the scoreboard read again. One that was only ever turned away isn't kept, so the next post
+is chosen afresh.
+
+**What's left at shutdown.** These rules are about the list that the report is printed from.
+- It has the unconfirmed post, every unpublished possession that a scorer has begun, and every
+  possession that's due a correction. Its first unsent post is the one that's due next. That later
+  possessions are rightly split between `unsent` and `held` is only tested.
+- Even while feeds are behind, it has every possession where a dropped play has lost its majority, or
+  has left more points than two scorers are seen to give.
+- Only an unpublished possession is listed as held, and one is only uncorrected while a feed is behind.
+- Each feed is unread from the start of the shutdown until it gives an empty page.
+- The exit code is 0 only after a shutdown, and only if the scoreboard was read and the list has nothing
+  but held possessions.
+
+**It isn't proved that exit code 0 means that the scoreboard is right.** If a feed is still behind at the
+end, a basket that needed a feed that's no longer named can stay up and go unreported (REVIEWS.md, bug 1).
 
 ## What's only tested
 The proofs stop at the network, the clock and the printing. They don't show that the worker keeps
 running.
-- Everything that crosses the network: the URLs, the JSON, which replies lead to a retry or count as
-  turned away, stalled feeds and two workers at once. So "no basket counts twice" is tested from end to
-  end, and relies on the scoreboard keeping to the rules above. The same goes for the score across
-  retries and restarts, and for reading older posts.
-- That the loops do their part: reading every entry, passing on the right time, waking on news, and
-  noticing that a feed has reached its end. That includes asking for the last empty page after the
-  signal.
-- Signals, the grace period, the report's text and speed, which game ids are refused, and that a clean
-  stop does exit with 0.
+- Everything that crosses the network: the URLs, the JSON, reading all of the scoreboard's posts, which
+  replies count as a conflict, a retry or being turned away, stalled feeds and two workers at once. So
+  "no basket counts twice" is tested from end to end, and relies on the scoreboard keeping to the rules
+  above. The same goes for the score across retries and restarts, and for reading older posts.
+- That the loops do their part: reading every entry, passing on `--hold` and the right time, waking on
+  news, sending what's due, keeping an unconfirmed post between attempts, and noticing that a feed has
+  reached its end. That includes asking for the last empty page after the signal.
+- Signals, that nothing else begins a shutdown, the grace period, the report's text and speed, which game
+  ids are refused, and that a clean stop does exit with 0.
 
 The tests run the real program against fakes of both services (src/fakes.tests), with simulated faults.
 Drawn games with restarts and stalled feeds are compared with a plain model (src/model.tests), for each
