@@ -6,8 +6,12 @@ import ./feed { Entry, Event }
 
 const page_size = 3
 
+pub const too_many_calls = FakeResponse { status: 429, headers: [("Retry-After", "1")] }
+
 // `feeds` has each entry's JSON, by its feed's name. `points` is what both teams' published plays
 // are worth together, and `given` has each possession's latest points, home and away.
+//
+// The scoreboard's GETs go round and round `read_faults`, where none lets a call through.
 pub shared type Services {
   pub feeds: Map<Text, List<Text>> = Map(),
   pub failing_feeds: List<Text> = [],
@@ -16,17 +20,25 @@ pub shared type Services {
   pub given: List<(Int, Int)> = [],
   pub corrections: Int = 0,
   pub last_post_of: List<Int> = [],
+  pub posts_per_page: Size = page_size,
+  pub read_faults: List<FakeResponse?> = [none],
+  pub scoreboard_calls_per_second: Int? = none,
+  pub calls_taken_at: List<Moment> = [],
 }
 
 pub Services is Peers {
   fn respond(edit self, request: PeerRequest) -> FakeResponse {
+    if request.peer == "scoreboard" and not @takes_call(request.at) { return too_many_calls }
+
     after = request.query.get("after")?.to_int()
     match (request.peer[..], request.route) {
       ("scoring", ["GET", "games", "final", "feeds", feed]) => {
         if @failing_feeds.has(feed) { return FakeResponse { status: 500 } }
         page("entries", @feeds.get_or_insert(feed, []), after)
       }
-      ("scoreboard", ["GET", "games", "final", "posts"]) => page("posts", @posts, after)
+      ("scoreboard", ["GET", "games", "final", "posts"]) => {
+        next_fault(edit @read_faults) else page("posts", @posts, after, @posts_per_page)
+      }
       ("scoreboard", ["PUT", "games", "final", "posts", number]) => {
         expect "{request.int_at("number")}" == number
         expect ["points", "players", "score"].all(field => request.body.contains("\"{field}\":"))
@@ -37,11 +49,23 @@ pub Services is Peers {
   }
 }
 
-fn page(name: Str, items: [Text], after: Int?) -> FakeResponse {
+fn Services.takes_call(edit self, now: Moment) -> Bool {
+  limit = @scoreboard_calls_per_second else return true
+  @calls_taken_at.retain(at => now - at < 1s)
+  if @calls_taken_at.size >= limit { return false }
+  @calls_taken_at.push(now)
+  true
+}
+
+fn next_fault(edit faults: List<FakeResponse?>) -> FakeResponse? {
+  fault = faults.remove(0)
+  faults.push(fault)
+  fault
+}
+
+fn page(name: Str, items: [Text], after: Int?, size: Size = page_size) -> FakeResponse {
   start = min(after else panic("a page is asked for with `after`"), items.size)
-  FakeResponse {
-    body: json.object().raw_list(name, items[start..].first_items(page_size)).finish(),
-  }
+  FakeResponse { body: json.object().raw_list(name, items[start..].first_items(size)).finish() }
 }
 
 // Adds these events to each of these feeds, whose names are numbers.
@@ -64,7 +88,12 @@ pub fn Services.log_raw(edit self, feed: Int, event: Str) {
   entries.push(`{"number":` + "{entries.size + 1}" + `,"event":` + event + `}`)
 }
 
-pub fn Services.forget_posts(edit self) { self = Services { feeds: @feeds } }
+// This also ends any faults.
+pub fn Services.forget_posts(edit self, after: Size = 0) {
+  kept = copy @posts[..after]
+  self = Services { feeds: @feeds, posts_per_page: @posts_per_page }
+  for body in kept { expect @resend(body) == 201 }
+}
 
 // Sends a post by hand, as an operator might from a shutdown report. Returns the status.
 pub fn Services.resend(edit self, body: Str) -> Int {

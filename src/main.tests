@@ -2,8 +2,8 @@
 import json
 import random { Rng }
 import server/scenarios {
-  Behavior, Checkpoint, HostProcess, PeerResponse, Peers, becomes_true, checkpoint, peer_address,
-  run_command, set_peer, set_peer_behavior, set_peer_deadline, start_command, wait,
+  Behavior, Checkpoint, FakeResponse, HostProcess, PeerResponse, Peers, becomes_true, checkpoint,
+  peer_address, run_command, set_peer, set_peer_behavior, set_peer_deadline, start_command, wait,
 }
 import shlex
 import web
@@ -11,7 +11,7 @@ import ./board { Correction, Post }
 import ./fakes { Services }
 import ./feed { Entry, Event }
 import ./model { Heard, Model }
-import ./plays { Action, Play, Position, Team }
+import ./plays { Action, Play, Position, Possession, Team }
 import ./samples {
   assist, draw_move, ends, for_23, late_layup, layup, logs, retracts, three, with_figures,
 }
@@ -928,6 +928,50 @@ test "whatever fails, the next run ends with the right score" {
 
     wait(2s)
     expect_final_score()
+  })
+}
+
+// ## A scoreboard that fails some calls
+
+fn start_brisk_worker() -> HostProcess { start_command("final --hold 1s --grace 1s") }
+
+fn basket_in(possession: Possession) -> List<Event> { [logs(possession, layup), ends(possession)] }
+
+// All three scorers log a basket in this many possessions. Returns the worker that posted them.
+fn publish_baskets(count: Possession) -> HostProcess {
+  for possession in 1..=count { Peers.log([1, 2, 3], basket_in(possession)) }
+  worker = start_brisk_worker()
+  expect_posts(count, within: 10s)
+  worker
+}
+
+test "a restart gets through a scoreboard's rate limit" {
+  with_services(() => {
+    expect stop(publish_baskets(200)) == 0
+    Peers.log([1, 2], [retracts(1)])
+    Peers.log([1, 2, 3], basket_in(201))
+    Peers.posts_per_page = 20
+    Peers.scoreboard_calls_per_second = 10
+    worker = start_brisk_worker()
+    expect_posts(202, within: 5s)
+    expect stop(worker) == 0 and worker.stdout() == ""
+
+    posts = as_posts(Peers.posts[200..]).sorted_by(post => post.possession)
+    expect posts.map(post => (post.possession, post.correction))
+      == [(1, withdrawal.correction), (201, none)]
+    expect Peers.score() == (400, 0)
+  })
+}
+
+test "lost posts are sent again though every fifth page fails" {
+  with_services(() => {
+    Peers.posts_per_page = 10
+    _ = publish_baskets(200)
+    Peers.forget_posts(after: 190)
+    Peers.read_faults = [none, none, none, none, FakeResponse { status: 500 }]
+    Peers.log([1, 2, 3], basket_in(201))
+    expect_posts(201, within: 8s)
+    expect Peers.corrections == 0 and Peers.score() == (402, 0)
   })
 }
 
