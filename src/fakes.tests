@@ -11,7 +11,8 @@ pub const too_many_calls = FakeResponse { status: 429, headers: [("Retry-After",
 // `feeds` has each entry's JSON, by its feed's name. `points` is what both teams' published plays
 // are worth together, and `given` has each possession's latest points, home and away.
 //
-// The scoreboard's GETs go round and round `read_faults`, where none lets a call through.
+// The scoreboard's GETs go round and round `read_faults`, and its PUTs `post_faults`, where none
+// lets a call through. `pages_given` has the `after` of each GET that got through.
 pub shared type Services {
   pub feeds: Map<Text, List<Text>> = Map(),
   pub failing_feeds: List<Text> = [],
@@ -22,6 +23,8 @@ pub shared type Services {
   pub last_post_of: List<Int> = [],
   pub posts_per_page: Size = page_size,
   pub read_faults: List<FakeResponse?> = [none],
+  pub post_faults: List<FakeResponse?> = [none],
+  pub pages_given: List<Int?> = [],
   pub scoreboard_calls_per_second: Int? = none,
   pub calls_taken_at: List<Moment> = [],
 }
@@ -37,11 +40,14 @@ pub Services is Peers {
         page("entries", @feeds.get_or_insert(feed, []), after)
       }
       ("scoreboard", ["GET", "games", "final", "posts"]) => {
-        next_fault(edit @read_faults) else page("posts", @posts, after, @posts_per_page)
+        if next_fault(edit @read_faults) is some(fault) { return fault }
+        @pages_given.push(after)
+        page("posts", @posts, after, @posts_per_page)
       }
       ("scoreboard", ["PUT", "games", "final", "posts", number]) => {
         expect "{request.int_at("number")}" == number
         expect ["points", "players", "score"].all(field => request.body.contains("\"{field}\":"))
+        if next_fault(edit @post_faults) is some(fault) { return fault }
         FakeResponse { status: @store(request.int_at("number"), request.body) }
       }
       else => FakeResponse { status: 404 }

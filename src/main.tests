@@ -8,7 +8,7 @@ import server/scenarios {
 import shlex
 import web
 import ./board { Correction, Post }
-import ./fakes { Services }
+import ./fakes { Services, too_many_calls }
 import ./feed { Entry, Event }
 import ./model { Heard, Model }
 import ./plays { Action, Play, Position, Possession, Team }
@@ -972,6 +972,92 @@ test "lost posts are sent again though every fifth page fails" {
     Peers.log([1, 2, 3], basket_in(201))
     expect_posts(201, within: 8s)
     expect Peers.corrections == 0 and Peers.score() == (402, 0)
+  })
+}
+
+const call_faults = [FakeResponse { status: 500 }, FakeResponse { status: 0 }, too_many_calls]
+
+const bad_pages = [
+  FakeResponse { body: "<html>" },
+  FakeResponse { body: `{"posts":[{"number":99,"possession":99,"status":"agreed","plays":[]}]}` },
+]
+
+// At most three calls in a row fail, so no wait is longer than a second.
+fn draw_faults(edit rng: Rng, kinds: [FakeResponse]) -> List<FakeResponse?> {
+  var faults = List<FakeResponse?>()
+  for _ in 0..=rng.below(3) { faults.push(none) }
+  for _ in 0..rng.below(4) { faults.push(kinds[rng.below(kinds.size)]) }
+  faults
+}
+
+// Returns the most that these faults can delay this many calls that get through.
+fn longest_delay(faults: [FakeResponse?], calls: Int) -> Duration {
+  answered = faults.count(fault => fault is none)
+  1s * (faults.size - answered) * calls.ceil_div(answered)
+}
+
+test "a failed call costs only its wait, and the scoreboard gets every post" (seed: u64) {
+  with_services(() => {
+    var rng = random.new(seed)
+    count = 1 + rng.below(12)
+    var worker = publish_baskets(count)
+    is_restarted = rng.below(3) == 0
+    if is_restarted { worker.signal(:kill) }
+    if rng.below(2) == 0 {
+      Peers.forget_posts(after: rng.below(count))
+    } else {
+      expect Peers.resend(empty_post(count + 1, count + 1, score: 2 * count)) == 201
+    }
+
+    Peers.posts_per_page = 1 + rng.below(3)
+    Peers.pages_given = []
+    Peers.read_faults = draw_faults(edit rng, call_faults[..] + bad_pages)
+    Peers.post_faults = draw_faults(edit rng, call_faults)
+    if is_restarted { worker = start_brisk_worker() }
+    Peers.log([1, 2, 3], basket_in(count + 1) + basket_in(count + 2))
+
+    pages = Peers.posts.size.ceil_div(Peers.posts_per_page) + 1
+    due = count + 2 - min(Peers.posts.size, count)
+    delay = longest_delay(Peers.read_faults, pages) + longest_delay(Peers.post_faults, due + 1)
+    expect becomes_true(1s + delay, () => Peers.score() == (2 * (count + 2), 0))
+    expect Peers.pages_given.size == pages
+    expect stop(worker) == 0 and worker.stdout() == ""
+  })
+}
+
+test "a scoreboard whose posts are replaced while it's being read is read afresh" {
+  with_services(() => {
+    expect stop(publish_baskets(4)) == 0
+    Peers.read_faults = [none, too_many_calls]
+    worker = start_brisk_worker()
+    wait(500ms)
+
+    // The new post 4 is about possession 3, which the page that was read has too.
+    Peers.forget_posts(after: 1)
+    for body in [json.encode(withdrawal), empty_post(3, 2, score: 0), empty_post(4, 3, score: 0)] {
+      expect Peers.resend(body) == 201
+    }
+
+    wait(2s)
+    expect stop(worker) == 0 and Peers.score() == (8, 0)
+  })
+}
+
+test "a scoreboard that has to be read again and again is tried less and less often" {
+  with_services(() => {
+    expect stop(publish_baskets(3)) == 0
+    if each(false, true) {
+      Peers.post_faults = [FakeResponse { status: 409 }]
+    } else {
+      Peers.posts.push(empty_post(4, 9, score: 6))
+    }
+
+    Peers.log([1, 2], basket_in(4))
+    _ = start_brisk_worker()
+    wait(5s)
+    Peers.pages_given = []
+    wait(15s)
+    expect 4 <= Peers.pages_given.count(after => after == 0) <= 10
   })
 }
 
