@@ -23,6 +23,7 @@
     retried, corrected or restarted.
 11. A team's players never have more points than the team.
 12. The worker only ever asks for the feeds that are named.
+13. A scoreboard that fails some calls, but keeps answering others, gets every post that's due.
 
 ## Other rules
 - A game id is refused, with exit code 2, if it's empty, has a slash, or is one that the HTTP client
@@ -60,6 +61,9 @@
 - Nothing is posted until the scoreboard has been read. After a 409 it's read again, and that's the only
   way that a running worker learns of posts that it didn't make, or that were lost. So an idle worker
   can exit with 0 though the scoreboard has lost posts.
+- A page of the scoreboard that fails, or that skips or repeats a number, is asked for again, and the
+  earlier pages are kept, even into a shutdown. Reading only goes back to the first page after a 409, or
+  at a post that has the next number but doesn't follow from those pages.
 - Any other refusal of a post, such as a 400 or a 403, stops the worker with its report. A redirect, or
   a 2xx other than 200 and 201, leaves the post's fate unknown.
 - After the scoreboard is read, a feed has no say about the possessions already there until it has been

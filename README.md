@@ -75,7 +75,8 @@ that standard output failed, so the report went to standard error.
   can't be read may back it too. That team's points in the possession then come down to what two
   scorers are seen to give, which can cost its other baskets there too.
 - An idle worker doesn't notice that the scoreboard has lost posts, or has another worker's. It finds
-  out when it next posts, or when it's restarted.
+  out when it next posts, or when it's restarted. The same goes for pages that it has already read while
+  it waits for a later one.
 
 ## The scoring service
 `GET /games/GAME/feeds/F?after=N`, where F is a feed's name, returns a page of the entries that follow
@@ -94,7 +95,8 @@ Possessions run from 1 to 999, and positions from 1 to 99. src/plays.stet lists 
 ## The scoreboard service
 `PUT /games/GAME/posts/N` stores post N and answers 201 if N is the next number. It answers 200 and
 changes nothing if it already has that very post, and otherwise 409. That's what makes a retry safe.
-`GET /games/GAME/posts?after=N` returns a page of the later posts, as `{"posts": […]}`.
+`GET /games/GAME/posts?after=N` returns a page of the later posts, as `{"posts": […]}`. A call that fails
+costs only its wait, and not the pages already read. After a 409, the worker reads them all again.
 
     {"number": 1, "possession": 1, "status": "agreed",
      "plays": [{"position": 1, "team": "home", "player": "23", "action": "made_two"}],

@@ -8,19 +8,31 @@ import ./scoreboard { Scoreboard }
 
 // `unconfirmed` is a post that may have reached the scoreboard. It's sent again unchanged until
 // that's settled, even if the scorers have changed their minds.
+//
+// While the scoreboard is being read, `reading` has the pages so far. A page that comes ends
+// `page_outage`, but only a stored post ends `outage`, so that endless conflicts still back off.
 pub type Publisher {
   scoreboard: Scoreboard,
   board: Board,
-  is_board_known: Bool = false,
+  reading: Board?,
   unconfirmed: Post? = none,
   outage: Outage,
+  page_outage: Outage,
 }
 
 pub fn Publisher.new(take scoreboard: Scoreboard) -> Publisher {
-  claim not result.is_board_known and result.unconfirmed is none
+  claim not result.is_board_known() and result.unconfirmed is none
 
-  Publisher { scoreboard, board: Board.new(), outage: Outage.new("scoreboard") }
+  Publisher {
+    scoreboard,
+    board: Board.new(),
+    reading: Board.new(),
+    outage: Outage.new("scoreboard"),
+    page_outage: Outage.new("scoreboard"),
+  }
 }
+
+fn Publisher.is_board_known(self) -> Bool { @reading is none }
 
 // Runs until it's canceled, and fails if the scoreboard refuses a post.
 pub fn Publisher.run(edit self) {
@@ -44,7 +56,7 @@ pub fn Publisher.finish(edit self) {
 
 // Returns all that the scoreboard isn't known to have.
 pub fn Publisher.leftovers(self) -> Leftovers {
-  claim result.unconfirmed == @unconfirmed and result.is_board_known == @is_board_known
+  claim result.unconfirmed == @unconfirmed and result.is_board_known == @is_board_known()
   claim last Game.unread() returned unread and result.unread == unread
 
   // The backlog is the reconciler's, for the scoreboard as it is once the post in doubt is stored.
@@ -64,7 +76,7 @@ pub fn Publisher.leftovers(self) -> Leftovers {
 
   backlog = Game.backlog(board, Clock.monotonic())
   Leftovers {
-    is_board_known: @is_board_known,
+    is_board_known: @is_board_known(),
     unread: Game.unread(),
     unconfirmed: @unconfirmed,
     backlog,
@@ -76,7 +88,7 @@ fn Publisher.step(edit self, now: MonotonicTime) -> Bool {
   // Nothing is posted until the scoreboard has been read. A post in doubt is sent again unchanged,
   // and any other is the one that the reconciler chose for this board.
   claim before Scoreboard.put(_, sent) {
-    old @is_board_known
+    old @is_board_known()
       and if old @unconfirmed is some(post) {
         sent == post
       } else {
@@ -86,8 +98,8 @@ fn Publisher.step(edit self, now: MonotonicTime) -> Bool {
       }
   }
 
-  if not @is_board_known {
-    @read_board()
+  if not @is_board_known() {
+    @read_page()
   } else {
     post = @unconfirmed else Game.next_post(@board, now) else return false
     @send(post)
@@ -96,15 +108,37 @@ fn Publisher.step(edit self, now: MonotonicTime) -> Bool {
   true
 }
 
-fn Publisher.read_board(edit self) {
-  // The scoreboard is only known once it has been read, and the reconciler is told what it had.
-  claim if @is_board_known and not old @is_board_known {
-    any Scoreboard.read(_) returned found { identical(found, @board) }
+fn Publisher.read_page(edit self) {
+  // The scoreboard is only known once it has no more posts, and the reconciler is told what it had.
+  claim if @is_board_known() {
+    identical(old @reading, @board)
+      and (any Scoreboard.read(_, after) returned page {
+        after == @board.post_count() and page.is_empty()
+      })
       and any Game.take_over(told, _) returned _ { identical(told, @board) }
   }
 
-  @board = @scoreboard.read() catch e { return @outage.wait("{e}", e.wait()) }
-  @is_board_known = true
+  // A call that fails costs none of the pages that were read.
+  claim if Scoreboard.read failed { identical(@reading, old @reading) }
+
+  edit so_far = @reading else panic("a page is only read while the scoreboard isn't known")
+  page = @scoreboard.read(after: so_far.post_count()) catch e {
+    return @page_outage.wait("{e}", e.wait())
+  }
+
+  @page_outage.end()
+  for post in page {
+    so_far.apply(post) catch e {
+      // The earlier pages may have been lost or replaced since they were read.
+      so_far = Board.new()
+      return @outage.wait("{e}")
+    }
+  }
+
+  if not page.is_empty() { return }
+
+  @board = so_far
+  @reading = none
   Game.take_over(@board, Clock.monotonic())
   news.wake_all()
   Log.line("scoreboard: read, and the next post is number {@board.post_count() + 1}")
@@ -114,12 +148,12 @@ fn Publisher.send(edit self, post: Post) {
   // A post only counts as sent once the scoreboard has said that it's stored.
   claim before Board.apply(_, applied) { Scoreboard.put(post: applied) returned :stored }
 
-  // Until then it stays in doubt, even if it's refused, or else the scoreboard is read again. An
+  // Until then it stays in doubt, even if it's refused, or else the scoreboard is read afresh. An
   // attempt that's turned away neither raises a doubt nor settles one.
   claim if Scoreboard.put returned :stored {
     @unconfirmed is none and @board.post_count() == post.number
   } else if Scoreboard.put returned :conflict {
-    @unconfirmed is none and not @is_board_known
+    @unconfirmed is none and @reading?.post_count() == 0
   } else if Scoreboard.put returned :turned_away(_) {
     @unconfirmed == old @unconfirmed and identical(@board, old @board)
   } else {
@@ -137,7 +171,7 @@ fn Publisher.send(edit self, post: Post) {
     :conflict => {
       // Another worker got there first, or an earlier run's last post arrived late.
       @unconfirmed = none
-      @is_board_known = false
+      @reading = Board.new()
       @outage.wait("its posts have changed, and have to be read again")
     }
     :turned_away(e) => {

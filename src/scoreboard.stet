@@ -2,7 +2,7 @@
 import error
 import json { Json }
 import web
-import ./board { Board, Post }
+import ./board { OutOfSequence, Post }
 
 pub type Scoreboard { api: web.Client, game: Text }
 
@@ -12,16 +12,17 @@ pub fn at(url: Url, game: Str) -> Scoreboard {
 
 data Page is Json { posts: List<Post> }
 
-// Fails unless all of the posts can be read, and each follows from those before it.
-pub fn Scoreboard.read(self) -> Board {
-  var board = Board.new()
-  loop {
-    page = @api.get_json<Page>("/games/{@game}/posts?after={board.post_count()}")
-    if page.posts.is_empty() { return board }
-    for post in page.posts {
-      board.apply(post) catch e { fail error.other("{e}") }
+// Returns the next few posts, or an empty list if there are no more. It fails if the page skips or
+// repeats one.
+pub fn Scoreboard.read(self, after: Int) -> List<Post> {
+  page = @api.get_json<Page>("/games/{@game}/posts?after={after}")
+  for index, post in page.posts {
+    if post.number != after + index + 1 {
+      fail error.other("{OutOfSequence { post: post.number }}")
     }
   }
+
+  page.posts
 }
 
 // `conflict` means that the post's number is taken by another post, or isn't the next. After
