@@ -1209,6 +1209,65 @@ test "after a restart, points outlast two dead feeds, until a scorer drops the b
   })
 }
 
+const assist_by_5 = Play { ..assist, player: "5" }
+
+// Scorer 1 puts a jersey right, and agrees with scorer 3 on a layup and an assist. Then feed 3
+// dies. Returns a new worker, whose hold has passed.
+fn restart_after_mended_jersey() -> HostProcess {
+  Peers.log([1], [logs(1, Play { ..layup, player: "32" })])
+  Peers.log([1, 3], [logs(1, layup), logs(1, assist_by_5), ends(1)])
+  earlier = start_brisk_worker()
+  expect_posts(1)
+  expect stop(earlier) == 0
+
+  Peers.failing_feeds = ["3"]
+  worker = start_brisk_worker()
+  wait(3s)
+  post = Post { ..unresolved, status: :agreed, plays: [layup, assist_by_5] }
+  expect as_posts(Peers.posts) == [for_23(post, points: 2, score: 2)]
+  worker
+}
+
+// This worker makes just this correction, and the next makes none.
+fn expect_one_correction(worker: HostProcess, plays: [Play], correction: Correction, points: Int) {
+  wait(5s)
+  expect stop(worker) == 1 and worker.stdout() == "unread: feed 3\n"
+
+  next = start_brisk_worker()
+  wait(5s)
+  expect stop(next) == 1 and next.stdout() == "unread: feed 3\n"
+  post = Post { ..unresolved, number: 2, plays, correction }
+  expect as_posts(Peers.posts[1..]) == [for_23(post, points, score: points)]
+}
+
+test "with a dead feed, retracting an assist doesn't cost a listed basket its points" {
+  with_services(() => {
+    worker = restart_after_mended_jersey()
+    Peers.log([1], [retracts(3)])
+    correction = Correction { ..first_correction, withdrawn: [assist_by_5] }
+    expect_one_correction(worker, [layup], correction, points: 2)
+  })
+}
+
+test "with a dead feed, adding a foul doesn't cost a listed basket its points" {
+  with_services(() => {
+    worker = restart_after_mended_jersey()
+    foul = play_at(3, :away, "7", :foul)
+    Peers.log([1, 2], [logs(1, foul)])
+    correction = Correction { ..first_correction, added: [foul] }
+    expect_one_correction(worker, [layup, assist_by_5, foul], correction, points: 2)
+  })
+}
+
+test "with a dead feed, a basket that comes down takes its points with it" {
+  with_services(() => {
+    worker = restart_after_mended_jersey()
+    Peers.log([1], [retracts(1), retracts(2)])
+    correction = Correction { ..first_correction, withdrawn: [layup] }
+    expect_one_correction(worker, [assist_by_5], correction, points: 0)
+  })
+}
+
 test "an older post is corrected if the scorers give something else, and not just to add figures" {
   with_services(() => {
     expect Peers.resend(json.encode(Post { ..unresolved, status: :agreed, plays: [layup] })) == 201
