@@ -48,6 +48,7 @@ pub fn Model.unpublished(self) -> List<Int> {
 
 // Returns the published possessions that the entries read so far show to be wrong, with or without
 // a say. A play or a figure that merely lacks backers isn't wrong until one of them drops a play.
+// Even then, the points that its listed baskets are worth aren't.
 pub fn Model.uncorrected(self) -> List<Int> {
   as_read = Model { ..self, is_behind: [false; 3] }
   var wrong = List<Int>()
@@ -63,8 +64,9 @@ pub fn Model.uncorrected(self) -> List<Int> {
     refigured = @with_totals(latest, (team, player) => {
       is_shaken = baskets_behind(latest, team, player)
         .any(play => scorers.any(scorer => @has_dropped(scorer, possession, play)))
-      seen = @seen(possession, team, player)
-      if is_shaken { seen } else { max(seen, gives(latest, team, player)) }
+      published = gives(latest, team, player)
+      kept = if is_shaken { min(published, worth(latest.plays, team, player)) } else { published }
+      max(@seen(possession, team, player), kept)
     })
 
     if is_lost or is_missing or is_settled or not has_same_figures(refigured, latest) {
@@ -123,7 +125,7 @@ fn Model.correction(self, possession: Int, now: MonotonicTime) -> Post? {
 
   post = @with_totals(
     Post { number: @posts.size + 1, possession, status, plays: right, correction },
-    (team, player) => @figure(possession, team, player, now),
+    (team, player) => @figure(possession, right, team, player, now),
   )
 
   if right == latest.plays and status == latest.status and has_same_figures(post, latest) {
@@ -154,7 +156,14 @@ fn Model.with_totals(self, post: Post, figure: fn(Team, Text?) -> Int) -> Post {
 }
 
 // Returns a published possession's figure for a player, or with none, for the team.
-fn Model.figure(self, possession: Int, team: Team, player: Text?, now: MonotonicTime) -> Int {
+fn Model.figure(
+  self,
+  possession: Int,
+  listed: [Play],
+  team: Team,
+  player: Text?,
+  now: MonotonicTime,
+) -> Int {
   latest = @latest_post(possession)
   totals = scorers.map(scorer => if @with_say(possession).has(scorer) {
     worth(@backed(scorer, possession), team, player)
@@ -166,11 +175,14 @@ fn Model.figure(self, possession: Int, team: Team, player: Text?, now: Monotonic
     scorers.any(scorer => @has_dropped(scorer, possession, play) and @has_had_time(scorer, now))
   })
 
-  if is_shaken {
-    min(totals.sorted()[1], @seen(possession, team, player))
-  } else {
-    totals.sorted()[1]
+  var figure = totals.sorted()[1]
+  while is_shaken
+      and figure > @seen(possession, team, player)
+      and figure > worth(listed, team, player) {
+    figure -= 1
   }
+
+  figure
 }
 
 fn Model.has_had_time(self, scorer: Int, now: MonotonicTime) -> Bool {

@@ -582,6 +582,14 @@ fn Reconciler.choose_post(self, board: Board, now: MonotonicTime, settled: Size)
     }
   }
 
+  // A basket that stays listed keeps its team's points, unless two scorers with a say give less.
+  claim if result is some(post) {
+    any figures: Figures {
+      post.carries(figures)
+        and @keeps_listed_points(board, post.possession, Set.of(post.plays), figures)
+    }
+  }
+
   // A team's players never have more points than the team.
   claim if result is some(post) {
     post.points is some(points)

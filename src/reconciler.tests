@@ -641,3 +641,45 @@ test "each post has the model's plays, figures and status, and goes out when the
     )
   }
 }
+
+// The games above seldom have a listed basket and a dropped one together while a feed has no say.
+test "a possession that's changed again and again behind a dead feed has the model's figures" (
+  seed: u64,
+) {
+  var rng = random.new(seed)
+  game = Game.new()
+  var twins = Twins { game, model: Model { hold, read_at: game.now } }
+  for _ in 0..4 {
+    play = drawn_plays[rng.below(drawn_plays.size)]
+    for scorer in scorers {
+      if rng.below(3) > 0 { twins.log(scorer, [logs(1, play)]) }
+    }
+  }
+
+  for scorer in scorers { twins.log(scorer, [ends(1)]) }
+  twins.expect_same_posts(after: hold)
+
+  twins.restart()
+  dead = rng.below(3)
+  for scorer in scorers {
+    if scorer == dead or rng.below(4) == 0 {
+      twins.read(scorer, rng.below(3))
+    } else {
+      twins.catch_up(scorer)
+    }
+  }
+
+  for _ in 0..10 {
+    twins.expect_whole_backlog()
+    twins.expect_same_posts(after: hold / 2)
+    event = if rng.below(3) == 0 {
+      retracts(1 + rng.below(8))
+    } else {
+      logs(1, drawn_plays[rng.below(drawn_plays.size)])
+    }
+
+    for scorer in scorers {
+      if rng.below(2) == 0 { twins.log(scorer, [event]) }
+    }
+  }
+}

@@ -213,6 +213,26 @@ spec fn Reconciler.is_fair(self, board: Board, possession: Possession, figures: 
   }
 }
 
+// Whether each team keeps the published points that these plays are worth, unless two scorers with
+// a say give it no more than it gets.
+spec fn Reconciler.keeps_listed_points(
+  self,
+  board: Board,
+  possession: Possession,
+  listed: Set<Play>,
+  figures: Figures,
+) -> Bool {
+  opaque
+  every team: Team {
+    earner = Earner { team }
+    figures.of(earner) >= min(board.gives(possession, earner), earner.total(listed))
+      or two_scorers(scorer => {
+        @has_say(scorer, possession)
+          and @gives_as_read(scorer, possession, earner) <= figures.of(earner)
+      })
+  }
+}
+
 // Whether these are the figures for a possession's next post, be it the first or a correction.
 spec fn Reconciler.are_due(
   self,
