@@ -73,12 +73,14 @@
   since their feed's last new entry. The play only goes back up when two scorers with a say back it.
 - A feed with no say counts as giving each team and player what's published, so it takes two scorers
   with a say to move a figure. But once the dropping of a basket that counted toward a figure has had
-  its time, as above, the figure is no higher than two scorers are seen to give, with or without a say.
+  its time, as above, the figure comes down to what two scorers are seen to give, with or without a say.
+  That takes it no lower than the worth of that team's or player's baskets that stay listed, counting any
+  that the same correction adds. They never raise a figure, or outweigh two scorers with a say.
 - The limit on a team's players applies after that. A player that it left out is published as 0, so
   while a feed has no say, the other two can put that player back, until the third is heard.
 - Any dropped basket for a team or player "counted toward" their figure, unless the possession is agreed
-  and its figures are just what its plays are worth, when only those plays did. So a jersey that was put
-  right before an agreed post costs nothing when a feed is dead, but before an unresolved one it can.
+  and its figures are just what its plays are worth, when only those plays did. So when a feed is dead, a
+  jersey that was put right can only cost points that no listed basket accounts for.
 - A stored post with no `points` or no `players` counts as giving the worth of its plays there, and is
   never corrected just to add them. A stored `score` is never used. A stored figure that no possession
   could have, below 0 or above 297, means that the scoreboard can't be read.
@@ -86,7 +88,7 @@
   benefit of the doubt, and comes down once two scorers with a say give less.
 - A published possession is reported as uncorrected if the entries that were read would correct it, but
   some feed has no say yet. One whose play or points are merely in a feed that couldn't be read isn't
-  reported.
+  reported, and nor is one whose points are kept by its listed baskets.
 - A worker that a refused post stops before any signal reports no feed as unread.
 - Any new entry, in any feed, begins the four quiet holds again. A repeated delivery or an entry that
   can't be read doesn't, and a feed that's failing counts as quiet.

@@ -73,7 +73,8 @@ that standard output failed, so the report went to standard error.
 - After a restart or a conflict, a dead feed can cost a good basket until it's back. If one scorer has
   dropped the basket and only one is seen to back it, it comes down after `--hold`, though the feed that
   can't be read may back it too. That team's points in the possession then come down to what two
-  scorers are seen to give, which can cost its other baskets there too.
+  scorers are seen to give, but no lower than the worth of its baskets that stay listed. So it can also
+  lose points there that no listed basket accounts for.
 - An idle worker doesn't notice that the scoreboard has lost posts, or has another worker's. It finds
   out when it next posts, or when it's restarted. The same goes for pages that it has already read while
   it waits for a later one.
@@ -153,8 +154,10 @@ for the possessions that were already on the scoreboard:
   retracting or replacing it. Leaving a feed out of `--feeds` drops nothing.
 - A dropped play comes down, unless two other scorers are seen to back it, once `--hold` has passed since
   the scoreboard was read. If the scorer who dropped it is behind, `--hold` must also have passed since
-  their last new entry. Points that it may have counted toward are then no higher than two scorers are
-  seen to give.
+  their last new entry. Points that it may have counted toward then come down to what two scorers are
+  seen to give, but no lower than the worth of that team's or player's baskets that stay listed.
+- A team keeps the published points that its listed baskets are worth, unless two scorers who aren't
+  behind give it less.
 - A play is never withdrawn while two scorers are seen to back it, even in feeds that are behind.
 
 **Sending.** These rules are proved for each attempt. Nothing is posted until the scoreboard has been
@@ -168,7 +171,8 @@ is chosen afresh.
   possession that's due a correction. Its first unsent post is the one that's due next. That later
   possessions are rightly split between `unsent` and `held` is only tested.
 - Even while feeds are behind, it has every possession where a dropped play has lost its majority, or
-  has left more points than two scorers are seen to give.
+  has left more points than two scorers are seen to give and than the listed baskets are worth. That
+  points which those baskets keep aren't reported is only tested.
 - Only an unpublished possession is listed as held, and one is only uncorrected while a feed is behind.
 - Each feed is unread from the start of the shutdown until it gives an empty page.
 - The exit code is 0 only after a shutdown, and only if the scoreboard was read and the list has nothing

@@ -220,7 +220,7 @@ pub proof fn same_plays_have_same_totals(one: Set<Play>, other: Set<Play>) {
   permutation_if_same_members(one.keys(), other.keys())
 }
 
-proof fn permutation_if_same_members(one: [Play], other: [Play]) {
+pub proof fn permutation_if_same_members(one: [Play], other: [Play]) {
   require one.all_distinct(play => play), other.all_distinct(play => play)
   require every play: Play { one.has(play) == other.has(play) }
 

@@ -21,6 +21,45 @@ proof fn due_figures_are_fair(
   }
 }
 
+proof fn listed_worth_is_total(
+  reconciler: Reconciler,
+  possession: Possession,
+  shown: Verdict,
+  plays: Set<Play>,
+  now: MonotonicTime,
+) {
+  require every play: Play {
+    plays.has(play) == reconciler.listed(possession, shown, now).has(play)
+  }
+
+  claim every earner: Earner {
+    reconciler.listed_worth(possession, shown, earner, now) == earner.total(plays)
+  }
+
+  permutation_if_same_members(plays.keys(), reconciler.listed(possession, shown, now).keys())
+}
+
+proof fn due_figures_keep_listed_points(
+  reconciler: Reconciler,
+  board: Board,
+  post: Post,
+  figures: Figures,
+  now: MonotonicTime,
+) {
+  require post.carries(figures), reconciler.are_due(board, post.possession, figures, now)
+  require lists_each_position_once(post)
+  require every play: Play {
+    post.plays.has(play) == reconciler.should_show(board, post.possession, play, now)
+  }
+
+  claim reconciler.keeps_listed_points(board, post)
+
+  if board.published.get(post.possession - 1) is some(published) {
+    listed = reconciler.listed(post.possession, published.verdict, now)
+    permutation_if_same_members(post.plays, listed.keys())
+  }
+}
+
 proof fn only_one_set_of_figures_is_due(
   reconciler: Reconciler,
   possession: Possession,
@@ -49,28 +88,34 @@ proof fn only_one_set_of_figures_is_due(
 
 proof fn same_figures_are_due(
   reconciler: Reconciler,
+  board: Board,
   possession: Possession,
-  shown: Verdict,
   now: MonotonicTime,
   later: MonotonicTime,
 ) {
-  require reconciler.should_give(possession, shown, shown.figures, now)
+  require reconciler.is_up_to_date(board, possession, now)
   require every scorer: Scorer {
     reconciler.is_catch_up_over(scorer, now) == reconciler.is_catch_up_over(scorer, later)
   }
 
+  spec shown = board.published[possession - 1].verdict
   claim reconciler.should_give(possession, shown, shown.figures, later)
 
+  listed_worth_is_total(reconciler, possession, shown, shown.plays, now)
+  listed_worth_is_total(reconciler, possession, shown, shown.plays, later)
   prove every earner: Earner {
     reconciler.figure(possession, shown, earner, now)
       == reconciler.figure(possession, shown, earner, later)
   }
 }
 
-proof fn too_high_is_not_due(reconciler: Reconciler, possession: Possession, shown: Verdict) {
-  require reconciler.should_give(possession, shown, shown.figures, MonotonicTime.distant_future())
+proof fn too_high_is_not_due(reconciler: Reconciler, board: Board, possession: Possession) {
+  require reconciler.is_up_to_date(board, possession, MonotonicTime.distant_future())
 
+  spec shown = board.published[possession - 1].verdict
   claim every earner: Earner {
     not reconciler.is_too_high_as_read(possession, shown, earner)
   }
+
+  listed_worth_is_total(reconciler, possession, shown, shown.plays, MonotonicTime.distant_future())
 }

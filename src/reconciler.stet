@@ -9,7 +9,8 @@ import ./agreement {
 import ./board { Board, Post, lists_each_position_once }
 import ./feed { Account, Entry, Feed, MissingEntry, has_one_play_per_position }
 import ./figures {
-  Earner, Figures, equal_if_same_figures, limit_has_one_answer, middle, second_highest, worth_of,
+  Earner, Figures, equal_if_same_figures, limit_has_one_answer, middle, permutation_if_same_members,
+  second_highest, worth_of,
 }
 import ./plays { Play, Possession, Team }
 
@@ -253,18 +254,26 @@ fn Reconciler.review(self, possession: Possession, shown: Verdict, now: Monotoni
     every other in verdict.plays { other.position != play.position }
   }
 
-  figures = @figures_in_doubt(accounts, possession, shown, now).within_team_points()
-  Verdict { ..verdict.keeping(in_doubt), figures }
+  kept = verdict.keeping(in_doubt)
+  proof listed_worth_is_total(self, possession, shown, kept.plays, now)
+  figures = @figures_in_doubt(accounts, possession, shown, kept.plays, now).within_team_points()
+  Verdict { ..kept, figures }
 }
 
 // A feed that's behind counts as giving what's published, until a dropped basket casts doubt on it.
+// That doubt doesn't reach the baskets that stay `listed`.
 fn Reconciler.figures_in_doubt(
   self,
   accounts: Accounts,
   possession: Possession,
   shown: Verdict,
+  listed: Set<Play>,
   now: MonotonicTime,
 ) -> Figures {
+  proved require every earner: Earner {
+    earner.total(listed) == @listed_worth(possession, shown, earner, now)
+  }
+
   proved require every scorer: Scorer {
     every earner: Earner {
       if @has_say(scorer, possession) {
@@ -300,20 +309,21 @@ fn Reconciler.figures_in_doubt(
   if dropped.is_empty() { return figures }
 
   seen = figures_of(@accounts_as_read(possession))
+  listed_worth = worth_of(listed)
   earners = figures.earners()
   spec before = figures
   for at, earner in earners {
     invariant every other: Earner {
       figures.of(other)
         == if earners[..at].has(other) and dropped.any(play => other.scores_by(play)) {
-          min(before.of(other), seen.of(other))
+          min(before.of(other), max(seen.of(other), listed_worth.of(other)))
         } else {
           before.of(other)
         }
     }
 
     if dropped.any(play => earner.scores_by(play)) {
-      figures.set(earner, min(figures.of(earner), seen.of(earner)))
+      figures.set(earner, min(figures.of(earner), max(seen.of(earner), listed_worth.of(earner))))
     }
   }
 
@@ -583,12 +593,7 @@ fn Reconciler.choose_post(self, board: Board, now: MonotonicTime, settled: Size)
   }
 
   // A basket that stays listed keeps its team's points, unless two scorers with a say give less.
-  claim if result is some(post) {
-    any figures: Figures {
-      post.carries(figures)
-        and @keeps_listed_points(board, post.possession, Set.of(post.plays), figures)
-    }
-  }
+  claim if result is some(post) { @keeps_listed_points(board, post) }
 
   // A team's players never have more points than the team.
   claim if result is some(post) {
@@ -698,7 +703,9 @@ fn Reconciler.choose_post(self, board: Board, now: MonotonicTime, settled: Size)
 
     if @amendment(board, index + 1, now) is some(verdict) {
       proof due_figures_are_fair(self, board, index + 1, verdict.figures, now)
-      return board.post_for(index + 1, verdict)
+      post = board.post_for(index + 1, verdict)
+      proof due_figures_keep_listed_points(self, board, post, verdict.figures, now)
+      return post
     }
   }
 
@@ -709,7 +716,7 @@ fn Reconciler.choose_post(self, board: Board, now: MonotonicTime, settled: Size)
       }
     }
   } by {
-    too_high_is_not_due(self, index + 1, published.verdict)
+    too_high_is_not_due(self, board, index + 1)
   }
 
   possession = try board.next_possession()
@@ -717,7 +724,9 @@ fn Reconciler.choose_post(self, board: Board, now: MonotonicTime, settled: Size)
   if verdict.status == :unresolved and not @is_overdue(board, now) { return none }
   prove @should_first_give(possession, verdict.figures)
   proof due_figures_are_fair(self, board, possession, verdict.figures, now)
-  board.post_for(possession, verdict)
+  post = board.post_for(possession, verdict)
+  proof due_figures_keep_listed_points(self, board, post, verdict.figures, now)
+  post
 }
 
 // Returns what a published possession should be corrected to, or none if it's up to date.
@@ -784,7 +793,7 @@ pub proof fn nothing_falls_due_in_sleep(
   prove every index in 0..board.published.size {
     reconciler.is_up_to_date(board, index + 1, later)
   } by {
-    same_figures_are_due(reconciler, index + 1, board.published[index].verdict, now, later)
+    same_figures_are_due(reconciler, board, index + 1, now, later)
   }
 }
 
@@ -818,7 +827,8 @@ pub fn Reconciler.backlog(self, take board: Board, now: MonotonicTime) -> Backlo
     }
   }
 
-  // And so is every one that leaves a figure higher than two scorers are seen to give.
+  // And so is every one that leaves a figure higher than two scorers are seen to give, and than its
+  // listed baskets are worth.
   claim every index, published in old board.published {
     if any earner: Earner { @is_too_high_as_read(index + 1, published.verdict, earner) } {
       has_post_for(result.posts, index + 1) or result.uncorrected.has(index + 1)
@@ -891,7 +901,8 @@ fn Reconciler.awaiting_catch_up(self, board: Board) -> List<Possession> {
 }
 
 // Like `review`, but every feed has its say. A play that no scorer is seen to have dropped stays,
-// since its backers' entries may be unread. So does a figure.
+// since its backers' entries may be unread. So does a figure, and after a dropping, so does as
+// much of it as the baskets that are shown are worth.
 fn Reconciler.review_as_read(self, possession: Possession, shown: Verdict) -> Verdict {
   claim every play in result.plays { not @is_lost_as_read(possession, play) }
   claim every earner: Earner {
@@ -913,16 +924,17 @@ fn Reconciler.review_as_read(self, possession: Possession, shown: Verdict) -> Ve
     }
   }
 
+  listed_worth = worth_of(shown.plays)
   for earner in shown.figures.earners() {
     invariant every other: Earner {
       if dropped.any(play => other.scores_by(play)) {
-        figures.of(other) == @two_give_as_read(possession, other)
+        figures.of(other) <= max(@two_give_as_read(possession, other), listed_worth.of(other))
       }
     }
 
-    if not dropped.any(play => earner.scores_by(play)) {
-      figures.set(earner, max(figures.of(earner), shown.figures.of(earner)))
-    }
+    var kept = shown.figures.of(earner)
+    if dropped.any(play => earner.scores_by(play)) { kept = min(kept, listed_worth.of(earner)) }
+    figures.set(earner, max(figures.of(earner), kept))
   }
 
   verdict = judge(accounts)

@@ -428,6 +428,40 @@ test "a jersey that was put right before an agreed post costs nothing while a fe
   expect game.figures() == (0, 0)
 }
 
+// An earlier run listed a layup, and gave it these points. The first scorer still backs it, but has
+// dropped another basket.
+fn restarted_with_dropped_basket(points: Int) -> Game {
+  var game = Game.new()
+  post = Post { number: 1, possession: 1, status: :unresolved, plays: [layup] }
+  game.board.apply(for_23(post, points, score: points))
+  game.reconciler.take_over(game.board, game.now)
+  game.catch_up([0], [logs(1, layup), logs(1, late_layup), retracts(2)])
+  game
+}
+
+test "a listed basket limits how far a figure is lowered, but never raises it" {
+  (published, kept) = each((4, 2), (2, 2), (1, 1), (0, 0))
+  var game = restarted_with_dropped_basket(published)
+  expect game.reconciler.backlog(game.board, game.now).uncorrected.has(1) == (kept < published)
+  expect game.figures(after: hold) == (kept, kept)
+}
+
+test "listed baskets don't outweigh two scorers who have a say" {
+  var game = Game.new()
+  game.board.apply(Post {
+    number: 1,
+    possession: 1,
+    status: :unresolved,
+    plays: [layup, late_layup],
+  })
+
+  game.reconciler.take_over(game.board, game.now)
+  game.catch_up([0], [logs(1, three), logs(1, layup)])
+  game.catch_up([1], [logs(1, late_layup)])
+  expect game.posts(after: hold).map(post => (post.plays, post.points))
+    == [([layup, late_layup], TeamPoints { home: 2, away: 0 })]
+}
+
 test "two scorers can put back a player whom the limit left out, until the third has a say" {
   var game = Game.new()
   rival = Play { ..late_layup, player: "7" }

@@ -158,6 +158,40 @@ spec fn Reconciler.is_shaken(
   }
 }
 
+// What this team or player gets from the plays that should take the place of what's shown.
+spec fn Reconciler.listed_worth(
+  self,
+  possession: Possession,
+  shown: Verdict,
+  earner: Earner,
+  now: MonotonicTime,
+) -> Int {
+  opaque
+  @listed(possession, shown, now).keys().sum(play => earner.credit(play))
+}
+
+spec fn Reconciler.listed(
+  self,
+  possession: Possession,
+  shown: Verdict,
+  now: MonotonicTime,
+) -> SpecSet<Play> {
+  opaque
+
+  claim every play: Play {
+    result.has(play)
+      == (@two_back(possession, play)
+        or (shown.plays.has(play) and @may_stay(possession, play, now)))
+  }
+
+  // Any two scorers include one of the first two.
+  logged = (@feeds[0].standing(possession) + @feeds[1].standing(possession)).filter_map(
+    entry => entry.play
+  )
+  staying = SpecSet.of(shown.plays.keys()).filter(play => @may_stay(possession, play, now))
+  SpecSet.of(logged).filter(play => @two_back(possession, play)).union(staying)
+}
+
 // A published possession's figure, before the limit on a team's players.
 spec fn Reconciler.figure(
   self,
@@ -169,7 +203,8 @@ spec fn Reconciler.figure(
   opaque
   figure = @two_give(possession, earner, shown.figures.of(earner))
   if @is_shaken(possession, shown, earner, now) {
-    min(figure, @two_give_as_read(possession, earner))
+    listed_worth = @listed_worth(possession, shown, earner, now)
+    min(figure, max(@two_give_as_read(possession, earner), listed_worth))
   } else {
     figure
   }
@@ -213,23 +248,18 @@ spec fn Reconciler.is_fair(self, board: Board, possession: Possession, figures: 
   }
 }
 
-// Whether each team keeps the published points that these plays are worth, unless two scorers with
-// a say give it no more than it gets.
-spec fn Reconciler.keeps_listed_points(
-  self,
-  board: Board,
-  possession: Possession,
-  listed: Set<Play>,
-  figures: Figures,
-) -> Bool {
+// Whether each team keeps the published points that this post's plays are worth, unless two scorers
+// with a say give it no more than the post does.
+spec fn Reconciler.keeps_listed_points(self, board: Board, post: Post) -> Bool {
   opaque
-  every team: Team {
+  post.points is some(points) and every team: Team {
     earner = Earner { team }
-    figures.of(earner) >= min(board.gives(possession, earner), earner.total(listed))
-      or two_scorers(scorer => {
-        @has_say(scorer, possession)
-          and @gives_as_read(scorer, possession, earner) <= figures.of(earner)
-      })
+    figure = if team == :home { points.home } else { points.away }
+    worth = post.plays.sum(play => earner.credit(play))
+    figure >= min(board.gives(post.possession, earner), worth) or two_scorers(scorer => {
+      @has_say(scorer, post.possession)
+        and @gives_as_read(scorer, post.possession, earner) <= figure
+    })
   }
 }
 
@@ -272,8 +302,8 @@ spec fn Reconciler.is_lost_as_read(self, possession: Possession, play: Play) -> 
     and not @two_back_as_read(possession, play)
 }
 
-// Whether a scorer has dropped a basket that may have counted toward this figure, and no two are
-// seen to give that much, counting feeds that have no say.
+// Whether a scorer has dropped a basket that may have counted toward this figure, no two are seen
+// to give that much, counting feeds that have no say, and the listed baskets are worth less.
 spec fn Reconciler.is_too_high_as_read(
   self,
   possession: Possession,
@@ -281,7 +311,8 @@ spec fn Reconciler.is_too_high_as_read(
   earner: Earner,
 ) -> Bool {
   opaque
-  shown.figures.of(earner) > @two_give_as_read(possession, earner) and any play: Play {
+  floor = max(@two_give_as_read(possession, earner), earner.total(shown.plays))
+  shown.figures.of(earner) > floor and any play: Play {
     may_have_counted(shown, earner, play)
       and @feeds.any(
         feed => feed.ever_logged(possession, play) and not feed.backs(possession, play)
