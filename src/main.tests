@@ -1457,6 +1457,35 @@ test "a relief scorer's feed gets the benefit of the doubt until it can be read"
   })
 }
 
+// Returns a worker that has read every feed since its signal, and can only now read the scoreboard.
+fn stop_before_scoreboard_recovers() -> HostProcess {
+  publish_before_relief()
+  set_peer("scoreboard", :status(500))
+  worker = start_command("final --feeds video,relief,table --hold 1s --grace 5s")
+  wait(2s)
+  worker.signal(:term)
+  wait(500ms)
+  set_peer("scoreboard", :ok)
+  worker
+}
+
+test "a feed that a shutdown can't read again, to give it its say, is unread" {
+  with_services(() => {
+    worker = stop_before_scoreboard_recovers()
+    Peers.failing_feeds = ["relief"]
+    expect worker.wait_for_exit(5s) == 1 and worker.stdout() == "unread: feed relief\n"
+    expect Peers.posts.size == 1
+  })
+}
+
+test "a shutdown that can read the feeds again takes down a basket that one scorer backs" {
+  with_services(() => {
+    worker = stop_before_scoreboard_recovers()
+    expect worker.wait_for_exit(5s) == 0 and worker.stdout() == ""
+    expect as_posts(Peers.posts[1..]) == [for_23(withdrawal, points: 0, score: 0)]
+  })
+}
+
 // ## Drawn games, cut short by a signal
 
 // Steps come every 2 s and a feed is read within 0.5 s. With a hold of 4.75 s, no deadline falls
