@@ -139,6 +139,13 @@ fn Reconciler.is_unread(self, scorer: Scorer) -> Bool {
 pub fn Reconciler.unread(self) -> List<Scorer> {
   claim every scorer: Scorer { result.has(scorer) == @is_unread(scorer) }
 
+  // A shutdown with no feed unread has given each its say on every possession.
+  claim if @shutdown is not none and result.is_empty() {
+    every scorer: Scorer {
+      every possession: Possession { @has_say(scorer, possession) }
+    }
+  }
+
   scorers.filter(scorer => @is_unread(scorer))
 }
 
