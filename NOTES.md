@@ -16,7 +16,7 @@
 6. No basket counts twice, whether a post is retried or the worker is restarted.
 7. On shutdown, everything is either sent or reported as unsent.
 8. Exit code 0 means that every entry logged before the signal was read, and every post that was due is
-   stored.
+   stored. Every named feed has had its say on every published possession that the worker knows of.
 9. A team or a player gets points in a possession only if two different scorers each gave them at least
    that many.
 10. Every post's score is the sum of the published points, and no point counts twice, whatever is
@@ -95,6 +95,7 @@
 - A deadline counts from when this run read the entry, so a restart begins it again.
 - A shutdown retries a feed that fails, and doesn't poll one that it has read to its end. But if it
   reads the scoreboard after that and finds posts there, it reads the feed again, to give it its say.
+  Until it gets to the end again, that feed is unread.
 - A shutdown doesn't bring a deadline forward, or wait for one. One that passes meanwhile is kept, going
   by the entries that were read.
 - A second signal doesn't cut the grace period short, but a refused post does.

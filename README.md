@@ -55,7 +55,7 @@ soon as that's done, or else when `--grace` (10s) is up. Then it prints what's l
 | Line | Meaning |
 |-|-|
 | `unknown: …` | The scoreboard couldn't be read, so the other lines may be out of date |
-| `unread: feed F` | This wasn't read to its end since the signal, so it may have entries that the worker hasn't seen |
+| `unread: feed F` | This wasn't read to its end since the signal, or not again after a later reading of the scoreboard found posts. So it may have entries that the worker hasn't seen, or hasn't had its say on those posts |
 | `unconfirmed: POST` | This was sent, but the scoreboard didn't say that it's stored |
 | `unsent: POST` | This was due, and wasn't sent or was turned away |
 | `uncorrected: possession N` | This is published, and its correction is waiting on a feed |
@@ -63,8 +63,9 @@ soon as that's done, or else when `--grace` (10s) is up. Then it prints what's l
 
 The lines come in that order, with the feeds in the order of `--feeds`, and numbers rising within each
 other kind. Any line but `held` makes the exit code 1. So 0 means that every entry logged before the
-signal was read, and every post that was due is stored. A bad argument or setting gives 2, and 3 means
-that standard output failed, so the report went to standard error.
+signal was read, every post that was due is stored, and every named feed has had its say on every
+published possession that the worker knows of. A bad argument or setting gives 2, and 3 means that
+standard output failed, so the report went to standard error.
 
 ## Limits
 - Points are matched only within a possession. A basket that two scorers put in different possessions
@@ -174,12 +175,10 @@ is chosen afresh.
   has left more points than two scorers are seen to give and than the listed baskets are worth. That
   points which those baskets keep aren't reported is only tested.
 - Only an unpublished possession is listed as held, and one is only uncorrected while a feed is behind.
-- Each feed is unread from the start of the shutdown until it gives an empty page.
+- Each feed is unread from the start of the shutdown until it gives an empty page, and also while it's
+  behind. So no feed is behind when the exit code is 0.
 - The exit code is 0 only after a shutdown, and only if the scoreboard was read and the list has nothing
   but held possessions.
-
-**It isn't proved that exit code 0 means that the scoreboard is right.** If a feed is still behind at the
-end, a basket that needed a feed that's no longer named can stay up and go unreported (REVIEWS.md, bug 1).
 
 ## What's only tested
 The proofs stop at the network, the clock and the printing. They don't show that the worker keeps

@@ -16,7 +16,6 @@ pub shared port Game = Reconciler {
   begin_shutdown,
   reach_end,
   unread,
-  feeds_to_read,
   time_to_deadline,
   next_post,
   backlog,
@@ -44,7 +43,7 @@ pub fn read_once_more(scoring: Scoring) {
 
 fn read_when_wanted(scoring: Scoring, scorer: Scorer) {
   while not tasks.is_canceled() {
-    if Game.feeds_to_read().has(scorer) { read_to_end(scoring, scorer) } else { _ = news.wait() }
+    if Game.unread().has(scorer) { read_to_end(scoring, scorer) } else { _ = news.wait() }
   }
 }
 

@@ -572,6 +572,17 @@ test "a post that's refused ends the worker, and is reported" {
   })
 }
 
+test "a post that's refused before any signal leaves no feed unread, even one with no say" {
+  with_services(() => {
+    publish_layup()
+    Peers.failing_feeds = ["3"]
+    Peers.post_faults = [FakeResponse { status: 403 }]
+    Peers.log([1, 2], [ends(2)])
+    run = run_command("final")
+    expect run.exit_code == 1 and run.stdout == "unconfirmed: {empty_post(2, 2, score: 2)}\n"
+  })
+}
+
 test "a post that's refused during a shutdown ends it at once" {
   with_services(() => {
     set_peer_behavior("scoring", Behavior { path: "/games/final/feeds/3", response: :stall })
@@ -638,7 +649,7 @@ test "a correction that's waiting for a feed is reported as uncorrected" {
   })
 }
 
-test "an uncorrected possession is a failure even if every feed was read" {
+test "a retraction is reported if a shutdown read its feed, but only before the scoreboard" {
   with_services(() => {
     publish_layup()
     Peers.log([1], [retracts(1)])
@@ -648,7 +659,9 @@ test "an uncorrected possession is a failure even if every feed was read" {
     worker.signal(:term)
     wait(500ms)
     set_peer("scoring", :down)  // This is before the scoreboard has been read.
-    expect worker.wait_for_exit(3s) == 1 and worker.stdout() == "uncorrected: possession 1\n"
+    expect worker.wait_for_exit(3s) == 1
+    expect worker.stdout().lines()
+      == ["unread: feed 1", "unread: feed 2", "unread: feed 3", "uncorrected: possession 1"]
   })
 }
 

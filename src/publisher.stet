@@ -49,7 +49,7 @@ pub fn Publisher.finish(edit self) {
   while not tasks.is_canceled() {
     now = Clock.monotonic()
     if @step(now) { continue }
-    if Game.feeds_to_read().is_empty() { return }
+    if Game.unread().is_empty() { return }
     _ = news.wait(Game.time_to_deadline(@board, now))
   }
 }

@@ -135,9 +135,15 @@ fn Reconciler.is_unread(self, scorer: Scorer) -> Bool {
   @shutdown is some(shutdown) and shutdown.is_unread[scorer]
 }
 
-// Returns the feeds that haven't been read to their end since the signal, if there was one.
+// Returns the feeds that a shutdown still has to read, and none before one begins. One that it has
+// read is wanted again if the scoreboard is read after it, to give it its say.
 pub fn Reconciler.unread(self) -> List<Scorer> {
-  claim every scorer: Scorer { result.has(scorer) == @is_unread(scorer) }
+  claim every scorer: Scorer {
+    result.has(scorer)
+      == (@shutdown is not none
+        and (@is_unread(scorer)
+          or not every possession: Possession { @has_say(scorer, possession) }))
+  }
 
   // A shutdown with no feed unread has given each its say on every possession.
   claim if @shutdown is not none and result.is_empty() {
@@ -146,17 +152,7 @@ pub fn Reconciler.unread(self) -> List<Scorer> {
     }
   }
 
-  scorers.filter(scorer => @is_unread(scorer))
-}
-
-// Returns the feeds that a shutdown still has to read. One that it has read is wanted again if the
-// scoreboard is read after it, or its retractions would have no say.
-pub fn Reconciler.feeds_to_read(self) -> List<Scorer> {
-  claim every scorer: Scorer {
-    result.has(scorer)
-      == (@is_unread(scorer) or not every possession: Possession { @has_say(scorer, possession) })
-  }
-
+  if @shutdown is none { return [] }
   scorers.filter(scorer => @is_unread(scorer) or @is_behind(scorer, 1))
 }
 
