@@ -104,6 +104,48 @@ test "a possession is marked unresolved at its deadline, with no news to wake th
   })
 }
 
+test "two scorers who mistype different possession numbers put nothing out" {
+  with_services(() => {
+    worker = publish_baskets(2)
+    Peers.log([1], [logs(120, layup)])
+    Peers.log([2], [logs(130, layup)])
+    wait(6s)
+    expect Peers.posts.size == 2
+
+    Peers.log([1, 2, 3], basket_in(3))
+    expect_posts(3)
+    expect stop(worker) == 0
+    expect worker.stdout().lines() == ["held: possession 120", "held: possession 130"]
+    post = Post { number: 3, possession: 3, status: :agreed, plays: [layup] }
+    expect as_posts(Peers.posts[2..]) == [for_23(post, points: 2, score: 6)]
+  })
+}
+
+test "skipped possessions go out a hold after two scorers are in the same later one" {
+  with_services(() => {
+    Peers.log([1, 2], basket_in(1))
+    Peers.log([1], basket_in(20))
+    Peers.log([2], basket_in(21))
+    _ = start_brisk_worker()
+    wait(3s)
+    expect Peers.posts.size == 1
+
+    Peers.log([2], basket_in(20))
+    wait(990ms)
+    expect Peers.posts.size == 1
+
+    expect_posts(21, within: 700ms)
+    for post in as_posts(Peers.posts[1..]) {
+      empty = Post { ..unresolved, number: post.number, possession: post.number }
+      expect post == match post.number {
+        20 => for_23(Post { ..empty, status: :agreed, plays: [layup] }, points: 2, score: 4)
+        21 => for_23(empty, points: 0, score: 4)
+        else => for_23(empty, points: 0, score: 2)
+      }
+    }
+  })
+}
+
 const buzzer_beater = Play { position: 1, team: :away, player: "7", action: :made_three }
 
 test "a buzzer-beater that nobody ends goes out after four quiet holds" {
