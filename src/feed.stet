@@ -228,6 +228,11 @@ pub spec fn Feed.had_ended_by(self, possession: Possession, time: MonotonicTime)
   any entry in @standing(possession) { entry.play is none and entry.heard_at <= time }
 }
 
+// Whether a play or an end of this possession stands, and was heard by this time.
+pub spec fn Feed.had_begun_by(self, possession: Possession, time: MonotonicTime) -> Bool {
+  any entry in @standing(possession) { entry.heard_at <= time }
+}
+
 // Whether an entry for a later possession stands, and was heard by this time.
 pub spec fn Feed.had_moved_on_by(self, possession: Possession, time: MonotonicTime) -> Bool {
   any later: Possession {

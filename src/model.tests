@@ -271,16 +271,14 @@ fn Model.status(self, possession: Int) -> Status {
 }
 
 fn Model.was_over(self, possession: Int, time: MonotonicTime) -> Bool {
-  var moved_on = 0
+  var begun = List<List<Int>>()
   for scorer in scorers {
     events = @standing(scorer).filter(heard => heard.at <= time).map(heard => heard.event)
     if events.any(event => event is :end(end) and end.possession == possession) { return true }
-    if events.any(event => possession_of(event) is some(other) and other > possession) {
-      moved_on += 1
-    }
+    begun.push(events.filter_map(event => possession_of(event)))
   }
 
-  moved_on >= 2
+  pairs.any(((one, other)) => begun[one].any(later => later > possession and begun[other].has(later)))
 }
 
 fn Model.is_quiet_since(self, time: MonotonicTime) -> Bool {

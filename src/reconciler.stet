@@ -633,15 +633,23 @@ fn Reconciler.choose_post(self, board: Board, now: MonotonicTime, settled: Size)
     @has_run_out(post.possession, now)
   }
 
+  // No possession goes out that nobody has ended, unless two scorers agree that play has got there.
+  claim if result is some(post) and post.correction is none {
+    @feeds.any(feed => feed.has_ended(post.possession)) or @two_have_reached(post.possession)
+  }
+
   // It's held no longer than that, whatever the third feed does.
   claim if result is none and board.next_possession() is some(next) {
     not @two_agree(next) and not @has_run_out(next, now)
   }
 
-  // No play that two scorers back is held for good, whatever they leave unsaid.
+  // No play that two scorers back is held for good, whatever they leave unsaid, and even behind
+  // possessions that nobody logged.
   claim if result is none and now == MonotonicTime.distant_future() {
-    every play: Play {
-      not (board.next_possession() is some(next) and @two_back(next, play))
+    every possession: Possession {
+      every play: Play {
+        possession <= board.published.size or not @two_back(possession, play)
+      }
     }
   }
 

@@ -717,3 +717,16 @@ test "a possession that's changed again and again behind a dead feed has the mod
     }
   }
 }
+
+test "possessions that are skipped go out when the model's do" (seed: u64) {
+  var rng = random.new(seed)
+  game = Game.new()
+  var twins = Twins { game, model: Model { hold, read_at: game.now } }
+  for _ in 0..15 {
+    possession = 1 + rng.below(8)
+    events = [logs(possession, layup), ends(possession), retracts(1 + rng.below(4))]
+    twins.log(rng.below(3), [events[rng.below(3)]])
+    twins.expect_same_posts(after: hold / 3 - 1us)
+    twins.expect_same_posts(after: 1us)
+  }
+}

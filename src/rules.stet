@@ -37,10 +37,18 @@ spec fn Reconciler.pair_agrees(self, one: Scorer, other: Scorer, possession: Pos
   }
 }
 
-// A possession is over once one scorer has ended it, or two have gone on to later ones.
+// A possession is over once one scorer has ended it, or two have gone on to the same later one.
 spec fn Reconciler.was_over_by(self, possession: Possession, time: MonotonicTime) -> Bool {
-  @feeds.any(feed => feed.had_ended_by(possession, time))
-    or two_scorers(scorer => @feeds[scorer].had_moved_on_by(possession, time))
+  @feeds.any(feed => feed.had_ended_by(possession, time)) or any later: Possession {
+    later > possession and two_scorers(scorer => @feeds[scorer].had_begun_by(later, time))
+  }
+}
+
+// Whether two scorers have entries in this possession, or both in some later one.
+spec fn Reconciler.two_have_reached(self, possession: Possession) -> Bool {
+  any reached: Possession {
+    reached >= possession and two_scorers(scorer => not @feeds[scorer].standing(reached).is_empty())
+  }
 }
 
 // Whether it has points or two scorers back one of its plays, and no feed has had a new entry for
