@@ -24,6 +24,8 @@
 11. A team's players never have more points than the team.
 12. The worker only ever asks for the feeds that are named.
 13. A scoreboard that fails some calls, but keeps answering others, gets every post that's due.
+14. No possession is over merely because two scorers have entries in different later ones, and a play
+    that two back is never held for good behind a possession that nobody logged.
 
 ## Other rules
 - A game id is refused, with exit code 2, if it's empty, has a slash, or is one that the HTTP client

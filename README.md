@@ -28,7 +28,9 @@ needed it comes down unless the new feed has it too.** That goes for the whole g
   the same play if its position, team, player and action all match.
 - A possession is **agreed** once two scorers have ended it and back exactly the same plays.
 - Otherwise it goes out **unresolved**, with only the plays that two back, when it has been over for
-  `--hold` (30s). It's over once one scorer ends it, or two go on to later possessions.
+  `--hold` (30s). It's over once one scorer ends it, or once two each have an unretracted play or end in
+  the same later possession. The hold then counts from when the second of those was read, taking the
+  earliest such pair.
 - The next possession in order also goes out unresolved if it has points or two scorers back one of its
   plays, and no feed has given a new entry for four times `--hold`. So a buzzer-beater counts even if
   nobody ends it.
@@ -70,6 +72,7 @@ standard output failed, so the report went to standard error.
 ## Limits
 - Points are matched only within a possession. A basket that two scorers put in different possessions
   counts in neither, unless the third sides with one of them.
+- Two scorers who mistype the same possession number still put out every possession before it.
 - A shot that one scorer calls a two and another a three counts as two until someone settles it.
 - After a restart or a conflict, a dead feed can cost a good basket until it's back. If one scorer has
   dropped the basket and only one is seen to back it, it comes down after `--hold`, though the feed that
@@ -137,8 +140,11 @@ claims are on `choose_post`, in src/reconciler.stet.
 - Its `score` is its own points plus the latest of every other published possession, each once.
 - It's marked agreed exactly when two scorers agree, or it was agreed and its plays are the same.
 - The next possession in order is due once two agree, whatever the third feed has. Otherwise it's due at
-  the first of the two deadlines under "Agreement", and no sooner. So once it has points or a play that
-  two back, it isn't held for good, even if no feed is heard from again.
+  the first of the two deadlines under "Agreement", and no sooner. So once it has points, it isn't held
+  for good, even if no feed is heard from again. Nor is a play that two back, there or further on,
+  even behind possessions that nobody logged.
+- A possession that nobody has ended only goes out if two scorers have entries in it, or both in one
+  later possession.
 - A correction is due when a published play has lost its majority, a play that two back is missing, a
   team's or a player's points are wrong, or an unresolved possession has become agreed. It's chosen
   before any new possession.

@@ -146,15 +146,26 @@ pub fn Feed.ended_at(self, possession: Possession) -> MonotonicTime? {
   @standing(possession).filter(entry => entry.play is none).map(entry => entry.heard_at).min()
 }
 
-// Returns when the scorer first logged something for a later possession.
-pub fn Feed.moved_on_at(self, possession: Possession) -> MonotonicTime? {
+// Returns when the oldest entry that stands for this possession was heard.
+fn Feed.began_at(self, possession: Possession) -> MonotonicTime? {
   claim every time: MonotonicTime {
-    (result is some(at) and at <= time) == @had_moved_on_by(possession, time)
+    (result is some(at) and at <= time) == @had_begun_by(possession, time)
+  }
+
+  @standing(possession).first()?.heard_at
+}
+
+// Returns when this scorer and the other first both had an entry for the same later possession.
+pub fn Feed.moved_on_with(self, other: Feed, possession: Possession) -> MonotonicTime? {
+  claim every time: MonotonicTime {
+    (result is some(at) and at <= time) == any later: Possession {
+      later > possession and @had_begun_by(later, time) and other.had_begun_by(later, time)
+    }
   }
 
   @by_possession
-    .filter_map((other, entries) => if other > possession {
-      entries.first()?.heard_at
+    .filter_map((later, _) => if later > possession {
+      max(try @began_at(later), try other.began_at(later))
     } else {
       none
     })
@@ -231,13 +242,6 @@ pub spec fn Feed.had_ended_by(self, possession: Possession, time: MonotonicTime)
 // Whether a play or an end of this possession stands, and was heard by this time.
 pub spec fn Feed.had_begun_by(self, possession: Possession, time: MonotonicTime) -> Bool {
   any entry in @standing(possession) { entry.heard_at <= time }
-}
-
-// Whether an entry for a later possession stands, and was heard by this time.
-pub spec fn Feed.had_moved_on_by(self, possession: Possession, time: MonotonicTime) -> Bool {
-  any later: Possession {
-    later > possession and any entry in @standing(later) { entry.heard_at <= time }
-  }
 }
 
 spec fn is_in_order(entries: [Standing], heard: Int) -> Bool {

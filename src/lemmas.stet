@@ -119,3 +119,47 @@ proof fn too_high_is_not_due(reconciler: Reconciler, board: Board, possession: P
 
   listed_worth_is_total(reconciler, possession, shown, shown.plays, MonotonicTime.distant_future())
 }
+
+proof fn runs_out_only_once_reached(
+  reconciler: Reconciler,
+  possession: Possession,
+  accounts: Accounts,
+  now: MonotonicTime,
+) {
+  require every scorer: Scorer {
+    every play in accounts[scorer].plays { reconciler.backs(scorer, possession, play) }
+  }
+
+  require every earner: Earner {
+    two_scorers_give(accounts, earner) == reconciler.two_give(possession, earner, 0)
+  }
+
+  claim if reconciler.has_run_out(possession, now) {
+    reconciler.feeds.any(feed => feed.has_ended(possession))
+      or reconciler.two_have_reached(possession)
+  }
+
+  prove every scorer: Scorer {
+    if reconciler.feeds[scorer].standing(possession).is_empty() {
+      accounts[scorer].plays.is_empty()
+    }
+  }
+
+  prove if reconciler.is_left_open(possession, now) {
+    two_scorers(scorer => not reconciler.feeds[scorer].standing(possession).is_empty())
+  }
+}
+
+proof fn runs_out_before_a_backed_play(reconciler: Reconciler, possession: Possession) {
+  spec end = MonotonicTime.distant_future()
+  claim every later: Possession {
+    every play: Play {
+      if later > possession and reconciler.two_back(later, play) {
+        reconciler.has_run_out(possession, end)
+      }
+    }
+  } by {
+    prove two_scorers(scorer => reconciler.feeds[scorer].had_begun_by(later, end))
+    prove reconciler.was_over_by(possession, end)
+  }
+}

@@ -278,7 +278,9 @@ fn Model.was_over(self, possession: Int, time: MonotonicTime) -> Bool {
     begun.push(events.filter_map(event => possession_of(event)))
   }
 
-  pairs.any(((one, other)) => begun[one].any(later => later > possession and begun[other].has(later)))
+  pairs.any(
+    ((one, other)) => begun[one].any(later => later > possession and begun[other].has(later))
+  )
 }
 
 fn Model.is_quiet_since(self, time: MonotonicTime) -> Bool {

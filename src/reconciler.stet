@@ -496,17 +496,19 @@ fn Reconciler.quiet_deadline(self, possession: Possession) -> MonotonicTime? {
   max(a.last_heard_at, max(b.last_heard_at, c.last_heard_at)) + @hold * holds_until_quiet
 }
 
-// A possession is over once one scorer ends it, or two go on to later ones. It takes two, or one
-// mistyped number would close every possession up to it before they'd been played.
+// A possession is over once one scorer ends it, or two go on to the same later one. It takes that
+// much, or mistyped numbers would close every possession up to them before they'd been played.
 fn Reconciler.over_at(self, possession: Possession) -> MonotonicTime? {
   claim every time: MonotonicTime {
     (result is some(at) and at <= time) == @was_over_by(possession, time)
   }
 
-  a = @feeds[0].moved_on_at(possession)
-  b = @feeds[1].moved_on_at(possession)
-  c = @feeds[2].moved_on_at(possession)
-  two_moved_on = earliest([when_both(a, b), when_both(a, c), when_both(b, c)])
+  [a, b, c] = @feeds
+  two_moved_on = earliest([
+    a.moved_on_with(b, possession),
+    a.moved_on_with(c, possession),
+    b.moved_on_with(c, possession),
+  ])
   earliest([earliest(@feeds.map(feed => feed.ended_at(possession))), two_moved_on])
 }
 
@@ -516,10 +518,6 @@ fn earliest(times: [MonotonicTime?]) -> MonotonicTime? {
   }
 
   times.filter_map(time => time).min()
-}
-
-fn when_both(one: MonotonicTime?, other: MonotonicTime?) -> MonotonicTime? {
-  max(try one, try other)
 }
 
 // Returns none if nothing is due. Corrections come first, since the scoreboard is wrong until then.
@@ -731,7 +729,10 @@ fn Reconciler.choose_post(self, board: Board, now: MonotonicTime, settled: Size)
   }
 
   possession = try board.next_possession()
-  verdict = judge(@accounts(possession))
+  accounts = @accounts(possession)
+  verdict = judge(accounts)
+  proof runs_out_only_once_reached(self, possession, accounts, now)
+  proof runs_out_before_a_backed_play(self, possession)
   if verdict.status == :unresolved and not @is_overdue(board, now) { return none }
   prove @should_first_give(possession, verdict.figures)
   proof due_figures_are_fair(self, board, possession, verdict.figures, now)

@@ -106,12 +106,15 @@ test "a retracted end takes its deadline with it" {
   expect game.posts(after: 1h) == []
 }
 
-test "it takes two scorers to skip a possession" {
+test "it takes two scorers in the same later possession to skip one" {
   var game = Game.new()
   game.hear([0], [logs(999, layup), ends(999)])
   expect game.posts(after: 1h) == []
 
   game.hear([1], [logs(3, layup)])
+  expect game.posts(after: 1h) == []
+
+  game.hear([each(0, 2)], [logs(3, assist)])
   expect game.posts(after: hold - 1ms) == []
   expect game.posts(after: 1ms).map(post => post.possession) == [1, 2]
 }
