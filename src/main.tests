@@ -1116,6 +1116,56 @@ test "a scoreboard that has to be read again and again is tried less and less of
   })
 }
 
+// ## Waits that a service asks for
+
+table Call | service: Str | path: Str {
+  feed     | "scoring"    | "/games/final/feeds/3"
+  posts    | "scoreboard" | "/games/final/posts"
+  post     | "scoreboard" | "/games/final/posts/1"
+}
+
+// Every such call gets this reply. Returns the time from the first to the next at or below its
+// path.
+fn wait_after(call: Call, status: Int, retry_after: Str, body: Str = "") -> Duration {
+  headers: List<(Text, Text)> = [("Retry-After", retry_after)]
+  set_peer_behavior(call.service, Behavior {
+    path: call.path,
+    response: :status(status),
+    headers,
+    body,
+  })
+
+  Peers.log([1, 2], basket_in(1))
+  since = checkpoint()
+  _ = start_brisk_worker()
+  for _ in 0..=60 {
+    wait(1s)
+    calls = since.outgoing_calls("").filter(made => made.contains(call.path))
+    if calls is [first, second, ..] { return Duration.from_ms(second.at - first.at) }
+  }
+
+  forever
+}
+
+test "a wait is obeyed after a post's 202 or a page's 302" {
+  with_services(() => {
+    (call, status): (Call, Int) = each((:post, 202), (:feed, 302), (:posts, 302))
+    expect 5s <= wait_after(call, status, retry_after: "5") < 5.1s
+  })
+}
+
+test "a quiet feed is asked twice a second though its 200s ask for a wait" {
+  with_services(() => {
+    expect 500ms <= wait_after(:feed, 200, retry_after: "5", body: `{"entries":[]}`) < 600ms
+  })
+}
+
+test "a service that asks for a day's wait gets a minute" {
+  with_services(() => {
+    expect 60s <= wait_after(each(Call.all), 503, retry_after: "86400") < 60.1s
+  })
+}
+
 // ## Points, players and the score
 
 fn play_at(position: Position, team: Team, player: Str, action: Action) -> Play {
