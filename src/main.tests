@@ -6,6 +6,7 @@ import server/scenarios {
   peer_address, run_command, set_peer, set_peer_behavior, set_peer_deadline, start_command, wait,
 }
 import shlex
+import time
 import web
 import ./board { Correction, Post }
 import ./fakes { Services, too_many_calls }
@@ -1163,6 +1164,83 @@ test "a quiet feed is asked twice a second though its 200s ask for a wait" {
 test "a service that asks for a day's wait gets a minute" {
   with_services(() => {
     expect 60s <= wait_after(each(Call.all), 503, retry_after: "86400") < 60.1s
+  })
+}
+
+// To either service, these are no page, the last page, a first page, and one with a gap.
+const page_bodies = [
+  "",
+  `{"entries":[],"posts":[]}`,
+  `{"entries":[{"number":1,"event":{"type":"end","possession":1}}],`
+    + `"posts":[{"number":1,"possession":1,"status":"agreed","plays":[]}]}`,
+  `{"entries":[{"number":2,"event":{"type":"end","possession":1}}],`
+    + `"posts":[{"number":1,"possession":2,"status":"agreed","plays":[]}]}`,
+]
+
+test "a page's wait is obeyed on any reply but a 200, 201 or 409, whatever its body" {
+  with_services(() => {
+    status = each(200, 201, 202, 203, 204, 302, 304, 404, 408, 409, 425, 429, 500, 503)
+    waited = wait_after(each(:feed, :posts), status, retry_after: "2", body: each(page_bodies))
+    expect if status is 200 | 201 | 409 { waited < 600ms } else { 2s <= waited < 2.1s }
+  })
+}
+
+test "a post's wait is obeyed on any reply that has it sent again, but a 409" {
+  with_services(() => {
+    status = each(202, 204, 302, 303, 304, 307, 408, 409, 425, 429, 500, 503, 507)
+    waited = wait_after(:post, status, retry_after: "2")
+    expect if status == 409 { waited < 600ms } else { 2s <= waited < 2.1s }
+  })
+}
+
+test "no wait is longer than a minute, however it's written" {
+  with_services(() => {
+    retry_after: Text = each("60", "61", "9".repeat(30), time.format_http(Clock.now() + 24h))
+    (call, status): (Call, Int) = each((:feed, 404), (:posts, 429), (:post, 202))
+    expect 60s <= wait_after(call, status, retry_after) < 60.1s
+  })
+}
+
+test "a refused post stops the worker at once, whatever wait it asks for" {
+  with_services(() => {
+    Peers.post_faults = [FakeResponse { status: 403, headers: [("Retry-After", "30")] }]
+    Peers.log([1, 2], basket_in(1))
+    expect start_brisk_worker().wait_for_exit(100ms) == 1
+  })
+}
+
+test "a shutdown tries the scoreboard at once, and then obeys any new wait" {
+  with_services(() => {
+    status = each(202, 503)
+    faults: List<FakeResponse?> = [
+      FakeResponse { status, headers: [("Retry-After", "60")] },
+      FakeResponse { status, headers: [("Retry-After", "2")] },
+      none,
+    ]
+    if each(false, true) { Peers.read_faults = faults } else { Peers.post_faults = faults }
+    Peers.log([1, 2], basket_in(1))
+    worker = start_command("final")
+    wait(1s)
+    worker.signal(:term)
+    expect worker.wait_for_exit(1.9s) is none
+    expect worker.wait_for_exit(200ms) == 0 and Peers.points == 2
+  })
+}
+
+test "a wait doesn't hold up a shutdown that has no more calls to make" {
+  with_services(() => {
+    reply = Behavior {
+      response: :status(203),
+      headers: [("Retry-After", "60")],
+      body: page_bodies[1],
+      delay: 200ms,
+    }
+
+    for service in ["scoring", "scoreboard"] { set_peer_behavior(service, reply) }
+    worker = start_command("final")
+    wait(100ms)
+    worker.signal(:term)
+    expect worker.wait_for_exit(300ms) == 0
   })
 }
 
