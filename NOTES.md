@@ -55,8 +55,11 @@
 - A feed that fails, skips an entry, sends only old ones or sends one that can't be read is logged and
   asked again. Its entries are never skipped, but those before a bad one count. A quiet feed is asked
   twice a second, and any call gets 5 seconds.
-- A service's `Retry-After` is obeyed, except on a 409, but a shutdown begins by trying the scoreboard
-  and each feed at once, whatever wait or call was under way.
+- A `Retry-After` only delays the next call to the feed or the scoreboard that sent it. A good page that
+  comes with one, as in a 203, counts at once. The header is ignored on a reply that's cut short, which
+  includes one that's over 16 MiB.
+- A shutdown begins by trying the scoreboard and each feed at once, whatever wait or call was under way.
+  It obeys any wait that's asked for after that.
 - A post whose fate is unknown is sent again unchanged. If the scorers have changed their minds
   meanwhile, a retracted basket can show until the correction that follows. Its fate is known if every
   attempt was turned away: by a failure to connect, a 425, a 429, or a 503 or 507 with `Retry-After`.

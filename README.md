@@ -118,6 +118,11 @@ costs only its wait, and not the pages already read. After a 409, the worker rea
 previous post about it. `withdrawn` and `added` may both be empty. An older worker's post, with no
 `points` or `players`, counts as giving the worth of its plays.
 
+## Waits
+The worker obeys a `Retry-After` header for at most 60 seconds, from either service, on any complete reply
+but a 200, 201 or 409. It's ignored on a reply that's cut short. A refused post still stops the worker,
+and a shutdown still tries each service at once.
+
 ## What's proved
 **The feeds' names.** A list is accepted exactly when it has three different names of the form above,
 and each is kept as it's written, in order. Every page is asked for by its own scorer's name in
@@ -171,7 +176,7 @@ for the possessions that were already on the scoreboard:
 read, and then only what was chosen as above. A post counts as sent only once the scoreboard answers 200
 or 201, and never twice. If a post may have been stored, only that very post can be sent next, unless a
 conflict has the scoreboard read again. One that was only ever turned away isn't kept, so the next post
-is chosen afresh.
+is chosen afresh. A call for a page that fails keeps the pages already read, and a conflict keeps none.
 
 **What's left at shutdown.** These rules are about the list that the report is printed from.
 - It has the unconfirmed post, every unpublished possession that a scorer has begun, and every
@@ -190,9 +195,10 @@ is chosen afresh.
 The proofs stop at the network, the clock and the printing. They don't show that the worker keeps
 running.
 - Everything that crosses the network: the URLs, the JSON, reading all of the scoreboard's posts, which
-  replies count as a conflict, a retry or being turned away, stalled feeds and two workers at once. So
-  "no basket counts twice" is tested from end to end, and relies on the scoreboard keeping to the rules
-  above. The same goes for the score across retries and restarts, and for reading older posts.
+  replies count as a conflict, a retry or being turned away, `Retry-After`, stalled feeds and two workers
+  at once. So "no basket counts twice" is tested from end to end, and relies on the scoreboard keeping to
+  the rules above. The same goes for the score across retries and restarts, for reading older posts, and
+  for getting every post to a scoreboard that fails some calls.
 - That the loops do their part: reading every entry, passing on `--hold` and the right time, waking on
   news, sending what's due, keeping an unconfirmed post between attempts, and noticing that a feed has
   reached its end. That includes asking for the last empty page after the signal.

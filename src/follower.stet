@@ -4,6 +4,7 @@ import tasks
 import ./agreement { scorer_count }
 import ./feed { MissingEntry }
 import ./outage { Outage }
+import ./pace { Pace }
 import ./reconciler { Reconciler, Scorer }
 import ./scoring { Scoring }
 
@@ -30,8 +31,9 @@ pub fn follow_all(scoring: Scoring) {
 }
 
 fn follow(scoring: Scoring, scorer: Scorer) {
+  var pace = Pace.new()
   while not tasks.is_canceled() {
-    read_to_end(scoring, scorer)
+    read_to_end(scoring, scorer, edit pace)
     _ = tasks.sleep(poll_interval)
   }
 }
@@ -42,25 +44,32 @@ pub fn read_once_more(scoring: Scoring) {
 }
 
 fn read_when_wanted(scoring: Scoring, scorer: Scorer) {
+  var pace = Pace.new()
   while not tasks.is_canceled() {
-    if Game.unread().has(scorer) { read_to_end(scoring, scorer) } else { _ = news.wait() }
+    if Game.unread().has(scorer) {
+      read_to_end(scoring, scorer, edit pace)
+    } else {
+      _ = news.wait()
+    }
   }
 }
 
 // Keeps trying until it gets there or is canceled.
-fn read_to_end(scoring: Scoring, scorer: Scorer) {
+fn read_to_end(scoring: Scoring, scorer: Scorer, edit pace: Pace) {
   // A feed has only reached its end when its own latest page was empty.
   claim before Game.reach_end(ended, _) {
-    ended == scorer and last Scoring.entries(_, scorer, _) returned page and page.is_empty()
+    ended == scorer and last Scoring.entries(_, scorer, _, _) returned page and page.is_empty()
   }
 
   var outage = Outage.new("feed {scoring.names.of(scorer)}")
   while not tasks.is_canceled() {
+    if pace.wait() { continue }
+
     heard = Game.heard(scorer)
     asked_at = Clock.monotonic()
-    is_empty = read_page(scoring, scorer) catch e {
+    is_empty = read_page(scoring, scorer, edit pace) catch e {
       match e {
-        error.Error(failure) => outage.wait("{failure}", failure.wait())
+        error.Error(failure) => outage.wait("{failure}")
         MissingEntry(gap) => outage.wait("{gap}")
       }
 
@@ -81,13 +90,13 @@ fn read_to_end(scoring: Scoring, scorer: Scorer) {
 
 // Returns whether the page was empty. Nothing waits between a page's entries, so a play that's
 // retracted on the same page is never seen.
-fn read_page(scoring: Scoring, scorer: Scorer) -> Bool {
+fn read_page(scoring: Scoring, scorer: Scorer, edit pace: Pace) -> Bool {
   // An entry is only put down to the scorer whose feed it came from.
   claim before Game.record(speaker, entry, _) {
-    any Scoring.entries(_, asked, _) returned page { asked == speaker and page.has(entry) }
+    any Scoring.entries(_, asked, _, _) returned page { asked == speaker and page.has(entry) }
   }
 
-  entries = scoring.entries(scorer, after: Game.heard(scorer))
+  entries = scoring.entries(scorer, after: Game.heard(scorer), edit pace)
   for entry in entries {
     Game.record(scorer, entry, Clock.monotonic())
     news.wake_all()

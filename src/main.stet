@@ -10,6 +10,7 @@ import tasks
 import web
 import ./feed_names { FeedNames }
 import ./follower { Game }
+import ./pace { Pace }
 import ./publisher { Publisher }
 import ./reconciler { Reconciler }
 import ./scoreboard { Scoreboard }
@@ -21,8 +22,11 @@ claim never uses follower.Game.reach_end except [follower.read_to_end]
 claim never uses Scoreboard.put except [Publisher.step]
 claim never uses network except [Scoring.entries, Scoreboard.read, Scoreboard.put]
 
+// Every reply passes the one place that reads its Retry-After.
+claim never uses network except [Pace.send]
+
 // A feed is only ever asked for by one of the names in --feeds.
-claim before Scoring.entries(service, _, _) {
+claim before Scoring.entries(service, _, _, _) {
   any cli.read<Options>(_, _, _, _, _) returned options {
     any feed_names.parse(list) returned names {
       list == options.feeds.text() and identical(service.names, names)

@@ -1,4 +1,4 @@
-// Paces the calls to a service that's failing, and logs when that starts and ends.
+// Backs off from a service that's failing, and logs when that starts and ends.
 import backoff
 import system
 import tasks
@@ -7,8 +7,8 @@ pub type Outage { service: Text, failures: Int = 0, last_reason: Text = "" }
 
 pub fn Outage.new(service: Str) -> Outage { Outage { service } }
 
-// Waits before the next attempt. `at_least` is the wait that the service asked for.
-pub fn Outage.wait(edit self, reason: LogLine, at_least: Duration = 0s) {
+// Waits before the next attempt.
+pub fn Outage.wait(edit self, reason: LogLine) {
   if tasks.is_canceled() { return }  // The service isn't to blame for this failure.
 
   if "{reason}" != @last_reason {
@@ -18,7 +18,7 @@ pub fn Outage.wait(edit self, reason: LogLine, at_least: Duration = 0s) {
 
   @failures += 1
   delay = backoff.with_jitter(backoff.delay_after(@failures, 200ms, 3s), Random.below(1 << 20))
-  _ = tasks.sleep(max(delay, at_least))
+  _ = tasks.sleep(delay)
 }
 
 pub fn Outage.end(edit self) {

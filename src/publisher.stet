@@ -4,6 +4,7 @@ import ./board { Board, Post }
 import ./follower { Game, news }
 import ./leftovers { Leftovers }
 import ./outage { Outage }
+import ./pace { Pace }
 import ./scoreboard { Scoreboard }
 
 // `unconfirmed` is a post that may have reached the scoreboard. It's sent again unchanged until
@@ -18,6 +19,7 @@ pub type Publisher {
   unconfirmed: Post? = none,
   outage: Outage,
   page_outage: Outage,
+  pace: Pace,
 }
 
 pub fn Publisher.new(take scoreboard: Scoreboard) -> Publisher {
@@ -29,6 +31,7 @@ pub fn Publisher.new(take scoreboard: Scoreboard) -> Publisher {
     reading: Board.new(),
     outage: Outage.new("scoreboard"),
     page_outage: Outage.new("scoreboard"),
+    pace: Pace.new(),
   }
 }
 
@@ -46,6 +49,7 @@ pub fn Publisher.run(edit self) {
 
 // Like `run`, but it also ends once the feeds have been read and nothing is due.
 pub fn Publisher.finish(edit self) {
+  @pace = Pace.new()  // A shutdown begins by trying at once.
   while not tasks.is_canceled() {
     now = Clock.monotonic()
     if @step(now) { continue }
@@ -83,11 +87,12 @@ pub fn Publisher.leftovers(self) -> Leftovers {
   }
 }
 
-// Makes one attempt at whatever is next. Returns false, without waiting, if there's nothing to do.
+// Makes one attempt at whatever is next, or else waits as the scoreboard asked, after which the
+// post may be out of date. Returns false, without waiting, if there's nothing to do.
 fn Publisher.step(edit self, now: MonotonicTime) -> Bool {
   // Nothing is posted until the scoreboard has been read. A post in doubt is sent again unchanged,
   // and any other is the one that the reconciler chose for this board.
-  claim before Scoreboard.put(_, sent) {
+  claim before Scoreboard.put(_, sent, _) {
     old @is_board_known()
       and if old @unconfirmed is some(post) {
         sent == post
@@ -99,10 +104,10 @@ fn Publisher.step(edit self, now: MonotonicTime) -> Bool {
   }
 
   if not @is_board_known() {
-    @read_page()
+    if not @pace.wait() { @read_page() }
   } else {
     post = @unconfirmed else Game.next_post(@board, now) else return false
-    @send(post)
+    if not @pace.wait() { @send(post) }
   }
 
   true
@@ -112,7 +117,7 @@ fn Publisher.read_page(edit self) {
   // The scoreboard is only known once it has no more posts, and the reconciler is told what it had.
   claim if @is_board_known() {
     identical(old @reading, @board)
-      and (any Scoreboard.read(_, after) returned page {
+      and (any Scoreboard.read(_, after, _) returned page {
         after == @board.post_count() and page.is_empty()
       })
       and any Game.take_over(told, _) returned _ { identical(told, @board) }
@@ -122,8 +127,8 @@ fn Publisher.read_page(edit self) {
   claim if Scoreboard.read failed { identical(@reading, old @reading) }
 
   edit so_far = @reading else panic("a page is only read while the scoreboard isn't known")
-  page = @scoreboard.read(after: so_far.post_count()) catch e {
-    return @page_outage.wait("{e}", e.wait())
+  page = @scoreboard.read(after: so_far.post_count(), edit @pace) catch e {
+    return @page_outage.wait("{e}")
   }
 
   @page_outage.end()
@@ -161,7 +166,7 @@ fn Publisher.send(edit self, post: Post) {
   }
 
   earlier = replace(edit @unconfirmed, post)
-  match @scoreboard.put(post) {
+  match @scoreboard.put(post, edit @pace) {
     :stored => {
       @outage.end()
       @board.apply(post) catch _ { panic("each post is made to follow the last") }
@@ -176,9 +181,9 @@ fn Publisher.send(edit self, post: Post) {
     }
     :turned_away(e) => {
       @unconfirmed = earlier
-      @outage.wait("{e}", e.wait())
+      @outage.wait("{e}")
     }
-    :in_doubt(e) => @outage.wait("{e}", e.wait())
+    :in_doubt(e) => @outage.wait("{e}")
     :refused(e) => fail e
   }
 }

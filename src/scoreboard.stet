@@ -3,6 +3,7 @@ import error
 import json { Json }
 import web
 import ./board { OutOfSequence, Post }
+import ./pace { Pace }
 
 pub type Scoreboard { api: web.Client, game: Text }
 
@@ -14,8 +15,8 @@ data Page is Json { posts: List<Post> }
 
 // Returns the next few posts, or an empty list if there are no more. It fails if the page skips or
 // repeats one.
-pub fn Scoreboard.read(self, after: Int) -> List<Post> {
-  page = @api.get_json<Page>("/games/{@game}/posts?after={after}")
+pub fn Scoreboard.read(self, after: Int, edit pace: Pace) -> List<Post> {
+  page = pace.get_json<Page>(@api, "/games/{@game}/posts?after={after}")
   for index, post in page.posts {
     if post.number != after + index + 1 {
       fail error.other("{OutOfSequence { post: post.number }}")
@@ -35,7 +36,7 @@ pub type Delivery =
   | refused(error.Error)
 
 // The post's number is its address, so sending it again can't store it twice.
-pub fn Scoreboard.put(self, post: Post) -> Delivery {
+pub fn Scoreboard.put(self, post: Post, edit pace: Pace) -> Delivery {
   claim if result is :stored {
     any web.Client.send(_, _, _) returned sent { sent.status() is some(200 | 201) }
   }
@@ -46,7 +47,7 @@ pub fn Scoreboard.put(self, post: Post) -> Delivery {
 
   body = json.encode(post)
   call = web.Request { method: "PUT", body: :json(body) }
-  sent = @api.send("/games/{@game}/posts/{post.number}", call)
+  sent = pace.send(@api, "/games/{@game}/posts/{post.number}", call)
   if sent.status() == 409 { return :conflict }
 
   match web.verdict(call, sent) {

@@ -4,6 +4,7 @@ import json { Json }
 import web
 import ./feed { Entry }
 import ./feed_names { FeedNames }
+import ./pace { Pace }
 import ./reconciler { Scorer }
 
 pub type Scoring { api: web.Client, game: Text, pub readonly names: FeedNames }
@@ -18,13 +19,13 @@ fn page_path(game: Str, name: Str, after: Int) -> Url { "/games/{game}/feeds/{na
 
 // Returns the next few entries, or an empty list if there are none yet. It stops short of an entry
 // that can't be read, and fails if that's the next one.
-pub fn Scoring.entries(self, scorer: Scorer, after: Int) -> List<Entry> {
+pub fn Scoring.entries(self, scorer: Scorer, after: Int, edit pace: Pace) -> List<Entry> {
   // It only asks for the feed that has this scorer's name.
-  claim before web.Client.get_json(_, path) { path == page_path(@game, @names.of(scorer), after) }
+  claim before web.Client.send(_, path, _) { path == page_path(@game, @names.of(scorer), after) }
 
-  claim never uses network except [web.Client.get_json]
+  claim never uses network except [web.Client.send]
 
-  page = @api.get_json<Page>(page_path(@game, @names.of(scorer), after))
+  page = pace.get_json<Page>(@api, page_path(@game, @names.of(scorer), after))
   var entries = List<Entry>()
   for raw in page.entries {
     entry = raw.decode<Entry>() catch e {

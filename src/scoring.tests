@@ -15,8 +15,10 @@ type FewEvents = List<Event> where it.size <= 6
 // Reads a page of these entries from a fake service.
 fn read_page(entries: [Text]) -> List<Entry> {
   body = json.object().raw_list("entries", entries).finish()
+  var pace = Pace.new()
   with Http = web.FakeHttp { replies: [web.reply(200, body)] } {
-    at("https://scoring.example", "final", feed_names.parse("1,2,3")).entries(0, after: 0)
+    at("https://scoring.example", "final", feed_names.parse("1,2,3"))
+      .entries(0, after: 0, edit pace)
   }
 }
 
