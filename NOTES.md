@@ -1,9 +1,8 @@
 # Notes
 
 ## Open questions
-1. May `--feeds` name a feed twice, as in `table,table,video`? The ticket doesn't list that as a bad
-   argument, but one scorer would count as two, against rules 1 and 9. For now it's refused, with exit
-   code 2.
+1. Does a basket that a correction adds count among those that "stay listed", when the same correction
+   lowers a figure? For now it does, since two scorers with a say back it.
 
 ## Rules that must always hold
 1. However a possession goes out, two different scorers back each of its plays, however often one

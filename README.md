@@ -79,6 +79,7 @@ standard output failed, so the report went to standard error.
   can't be read may back it too. That team's points in the possession then come down to what two
   scorers are seen to give, but no lower than the worth of its baskets that stay listed. So it can also
   lose points there that no listed basket accounts for.
+- A page from either service may be at most 16 MiB. A larger one is logged, and asked for again.
 - An idle worker doesn't notice that the scoreboard has lost posts, or has another worker's. It finds
   out when it next posts, or when it's restarted. The same goes for pages that it has already read while
   it waits for a later one.

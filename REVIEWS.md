@@ -1,4 +1,6 @@
 # Reviews
+Bugs 1 to 4 have since been fixed, as has gap 10, and README.md now gives gap 14's limit. The owner has
+left the other gaps as they are.
 
 ## 2027-01-06, of commit 335dfb0
 Two bugs, both seen in the built worker over real sockets. "The basket" is home, player 23, made_two, at
