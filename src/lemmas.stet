@@ -138,16 +138,6 @@ proof fn runs_out_only_once_reached(
     reconciler.feeds.any(feed => feed.has_ended(possession))
       or reconciler.two_have_reached(possession)
   }
-
-  prove every scorer: Scorer {
-    if reconciler.feeds[scorer].standing(possession).is_empty() {
-      accounts[scorer].plays.is_empty()
-    }
-  }
-
-  prove if reconciler.is_left_open(possession, now) {
-    two_scorers(scorer => not reconciler.feeds[scorer].standing(possession).is_empty())
-  }
 }
 
 proof fn runs_out_before_a_backed_play(reconciler: Reconciler, possession: Possession) {
@@ -160,6 +150,5 @@ proof fn runs_out_before_a_backed_play(reconciler: Reconciler, possession: Posse
     }
   } by {
     prove two_scorers(scorer => reconciler.feeds[scorer].had_begun_by(later, end))
-    prove reconciler.was_over_by(possession, end)
   }
 }

@@ -798,10 +798,6 @@ pub proof fn nothing_falls_due_in_sleep(
 
   claim reconciler.next_post(board, later) is none
 
-  prove every scorer: Scorer {
-    reconciler.is_catch_up_over(scorer, now) == reconciler.is_catch_up_over(scorer, later)
-  }
-
   prove every index in 0..board.published.size {
     reconciler.is_up_to_date(board, index + 1, later)
   } by {
