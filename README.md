@@ -101,8 +101,8 @@ Possessions run from 1 to 999, and positions from 1 to 99. src/plays.stet lists 
 ## The scoreboard service
 `PUT /games/GAME/posts/N` stores post N and answers 201 if N is the next number. It answers 200 and
 changes nothing if it already has that very post, and otherwise 409. That's what makes a retry safe.
-`GET /games/GAME/posts?after=N` returns a page of the later posts, as `{"posts": […]}`. A call that fails
-costs only its wait, and not the pages already read. After a 409, the worker reads them all again.
+`GET /games/GAME/posts?after=N` returns a page of the later posts, as `{"posts": […]}`. A call that
+fails costs only its wait, and not the pages already read. After a 409, the worker reads them all again.
 
     {"number": 1, "possession": 1, "status": "agreed",
      "plays": [{"position": 1, "team": "home", "player": "23", "action": "made_two"}],

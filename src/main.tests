@@ -1099,6 +1099,18 @@ test "a scoreboard whose posts are replaced while it's being read is read afresh
   })
 }
 
+test "posts that are lost from a page that was already read are sent again with the next one" {
+  with_services(() => {
+    expect stop(publish_baskets(4)) == 0
+    Peers.read_faults = [none, too_many_calls]
+    worker = start_brisk_worker()
+    wait(500ms)
+    Peers.forget_posts(after: 1)
+    expect_posts(4)
+    expect stop(worker) == 0 and Peers.score() == (8, 0)
+  })
+}
+
 test "a scoreboard that has to be read again and again is tried less and less often" {
   with_services(() => {
     expect stop(publish_baskets(3)) == 0
