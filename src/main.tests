@@ -1139,8 +1139,15 @@ table Call | service: Str | path: Str {
 
 // Every such call gets this reply. Returns the time from the first to the next at or below its
 // path.
-fn wait_after(call: Call, status: Int, retry_after: Str, body: Str = "") -> Duration {
-  headers: List<(Text, Text)> = [("Retry-After", retry_after)]
+fn wait_after(
+  call: Call,
+  status: Int,
+  retry_after: Str,
+  body: Str = "",
+  encoding: Str? = none,
+) -> Duration {
+  var headers: List<(Text, Text)> = [("Retry-After", retry_after)]
+  if encoding is some(name) { headers.push(("Content-Encoding", name)) }
   set_peer_behavior(call.service, Behavior {
     path: call.path,
     response: :status(status),
@@ -1202,6 +1209,32 @@ test "a post's wait is obeyed on any reply that has it sent again, but a 409" {
     status = each(202, 204, 302, 303, 304, 307, 408, 409, 425, 429, 500, 503, 507)
     waited = wait_after(:post, status, retry_after: "2")
     expect if status == 409 { waited < 600ms } else { 2s <= waited < 2.1s }
+  })
+}
+
+test "a wait is obeyed on a reply that's too large to read" {
+  with_services(() => {
+    body = " ".repeat((16 << 20) + 1)
+    expect 2s <= wait_after(each(Call.all), each(202, 503), retry_after: "2", body) < 2.1s
+  })
+}
+
+test "a wait is obeyed on an error whose body can't be decompressed" {
+  with_services(() => {
+    status = each(429, 500, 503)
+    waited = wait_after(each(Call.all), status, retry_after: "2", body: "busy", encoding: "gzip")
+    expect 2s <= waited < 2.1s
+  })
+}
+
+test "a page that's too large isn't read, even if its first 16 MiB would do" {
+  with_services(() => {
+    body = page_bodies[1] + " ".repeat(16 << 20)
+    set_peer_behavior("scoring", Behavior { path: Call.feed.path, response: :status(200), body })
+    worker = start_brisk_worker()
+    wait(100ms)
+    expect stop(worker) == 1 and worker.stdout() == "unread: feed 3\n"
+    expect worker.stderr().contains("body is over the call's max_body")
   })
 }
 
