@@ -55,8 +55,8 @@
   asked again. Its entries are never skipped, but those before a bad one count. A quiet feed is asked
   twice a second, and any call gets 5 seconds.
 - A `Retry-After` only delays the next call to the feed or the scoreboard that sent it. A good page that
-  comes with one, as in a 203, counts at once. The header is ignored on a reply that's cut short, which
-  includes one that's over 16 MiB.
+  comes with one, as in a 203, counts at once. The header is obeyed even if the reply is over 16 MiB or
+  can't be decompressed. On a reply that's cut short, it's only obeyed with a 4xx or a 5xx.
 - A shutdown begins by trying the scoreboard and each feed at once, whatever wait or call was under way.
   It obeys any wait that's asked for after that.
 - A post whose fate is unknown is sent again unchanged. If the scorers have changed their minds

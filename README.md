@@ -121,8 +121,8 @@ previous post about it. `withdrawn` and `added` may both be empty. An older work
 
 ## Waits
 The worker obeys a `Retry-After` header for at most 60 seconds, from either service, on any complete reply
-but a 200, 201 or 409. It's ignored on a reply that's cut short. A refused post still stops the worker,
-and a shutdown still tries each service at once.
+but a 200, 201 or 409. It may be ignored on a reply that's cut short. A refused post still stops the
+worker, and a shutdown still tries each service at once.
 
 ## What's proved
 **The feeds' names.** A list is accepted exactly when it has three different names of the form above,

@@ -1,4 +1,5 @@
 // These tests run the real main against the fake services, on a simulated network and clock.
+import gzip
 import json
 import random { Rng }
 import server/scenarios {
@@ -1215,13 +1216,14 @@ test "a post's wait is obeyed on any reply that has it sent again, but a 409" {
 test "a wait is obeyed on a reply that's too large to read" {
   with_services(() => {
     body = " ".repeat((16 << 20) + 1)
-    expect 2s <= wait_after(each(Call.all), each(202, 503), retry_after: "2", body) < 2.1s
+    waited = wait_after(each(Call.all), each(202, 503), retry_after: "2", body)
+    expect 2s <= waited - 125ms < 2.1s  // The simulated network takes that long to carry it.
   })
 }
 
-test "a wait is obeyed on an error whose body can't be decompressed" {
+test "a wait is obeyed on a reply whose body can't be decompressed" {
   with_services(() => {
-    status = each(429, 500, 503)
+    status = each(202, 302, 429, 500, 503)
     waited = wait_after(each(Call.all), status, retry_after: "2", body: "busy", encoding: "gzip")
     expect 2s <= waited < 2.1s
   })
@@ -1234,7 +1236,25 @@ test "a page that's too large isn't read, even if its first 16 MiB would do" {
     worker = start_brisk_worker()
     wait(100ms)
     expect stop(worker) == 1 and worker.stdout() == "unread: feed 3\n"
-    expect worker.stderr().contains("body is over the call's max_body")
+    expect worker.stderr().contains("feed 3: its page is over 16 MiB")
+  })
+}
+
+test "a compressed page is read only if it's whole, and holds at most 16 MiB" {
+  with_services(() => {
+    (size, bytes_lost, is_read) =
+      each((16 << 20, 0, true), ((16 << 20) + 1, 0, false), (99, 1, false))
+    body = gzip.compress(page_bodies[1].pad_end(size))
+    Peers.read_faults = [
+      FakeResponse {
+        headers: [("Content-Encoding", each("gzip", "X-Gzip"))],
+        binary_body: copy body[..body.size - bytes_lost],
+      },
+    ]
+    Peers.log([1, 2], basket_in(1))
+    _ = start_brisk_worker()
+    wait(100ms)
+    expect Peers.posts.size == if is_read { 1 } else { 0 }
   })
 }
 
