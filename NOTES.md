@@ -1,9 +1,5 @@
 # Notes
 
-## Open questions
-1. Does a basket that a correction adds count among those that "stay listed", when the same correction
-   lowers a figure? For now it does, since two scorers with a say back it.
-
 ## Rules that must always hold
 1. However a possession goes out, two different scorers back each of its plays, however often one
    repeats it.
