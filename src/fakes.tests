@@ -8,8 +8,8 @@ const page_size = 3
 
 pub const too_many_calls = FakeResponse { status: 429, headers: [("Retry-After", "1")] }
 
-// `feeds` has each entry's JSON, by its feed's name. `points` is what both teams' published plays
-// are worth together, and `given` has each possession's latest points, home and away.
+// `feeds` has each entry's JSON, by its feed's name. `points` has the `points` of each possession's
+// latest post, home and away. `plays_worth` is what both teams' published plays are worth together.
 //
 // The scoreboard's GETs go round and round `read_faults`, and its PUTs `post_faults`, where none
 // lets a call through. `pages_given` has the `after` of each GET that got through.
@@ -17,8 +17,8 @@ pub shared type Services {
   pub feeds: Map<Text, List<Text>> = Map(),
   pub failing_feeds: List<Text> = [],
   pub posts: List<Text> = [],
-  pub points: Int = 0,
-  pub given: List<(Int, Int)> = [],
+  pub plays_worth: Int = 0,
+  pub points: List<(Int, Int)> = [],
   pub corrections: Int = 0,
   pub last_post_of: List<Int> = [],
   pub posts_per_page: Size = page_size,
@@ -125,7 +125,7 @@ fn Services.store(edit self, number: Int, body: Str) -> Int {
   201
 }
 
-// The score is kept by adding and subtracting, so a post that counted twice would show.
+// `plays_worth` is kept by adding and subtracting, so a post that counted twice would show.
 fn Services.count(edit self, number: Int, body: Str) fails json.Error {
   post = json.parse(body)
   possession = post.at("possession").int()
@@ -134,29 +134,29 @@ fn Services.count(edit self, number: Int, body: Str) fails json.Error {
     expect correction == @corrections
     expect post.at("correction").at("amends").int() == @last_post_of[possession - 1]
     @last_post_of[possession - 1] = number
-    @points += points_in(post.at("correction").at("added"))
-    @points -= points_in(post.at("correction").at("withdrawn"))
+    @plays_worth += worth_of(post.at("correction").at("added"))
+    @plays_worth -= worth_of(post.at("correction").at("withdrawn"))
   } else {
     expect possession == @last_post_of.size + 1
     @last_post_of.push(number)
-    @points += points_in(post.at("plays"))
+    @plays_worth += worth_of(post.at("plays"))
   }
 }
 
 pub fn Services.score(self) -> (Int, Int) {
-  (@given.sum(points => points.0), @given.sum(points => points.1))
+  (@points.sum(points => points.0), @points.sum(points => points.1))
 }
 
 fn Services.check_figures(edit self, post: json.Node) fails json.Error {
   possession = post.at("possession").int()
-  @given.grow_to(possession, (0, 0))
+  @points.grow_to(possession, (0, 0))
   if post.at("points").at("home").opt_int() is none {
     plays = post.at("plays")
-    @given[possession - 1] = (points_in(plays, ["home"]), points_in(plays, ["away"]))
+    @points[possession - 1] = (worth_of(plays, ["home"]), worth_of(plays, ["away"]))
     return
   }
 
-  @given[possession - 1] = home_and_away(post.at("points"))
+  @points[possession - 1] = home_and_away(post.at("points"))
   expect home_and_away(post.at("score")) == @score()
   for team in ["home", "away"] {
     var total = 0
@@ -170,7 +170,7 @@ fn Services.check_figures(edit self, post: json.Node) fails json.Error {
 
 fn home_and_away(pair: json.Node) -> (Int, Int) { (pair.at("home").int(), pair.at("away").int()) }
 
-fn points_in(plays: json.Node, teams: [Str] = ["home", "away"]) -> Int {
+fn worth_of(plays: json.Node, teams: [Str] = ["home", "away"]) -> Int {
   var points = 0
   for play in plays.items() {
     if not teams.has(play.at("team").text()) { continue }

@@ -33,8 +33,8 @@ fn expect_posts(count: Int, within: Duration = 2s) {
   expect becomes_true(within, () => Peers.posts.size == count)
 }
 
-// An entry that the worker can't read, since there's no such action.
-const timeout = `{"type":"play","possession":1,`
+// The worker can't read an entry with this event, since there's no such action.
+const unreadable_event = `{"type":"play","possession":1,`
   + `"play":{"position":2,"team":"home","player":"23","action":"timeout"}}`
 
 // The body of an agreed possession with no plays, when only the home team has scored.
@@ -56,11 +56,11 @@ test "an agreed play is posted, and corrected after a retraction" {
     worker = start_command("final")
     Peers.log([1, 3], [logs(1, three), ends(1)])
     expect_posts(1)
-    expect Peers.points == 3
+    expect Peers.plays_worth == 3
 
     Peers.log([3], [retracts(1)])
     expect_posts(2)
-    expect Peers.points == 0
+    expect Peers.plays_worth == 0
 
     play = `{"position":1,"team":"home","player":"23","action":"made_three"}`
     expect Peers.posts == [
@@ -89,7 +89,7 @@ test "no feed is enough alone, and any two are" {
 
     Peers.log([second], [logs(1, layup), ends(1)])
     expect_posts(1)
-    expect Peers.points == 2
+    expect Peers.plays_worth == 2
   })
 }
 
@@ -102,7 +102,7 @@ test "a possession is marked unresolved at its deadline, with no news to wake th
     expect Peers.posts == []
 
     expect_posts(1)
-    expect Peers.posts[0].contains("unresolved") and Peers.points == 0
+    expect Peers.posts[0].contains("unresolved") and Peers.plays_worth == 0
   })
 }
 
@@ -212,7 +212,7 @@ test "a feed that stalls, fails or talks nonsense doesn't hold up the other two"
       expect_posts(possession, within: 1s)
     }
 
-    expect Peers.points == 6
+    expect Peers.plays_worth == 6
     expect becomes_true(10s, () => worker.stderr().contains("feed 1: "))
   })
 }
@@ -227,7 +227,7 @@ test "a retraction counts though the entry after it can't be read" {
     Peers.log_raw(1, `{"type":"timeout"}`)
     expect_posts(2)
     wait(10s)
-    expect Peers.points == 0 and worker.stderr().count("feed 1: ") == 1
+    expect Peers.plays_worth == 0 and worker.stderr().count("feed 1: ") == 1
   })
 }
 
@@ -250,14 +250,14 @@ test "a basket counts once though the scoreboard's replies are lost" {
     _ = start_command("final")
     Peers.log([1, 2], [logs(1, layup), ends(1), logs(2, three), ends(2)])
     wait(10s)
-    expect since.outgoing_calls("PUT /games/final/posts/1").size > 2 and Peers.points == 2
+    expect since.outgoing_calls("PUT /games/final/posts/1").size > 2 and Peers.plays_worth == 2
 
     // The post in doubt isn't rewritten. A correction follows it.
     Peers.log([1], [retracts(1)])
     wait(5s)
     set_peer("scoreboard", :ok)
     expect_posts(3, within: 5s)
-    expect Peers.points == 3 and Peers.corrections == 1
+    expect Peers.plays_worth == 3 and Peers.corrections == 1
   })
 }
 
@@ -437,7 +437,7 @@ test "a shutdown asks each feed at once, and reads all of its pages" {
     }
 
     worker.signal(:term)
-    expect worker.wait_for_exit(400ms) == 0 and worker.stdout() == "" and Peers.points == 10
+    expect worker.wait_for_exit(400ms) == 0 and worker.stdout() == "" and Peers.plays_worth == 10
   })
 }
 
@@ -451,7 +451,7 @@ test "a shutdown retries a feed that fails, and reads the others just once" {
     worker.signal(:term)
     wait(2s)
     set_peer("scoring", :ok)
-    expect worker.wait_for_exit(4s) == 0 and worker.stdout() == "" and Peers.points == 2
+    expect worker.wait_for_exit(4s) == 0 and worker.stdout() == "" and Peers.plays_worth == 2
     expect since.outgoing_calls("GET /games/final/feeds/3").size == 1
   })
 }
@@ -500,7 +500,7 @@ test "on shutdown, what's due is sent, and what's held is reported" {
     wait(1s)
     expect Peers.posts == []
     expect stop(worker) == 0 and worker.stdout() == "held: possession 3\n"
-    expect Peers.posts.size == 2 and Peers.points == 5
+    expect Peers.posts.size == 2 and Peers.plays_worth == 5
   })
 }
 
@@ -583,7 +583,7 @@ test "a scoreboard that comes back late in the grace period still gets its post"
     worker.signal(:int)  // A second signal doesn't cut it short.
     wait(5.5s)
     set_peer("scoreboard", :ok)
-    expect worker.wait_for_exit(4s) == 0 and worker.stdout() == "" and Peers.points == 2
+    expect worker.wait_for_exit(4s) == 0 and worker.stdout() == "" and Peers.plays_worth == 2
   })
 }
 
@@ -685,7 +685,7 @@ test "a correction that's waiting for a feed is reported as uncorrected" {
   with_services(() => {
     publish_layup()
     Peers.log([1], [retracts(1)])
-    Peers.log_raw(1, timeout)
+    Peers.log_raw(1, unreadable_event)
     worker = start_command("final --hold 1h --grace 1s")
     wait(1s)
     expect stop(worker) == 1 and Peers.posts.size == 1
@@ -719,7 +719,7 @@ test "the report's lines come in order" {
     Peers.log([1], [retracts(2), retracts(1)])
     for feed in [1, 3] {
       Peers.log([feed], [ends(3), ends(4), logs(7, three), logs(6, three)])
-      Peers.log_raw(feed, timeout)
+      Peers.log_raw(feed, unreadable_event)
     }
 
     set_peer_behavior("scoreboard", Behavior { path: "/games/final/posts/3", response: :stall })
@@ -786,7 +786,7 @@ test "a restarted worker carries on the numbering, and repeats nothing" {
     second = start_command("final")
     wait(10s)
     expect stop(second) == 0 and second.stderr().contains("the next post is number 6")
-    expect Peers.posts.size == 7 and Peers.corrections == 2 and Peers.points == 7
+    expect Peers.posts.size == 7 and Peers.corrections == 2 and Peers.plays_worth == 7
   })
 }
 
@@ -816,10 +816,10 @@ test "after a restart, a dropped play comes down when the hold is up, with no ne
     set_peer_behavior("scoring", Behavior { path: "/games/final/feeds/3", response: :stall })
     _ = start_command("final --hold 10s")
     wait(9.5s)
-    expect Peers.points == 2
+    expect Peers.plays_worth == 2
 
     expect_posts(2, within: 1s)
-    expect Peers.points == 0
+    expect Peers.plays_worth == 0
   })
 }
 
@@ -827,7 +827,7 @@ test "after a restart, a retraction counts in time though its feed can't be read
   with_services(() => {
     publish_layup()
     Peers.log([1], [retracts(1)])
-    Peers.log_raw(1, timeout)
+    Peers.log_raw(1, unreadable_event)
     _ = start_command("final --hold 2s")
     wait(1.99s)
     expect Peers.posts.size == 1
@@ -844,10 +844,10 @@ test "after a restart, a dropped play comes down as soon as the last feed has ca
     set_peer_behavior("scoring", Behavior { path: "/games/final/feeds/3", response: :slow(2s) })
     _ = start_command("final --hold 1h")
     wait(1s)
-    expect Peers.points == 2
+    expect Peers.plays_worth == 2
 
     expect_posts(2, within: 5s)
-    expect Peers.points == 0
+    expect Peers.plays_worth == 0
   })
 }
 
@@ -876,7 +876,7 @@ test "a page that only repeats old entries doesn't mean that a feed has caught u
     set_peer_behavior("scoring", Behavior { path: "/games/final/feeds/2", body: stale })
     worker = start_command("final --hold 2s")
     wait(10s)
-    expect Peers.points == 5 and Peers.posts.size == 2
+    expect Peers.plays_worth == 5 and Peers.posts.size == 2
     expect worker.stderr().count("feed 2: ") == 1
   })
 }
@@ -894,7 +894,7 @@ test "a conflict doesn't cost a basket the backing of a stalled feed" {
     expect Peers.resend(`{"number":2,"possession":2,"status":"unresolved","plays":[]}`) == 201
     Peers.log([1, 2], [ends(2)])
     wait(10s)
-    expect Peers.points == 2 and Peers.posts.size == 3
+    expect Peers.plays_worth == 2 and Peers.posts.size == 3
     expect stop(worker) == 1 and worker.stdout() == "unread: feed 3\n"
   })
 }
@@ -907,7 +907,7 @@ test "a scoreboard that has lost its posts gets them again with the next one" {
     Peers.forget_posts()
     Peers.log([1, 2], [logs(2, three), ends(2)])
     expect_posts(2)
-    expect Peers.points == 5
+    expect Peers.plays_worth == 5
   })
 }
 
@@ -939,7 +939,7 @@ fn expect_final_score() {
   worker = start_command("final --hold 2s")
   wait(5s)
   expect stop(worker) == 0 and worker.stdout() == ""
-  expect Peers.points == 5 and Peers.score() == (5, 0) and Peers.last_post_of.size == 3
+  expect Peers.plays_worth == 5 and Peers.score() == (5, 0) and Peers.last_post_of.size == 3
 }
 
 test "two workers at once, with flaky services, count each basket once" {
@@ -1288,7 +1288,7 @@ test "a shutdown tries the scoreboard at once, and then obeys any new wait" {
     wait(1s)
     worker.signal(:term)
     expect worker.wait_for_exit(1.9s) is none
-    expect worker.wait_for_exit(200ms) == 0 and Peers.points == 2
+    expect worker.wait_for_exit(200ms) == 0 and Peers.plays_worth == 2
   })
 }
 
@@ -1880,7 +1880,7 @@ test "a post that's turned away leaves no mark on what's stored or reported" (se
 
 // Each of these feeds gets an entry that can't be read, and the model keeps only what came before.
 fn break_feeds(edit rng: Rng, edit model: Model, feeds: [Int]) {
-  for feed in feeds { Peers.log_raw(feed, timeout) }
+  for feed in feeds { Peers.log_raw(feed, unreadable_event) }
   readable = model.feeds.map(entries => entries.size)
   for _ in 0..rng.below(4) { log_move(edit rng, edit model) }
   for feed in feeds { model.feeds[feed - 1].truncate(readable[feed - 1]) }
