@@ -15,7 +15,8 @@ import ./feed { Entry, Event }
 import ./model { Heard, Model }
 import ./plays { Action, Play, Position, Possession, Team }
 import ./samples {
-  assist, draw_move, ends, for_23, late_layup, layup, logs, retracts, three, with_figures,
+  assist, basket_in, draw_move, ends, for_23, late_layup, layup, logs, retracts, three,
+  with_figures,
 }
 
 with scenarios
@@ -31,6 +32,20 @@ fn with_services(scene: fn()) {
 
 fn expect_posts(count: Int, within: Duration = 2s) {
   expect becomes_true(within, () => Peers.posts.size == count)
+}
+
+fn start_brisk_worker(feeds: Str = "1,2,3") -> HostProcess {
+  start_command(shlex.join(["final", "--feeds", feeds, "--hold", "1s", "--grace", "1s"]))
+}
+
+// The first `backers` of these feeds log a basket in each of the first `count` possessions. Returns
+// the worker that posted them.
+fn publish_baskets(count: Possession, backers: Size, feeds: Str = "1,2,3") -> HostProcess {
+  names: List<Text> = feeds.split(',').map(name => "{name}")
+  for possession in 1..=count { Peers.log_named(names[..backers], basket_in(possession)) }
+  worker = start_brisk_worker(feeds)
+  expect_posts(count)
+  worker
 }
 
 // The worker can't read an entry with this event, since there's no such action.
@@ -54,7 +69,7 @@ fn empty_post(number: Int, possession: Int, score: Int) -> Text {
 test "an agreed play is posted, and corrected after a retraction" {
   with_services(() => {
     worker = start_command("final")
-    Peers.log([1, 3], [logs(1, three), ends(1)])
+    Peers.log([1, 3], basket_in(1, three))
     expect_posts(1)
     expect Peers.plays_worth == 3
 
@@ -83,11 +98,11 @@ test "no feed is enough alone, and any two are" {
   with_services(() => {
     (first, second) = each((1, 2), (2, 3), (3, 1))
     _ = start_command("final")
-    Peers.log([first], [logs(1, layup), ends(1), logs(1, layup), ends(1)])
+    Peers.log([first], basket_in(1) + basket_in(1))
     wait(2s)
     expect Peers.posts == []
 
-    Peers.log([second], [logs(1, layup), ends(1)])
+    Peers.log([second], basket_in(1))
     expect_posts(1)
     expect Peers.plays_worth == 2
   })
@@ -108,7 +123,7 @@ test "a possession is marked unresolved at its deadline, with no news to wake th
 
 test "two scorers who mistype different possession numbers put nothing out" {
   with_services(() => {
-    worker = publish_baskets(2)
+    worker = publish_baskets(2, backers: 3)
     Peers.log([1], [logs(120, layup)])
     Peers.log([2], [logs(130, layup)])
     wait(6s)
@@ -220,7 +235,7 @@ test "a feed that stalls, fails or talks nonsense doesn't hold up the other two"
 test "a retraction counts though the entry after it can't be read" {
   with_services(() => {
     worker = start_command("final")
-    Peers.log([1, 2], [logs(1, layup), ends(1)])
+    Peers.log([1, 2], basket_in(1))
     expect_posts(1)
 
     Peers.log([1], [retracts(1)])
@@ -233,7 +248,7 @@ test "a retraction counts though the entry after it can't be read" {
 
 test "a feed is picked up again after an outage" {
   with_services(() => {
-    Peers.log([1, 2], [logs(1, layup), ends(1)])
+    Peers.log([1, 2], basket_in(1))
     set_peer("scoring", :down)
     worker = start_command("final")
     wait(20s)
@@ -248,7 +263,7 @@ test "a basket counts once though the scoreboard's replies are lost" {
     set_peer_behavior("scoreboard", Behavior { path: "/games/final/posts/1", response: :late(0s) })
     since = checkpoint()
     _ = start_command("final")
-    Peers.log([1, 2], [logs(1, layup), ends(1), logs(2, three), ends(2)])
+    Peers.log([1, 2], basket_in(1) + basket_in(2, three))
     wait(10s)
     expect since.outgoing_calls("PUT /games/final/posts/1").size > 2 and Peers.plays_worth == 2
 
@@ -266,7 +281,7 @@ test "a basket that's retracted while the scoreboard can't be reached is never p
     _ = start_command("final")
     wait(1s)
     set_peer("scoreboard", :down)
-    Peers.log([1, 2], [logs(1, layup), ends(1)])
+    Peers.log([1, 2], basket_in(1))
     wait(2s)
     Peers.log([1, 2], [retracts(1)])
     wait(1m)
@@ -381,11 +396,11 @@ test "a worker with nothing left stops at once" {
 test "a possession that's logged just before the signal is posted" {
   with_services(() => {
     worker = start_command("final")
-    Peers.log([1, 2, 3], [logs(1, layup), ends(1)])
+    Peers.log([1, 2, 3], basket_in(1))
     expect_posts(1)
     wait(200ms)
 
-    Peers.log([1, 2, 3], [logs(2, layup), ends(2)])
+    Peers.log([1, 2, 3], basket_in(2))
     worker.signal(:term)
     expect worker.wait_for_exit(1s) == 0 and worker.stdout() == ""
     expect as_posts(Peers.posts[1..]) == [
@@ -410,7 +425,7 @@ const withdrawal = Post {
 test "a retraction that's logged just before the signal is posted" {
   with_services(() => {
     worker = start_command("final")
-    Peers.log([1, 2], [logs(1, layup), ends(1)])
+    Peers.log([1, 2], basket_in(1))
     expect_posts(1)
     wait(200ms)
 
@@ -432,9 +447,7 @@ test "a shutdown asks each feed at once, and reads all of its pages" {
     worker = start_command("final")
     wait(1s)
     set_peer("scoring", :ok)
-    for possession in 1..=5 {
-      Peers.log([1, 2], [logs(possession, layup), ends(possession)])
-    }
+    for possession in 1..=5 { Peers.log([1, 2], basket_in(possession)) }
 
     worker.signal(:term)
     expect worker.wait_for_exit(400ms) == 0 and worker.stdout() == "" and Peers.plays_worth == 10
@@ -446,7 +459,7 @@ test "a shutdown retries a feed that fails, and reads the others just once" {
     worker = start_command("final")
     wait(1.2s)
     set_peer_behavior("scoring", Behavior { path: "/games/final/feeds/2", response: :status(500) })
-    Peers.log([1, 2], [logs(1, layup), ends(1)])
+    Peers.log([1, 2], basket_in(1))
     since = checkpoint()
     worker.signal(:term)
     wait(2s)
@@ -461,7 +474,7 @@ test "a stalled feed doesn't delay a play during a shutdown" {
     set_peer_behavior("scoring", Behavior { path: "/games/final/feeds/3", response: :stall })
     worker = start_command("final --grace 2s")
     wait(1.2s)
-    Peers.log([1, 2], [logs(1, layup), ends(1)])
+    Peers.log([1, 2], basket_in(1))
     worker.signal(:term)
     wait(1s)
     expect as_posts(Peers.posts) == [
@@ -495,8 +508,8 @@ test "on shutdown, what's due is sent, and what's held is reported" {
     worker = start_command("final")
     wait(1s)
     set_peer("scoreboard", :slow(2s))
-    Peers.log([1, 2], [logs(1, layup), ends(1), logs(2, three), ends(2)])
-    Peers.log([1], [logs(3, layup), ends(3)])
+    Peers.log([1, 2], basket_in(1) + basket_in(2, three))
+    Peers.log([1], basket_in(3))
     wait(1s)
     expect Peers.posts == []
     expect stop(worker) == 0 and worker.stdout() == "held: possession 3\n"
@@ -507,7 +520,7 @@ test "on shutdown, what's due is sent, and what's held is reported" {
 // The scoreboard answers like this from the second possession on. Returns the report's lines.
 fn report_after_outage(response: PeerResponse) -> List<Text> {
   worker = start_command("final")
-  Peers.log([1, 2], [logs(1, layup), ends(1)])
+  Peers.log([1, 2], basket_in(1))
   expect_posts(1)
 
   set_peer("scoreboard", response)
@@ -546,7 +559,7 @@ test "a post in doubt stays in doubt when its retries are turned away" {
     worker = start_command("final --grace 1s")
     wait(1s)
     set_peer("scoreboard", :late(0s))
-    Peers.log([1, 2], [logs(1, layup), ends(1)])
+    Peers.log([1, 2], basket_in(1))
     expect_posts(1)
     set_peer("scoreboard", each(:down, :status(429)))
     Peers.log([1, 2], [retracts(1)])
@@ -576,7 +589,7 @@ test "a scoreboard that comes back late in the grace period still gets its post"
     worker = start_command("final")
     wait(1s)
     set_peer("scoreboard", :down)
-    Peers.log([1, 2], [logs(1, layup), ends(1)])
+    Peers.log([1, 2], basket_in(1))
     wait(1s)
     worker.signal(:term)
     wait(1s)
@@ -618,7 +631,7 @@ test "a post that's refused ends the worker, and is reported" {
 
 test "a post that's refused before any signal leaves no feed unread, even one with no say" {
   with_services(() => {
-    publish_layup()
+    expect stop(publish_baskets(1, backers: 2)) == 0
     Peers.failing_feeds = ["3"]
     Peers.post_faults = [FakeResponse { status: 403 }]
     Peers.log([1, 2], [ends(2)])
@@ -683,7 +696,7 @@ test "feeds that were never read are reported" {
 
 test "a correction that's waiting for a feed is reported as uncorrected" {
   with_services(() => {
-    publish_layup()
+    expect stop(publish_baskets(1, backers: 2)) == 0
     Peers.log([1], [retracts(1)])
     Peers.log_raw(1, unreadable_event)
     worker = start_command("final --hold 1h --grace 1s")
@@ -695,7 +708,7 @@ test "a correction that's waiting for a feed is reported as uncorrected" {
 
 test "a retraction is reported if a shutdown read its feed, but only before the scoreboard" {
   with_services(() => {
-    publish_layup()
+    expect stop(publish_baskets(1, backers: 2)) == 0
     Peers.log([1], [retracts(1)])
     set_peer("scoreboard", :slow(1s))
     worker = start_command("final --grace 3s")
@@ -752,7 +765,7 @@ test "an unknown scoreboard is reported before the unread feeds" {
 
 test "a retraction is posted even if the scoreboard is only read during the shutdown" {
   with_services(() => {
-    publish_layup()
+    expect stop(publish_baskets(1, backers: 2)) == 0
     Peers.log([1], [retracts(1)])
     set_peer("scoreboard", :down)
     worker = start_command("final")
@@ -770,9 +783,7 @@ test "a retraction is posted even if the scoreboard is only read during the shut
 test "a restarted worker carries on the numbering, and repeats nothing" {
   with_services(() => {
     first = start_command("final")
-    for possession in 1..=4 {
-      Peers.log([1, 2], [logs(possession, layup), ends(possession)])
-    }
+    for possession in 1..=4 { Peers.log([1, 2], basket_in(possession)) }
 
     expect_posts(4)
     Peers.log([1], [retracts(1)])
@@ -782,7 +793,7 @@ test "a restarted worker carries on the numbering, and repeats nothing" {
     // One of the two scorers behind those baskets is now slow to read.
     set_peer_behavior("scoring", Behavior { path: "/games/final/feeds/2", response: :slow(1s) })
     Peers.log([1], [retracts(3)])
-    Peers.log([1, 3], [logs(5, three), ends(5)])
+    Peers.log([1, 3], basket_in(5, three))
     second = start_command("final")
     wait(10s)
     expect stop(second) == 0 and second.stderr().contains("the next post is number 6")
@@ -790,17 +801,9 @@ test "a restarted worker carries on the numbering, and repeats nothing" {
   })
 }
 
-// An earlier run published a layup that scorers 1 and 2 logged.
-fn publish_layup() {
-  Peers.log([1, 2], [logs(1, layup), ends(1)])
-  worker = start_command("final")
-  expect_posts(1)
-  expect stop(worker) == 0
-}
-
 test "a restart withdraws nothing while a backer's feed fails" {
   with_services(() => {
-    publish_layup()
+    expect stop(publish_baskets(1, backers: 2)) == 0
     response: PeerResponse = each(:stall, :status(500), :status(404))
     set_peer_behavior("scoring", Behavior { path: "/games/final/feeds/2", response })
     worker = start_command("final --hold 2s")
@@ -811,7 +814,7 @@ test "a restart withdraws nothing while a backer's feed fails" {
 
 test "after a restart, a dropped play comes down when the hold is up, with no news" {
   with_services(() => {
-    publish_layup()
+    expect stop(publish_baskets(1, backers: 2)) == 0
     Peers.log([1], [retracts(1)])
     set_peer_behavior("scoring", Behavior { path: "/games/final/feeds/3", response: :stall })
     _ = start_command("final --hold 10s")
@@ -825,7 +828,7 @@ test "after a restart, a dropped play comes down when the hold is up, with no ne
 
 test "after a restart, a retraction counts in time though its feed can't be read to its end" {
   with_services(() => {
-    publish_layup()
+    expect stop(publish_baskets(1, backers: 2)) == 0
     Peers.log([1], [retracts(1)])
     Peers.log_raw(1, unreadable_event)
     _ = start_command("final --hold 2s")
@@ -839,7 +842,7 @@ test "after a restart, a retraction counts in time though its feed can't be read
 
 test "after a restart, a dropped play comes down as soon as the last feed has caught up" {
   with_services(() => {
-    publish_layup()
+    expect stop(publish_baskets(1, backers: 2)) == 0
     Peers.log([1], [retracts(1)])
     set_peer_behavior("scoring", Behavior { path: "/games/final/feeds/3", response: :slow(2s) })
     _ = start_command("final --hold 1h")
@@ -853,7 +856,7 @@ test "after a restart, a dropped play comes down as soon as the last feed has ca
 
 test "an empty page from before the scoreboard was read doesn't mean that a feed has caught up" {
   with_services(() => {
-    publish_layup()
+    expect stop(publish_baskets(1, backers: 2)) == 0
     set_peer("scoreboard", :slow(200ms))
     set_peer_behavior("scoring", Behavior { body: `{"entries":[]}`, delay: 2s })
     worker = start_command("final")
@@ -866,8 +869,8 @@ test "an empty page from before the scoreboard was read doesn't mean that a feed
 
 test "a page that only repeats old entries doesn't mean that a feed has caught up" {
   with_services(() => {
-    publish_layup()
-    Peers.log([1, 2], [logs(2, three), ends(2)])
+    expect stop(publish_baskets(1, backers: 2)) == 0
+    Peers.log([1, 2], basket_in(2, three))
     earlier = start_command("final")
     expect_posts(2)
     expect stop(earlier) == 0
@@ -884,7 +887,7 @@ test "a page that only repeats old entries doesn't mean that a feed has caught u
 test "a conflict doesn't cost a basket the backing of a stalled feed" {
   with_services(() => {
     worker = start_command("final --hold 2s")
-    Peers.log([1, 2, 3], [logs(1, layup), ends(1)])
+    Peers.log([1, 2, 3], basket_in(1))
     expect_posts(1)
     Peers.log([1], [retracts(1)])
     wait(1s)
@@ -902,10 +905,10 @@ test "a conflict doesn't cost a basket the backing of a stalled feed" {
 test "a scoreboard that has lost its posts gets them again with the next one" {
   with_services(() => {
     _ = start_command("final")
-    Peers.log([1, 2], [logs(1, layup), ends(1)])
+    Peers.log([1, 2], basket_in(1))
     expect_posts(1)
     Peers.forget_posts()
-    Peers.log([1, 2], [logs(2, three), ends(2)])
+    Peers.log([1, 2], basket_in(2, three))
     expect_posts(2)
     expect Peers.plays_worth == 5
   })
@@ -925,12 +928,12 @@ test "nothing is added to a scoreboard whose posts are out of sequence" {
 
 // A two is changed to a three, a basket is retracted for good, and one stands. That's 5 points.
 fn play_eventful_game() {
-  Peers.log([1, 2], [logs(1, layup), ends(1), logs(2, layup), ends(2)])
+  Peers.log([1, 2], basket_in(1) + basket_in(2))
   wait(1s)
   Peers.log([1], [retracts(1), retracts(3)])
   Peers.log([2, 3], [logs(3, layup), logs(3, layup), ends(3)])
   wait(1s)
-  Peers.log([1, 3], [logs(1, three), ends(1)])
+  Peers.log([1, 3], basket_in(1, three))
   wait(1s)
 }
 
@@ -990,21 +993,9 @@ test "whatever fails, the next run ends with the right score" {
 
 // ## A scoreboard that fails some calls
 
-fn start_brisk_worker() -> HostProcess { start_command("final --hold 1s --grace 1s") }
-
-fn basket_in(possession: Possession) -> List<Event> { [logs(possession, layup), ends(possession)] }
-
-// All three scorers log a basket in this many possessions. Returns the worker that posted them.
-fn publish_baskets(count: Possession) -> HostProcess {
-  for possession in 1..=count { Peers.log([1, 2, 3], basket_in(possession)) }
-  worker = start_brisk_worker()
-  expect_posts(count, within: 10s)
-  worker
-}
-
 test "a restart gets through a scoreboard's rate limit" {
   with_services(() => {
-    expect stop(publish_baskets(200)) == 0
+    expect stop(publish_baskets(200, backers: 3)) == 0
     Peers.log([1, 2], [retracts(1)])
     Peers.log([1, 2, 3], basket_in(201))
     Peers.posts_per_page = 20
@@ -1023,7 +1014,7 @@ test "a restart gets through a scoreboard's rate limit" {
 test "lost posts are sent again though every fifth page fails" {
   with_services(() => {
     Peers.posts_per_page = 10
-    _ = publish_baskets(200)
+    _ = publish_baskets(200, backers: 3)
     Peers.forget_posts(after: 190)
     Peers.read_faults = [none, none, none, none, FakeResponse { status: 500 }]
     Peers.log([1, 2, 3], basket_in(201))
@@ -1057,7 +1048,7 @@ test "a failed call costs only its wait, and the scoreboard gets every post" (se
   with_services(() => {
     var rng = random.new(seed)
     count = 1 + rng.below(12)
-    var worker = publish_baskets(count)
+    var worker = publish_baskets(count, backers: 3)
     is_restarted = rng.below(3) == 0
     if is_restarted { worker.signal(:kill) }
     if rng.below(2) == 0 {
@@ -1084,7 +1075,7 @@ test "a failed call costs only its wait, and the scoreboard gets every post" (se
 
 test "a scoreboard whose posts are replaced while it's being read is read afresh" {
   with_services(() => {
-    expect stop(publish_baskets(4)) == 0
+    expect stop(publish_baskets(4, backers: 3)) == 0
     Peers.read_faults = [none, too_many_calls]
     worker = start_brisk_worker()
     wait(500ms)
@@ -1102,7 +1093,7 @@ test "a scoreboard whose posts are replaced while it's being read is read afresh
 
 test "posts that are lost from a page that was already read are sent again with the next one" {
   with_services(() => {
-    expect stop(publish_baskets(4)) == 0
+    expect stop(publish_baskets(4, backers: 3)) == 0
     Peers.read_faults = [none, too_many_calls]
     worker = start_brisk_worker()
     wait(500ms)
@@ -1114,7 +1105,7 @@ test "posts that are lost from a page that was already read are sent again with 
 
 test "a scoreboard that has to be read again and again is tried less and less often" {
   with_services(() => {
-    expect stop(publish_baskets(3)) == 0
+    expect stop(publish_baskets(3, backers: 3)) == 0
     if each(false, true) {
       Peers.post_faults = [FakeResponse { status: 409 }]
     } else {
@@ -1349,7 +1340,7 @@ test "a post has its points, its players in order, and the score so far" {
 // Scorer 2 misses a rebound, so the layup has two positions. Returns the worker that posted it.
 fn publish_shifted_layup() -> HostProcess {
   Peers.log([1], [logs(1, play_at(1, :home, "5", :rebound)), logs(1, late_layup), ends(1)])
-  Peers.log([2], [logs(1, layup), ends(1)])
+  Peers.log([2], basket_in(1))
   worker = start_command("final --hold 1s")
   wait(990ms)
   expect Peers.posts == []
@@ -1379,8 +1370,8 @@ test "a basket counts once at whatever positions it's logged" {
 test "a possession is corrected when only its figures change" {
   with_services(() => {
     _ = start_command("final --hold 1s")
-    Peers.log([1], [logs(1, three), ends(1)])
-    Peers.log([2], [logs(1, play_at(1, :home, "32", :made_two)), ends(1)])
+    Peers.log([1], basket_in(1, three))
+    Peers.log([2], basket_in(1, play_at(1, :home, "32", :made_two)))
     expect_posts(1)
     Peers.log([3], [logs(1, play_at(1, :home, "32", :made_three))])
     wait(10s)
@@ -1394,8 +1385,8 @@ test "a possession is corrected when only its figures change" {
 
 test "players who add up to more than their team aren't listed" {
   with_services(() => {
-    Peers.log([1], [logs(1, layup), ends(1)])
-    Peers.log([2], [logs(1, play_at(1, :home, "7", :made_two)), ends(1)])
+    Peers.log([1], basket_in(1))
+    Peers.log([2], basket_in(1, play_at(1, :home, "7", :made_two)))
     Peers.log([3], [logs(1, layup), logs(1, play_at(2, :home, "7", :made_two)), ends(1)])
     _ = start_command("final --hold 1s")
     wait(10s)
@@ -1407,7 +1398,7 @@ test "players who add up to more than their team aren't listed" {
 test "a correction carries the whole score, and counts once after a lost reply and a restart" {
   with_services(() => {
     worker = start_command("final --hold 1s")
-    Peers.log([1, 2], [logs(1, layup), ends(1), logs(2, buzzer_beater), ends(2)])
+    Peers.log([1, 2], basket_in(1) + basket_in(2, buzzer_beater))
     expect_posts(2)
     set_peer_behavior("scoreboard", Behavior { path: "/games/final/posts/3", response: :late(0s) })
     Peers.log([1], [retracts(1)])
@@ -1415,7 +1406,7 @@ test "a correction carries the whole score, and counts once after a lost reply a
     worker.signal(:kill)
 
     _ = start_command("final --hold 1s")
-    Peers.log([1, 2], [logs(3, layup), ends(3)])
+    Peers.log([1, 2], basket_in(3))
     wait(10s)
     first = Post { number: 1, possession: 1, status: :agreed, plays: [layup] }
     second = Post { number: 2, possession: 2, status: :agreed, plays: [buzzer_beater] }
@@ -1521,10 +1512,7 @@ test "an older post is corrected if the scorers give something else, and not jus
     expect Peers.resend(json.encode(Post { ..unresolved, status: :agreed, plays: [layup] })) == 201
     expect Peers.resend(`{"number":2,"possession":2,"status":"unresolved","plays":[]}`) == 201
     for scorer in [1, 2] {
-      Peers.log(
-        [scorer],
-        [logs(1, layup), ends(1), logs(2, Play { ..buzzer_beater, position: scorer }), ends(2)],
-      )
+      Peers.log([scorer], basket_in(1) + basket_in(2, Play { ..buzzer_beater, position: scorer }))
     }
 
     worker = start_command("final --hold 1s")
@@ -1544,12 +1532,7 @@ test "an older post is corrected if the scorers give something else, and not jus
 
 // ## Named feeds
 
-const basket = [logs(1, layup), ends(1)]
 const agreed_basket = Post { number: 1, possession: 1, status: :agreed, plays: [layup] }
-
-fn start_following(feeds: Str) -> HostProcess {
-  start_command(shlex.join(["final", "--feeds", feeds, "--hold", "1s", "--grace", "1s"]))
-}
 
 // The scoring service was asked for each of these feeds, and for nothing else.
 fn expect_asked_for(since: Checkpoint, feeds: [Str]) {
@@ -1561,8 +1544,8 @@ fn expect_asked_for(since: Checkpoint, feeds: [Str]) {
 test "the feeds that are named are followed" {
   with_services(() => {
     since = checkpoint()
-    worker = start_following("table,baseline,video")
-    Peers.log_named(["table", "video"], basket)
+    worker = start_brisk_worker("table,baseline,video")
+    Peers.log_named(["table", "video"], basket_in(1))
     expect_posts(1)
     expect stop(worker) == 0 and worker.stdout() == ""
     expect as_posts(Peers.posts) == [for_23(agreed_basket, points: 2, score: 2)]
@@ -1583,13 +1566,13 @@ test "feeds 1, 2 and 3 are followed by default" {
 test "a feed that isn't named backs nothing" {
   with_services(() => {
     since = checkpoint()
-    Peers.log([1, 3], basket)
-    worker = start_following("1,2,4")
+    Peers.log([1, 3], basket_in(1))
+    worker = start_brisk_worker("1,2,4")
     wait(990ms)
     expect Peers.posts == []
 
     expect_posts(1)
-    Peers.log([4], basket)
+    Peers.log([4], basket_in(1))
     expect_posts(2)
     expect stop(worker) == 0
     correction = Correction { number: 1, amends: 1, withdrawn: [], added: [layup] }
@@ -1604,7 +1587,7 @@ test "a feed that isn't named backs nothing" {
 test "the log and the report use the feeds' names, and the report keeps their order" {
   with_services(() => {
     Peers.failing_feeds = ["video", "007"]
-    worker = start_following("video,Table_2,007")
+    worker = start_brisk_worker("video,Table_2,007")
     wait(1s)
     expect stop(worker) == 1 and worker.stdout() == "unread: feed video\nunread: feed 007\n"
     for start in ["feed video:", "feed 007:"] {
@@ -1615,7 +1598,7 @@ test "the log and the report use the feeds' names, and the report keeps their or
 
 fn expect_refused(feeds: Str) {
   since = checkpoint()
-  worker = start_following(feeds)
+  worker = start_brisk_worker(feeds)
   expect worker.wait_for_exit(100ms) == 2 and worker.stdout() == ""
   expect worker.stderr().contains("--feeds") and since.outgoing_calls("").is_empty()
 }
@@ -1632,7 +1615,7 @@ test "a bad list of feeds exits with 2 before any call" {
 
 test "one scorer can't be made a majority by naming their feed twice" {
   with_services(() => {
-    Peers.log_named(["table"], basket)
+    Peers.log_named(["table"], basket_in(1))
     expect_refused(each("table,table,video", "table,video,table", "video,table,table"))
   })
 }
@@ -1641,7 +1624,7 @@ test "a name is asked for just as it's written, even if it's long or looks like 
   with_services(() => {
     name: Text = each("x".repeat(40), "A", "007", "-north", "-", "--help", "_")
     since = checkpoint()
-    worker = start_following("{name},a,7")
+    worker = start_brisk_worker("{name},a,7")
     wait(1s)
     expect stop(worker) == 0
     expect_asked_for(since, [name, "a", "7"])
@@ -1656,20 +1639,12 @@ test "the help describes --feeds" {
   })
 }
 
-// An earlier run published a basket that table and baseline logged.
-fn publish_before_relief() {
-  Peers.log_named(["table", "baseline"], basket)
-  worker = start_following("table,baseline,video")
-  expect_posts(1)
-  expect stop(worker) == 0
-}
-
 test "a basket stays up if the relief scorer has it too" {
   with_services(() => {
-    publish_before_relief()
-    Peers.log_named(["relief"], basket)
+    expect stop(publish_baskets(1, backers: 2, feeds: "table,baseline,video")) == 0
+    Peers.log_named(["relief"], basket_in(1))
     since = checkpoint()
-    worker = start_following("video,relief,table")
+    worker = start_brisk_worker("video,relief,table")
     wait(10s)
     expect stop(worker) == 0 and worker.stdout() == "" and since.outgoing_calls("PUT").is_empty()
   })
@@ -1677,13 +1652,13 @@ test "a basket stays up if the relief scorer has it too" {
 
 test "a basket comes down if it needed a feed that's no longer named" {
   with_services(() => {
-    publish_before_relief()
+    expect stop(publish_baskets(1, backers: 2, feeds: "table,baseline,video")) == 0
     since = checkpoint()
 
     // It takes one correction, whichever feed is the last to have its say.
     path = "/games/final/feeds/{each("video", "relief", "table")}"
     set_peer_behavior("scoring", Behavior { path, response: each(:ok, :slow(200ms)) })
-    worker = start_following("video,relief,table")
+    worker = start_brisk_worker("video,relief,table")
     wait(10s)
     expect stop(worker) == 0
     expect as_posts(Peers.posts[1..]) == [for_23(withdrawal, points: 0, score: 0)]
@@ -1693,9 +1668,9 @@ test "a basket comes down if it needed a feed that's no longer named" {
 
 test "a relief scorer's feed gets the benefit of the doubt until it can be read" {
   with_services(() => {
-    publish_before_relief()
+    expect stop(publish_baskets(1, backers: 2, feeds: "table,baseline,video")) == 0
     Peers.failing_feeds = ["relief"]
-    _ = start_following("video,relief,table")
+    _ = start_brisk_worker("video,relief,table")
     wait(10s)
     expect Peers.posts.size == 1
 
@@ -1707,7 +1682,7 @@ test "a relief scorer's feed gets the benefit of the doubt until it can be read"
 
 // Returns a worker that has read every feed since its signal, and can only now read the scoreboard.
 fn stop_before_scoreboard_recovers() -> HostProcess {
-  publish_before_relief()
+  expect stop(publish_baskets(1, backers: 2, feeds: "table,baseline,video")) == 0
   set_peer("scoreboard", :status(500))
   worker = start_command("final --feeds video,relief,table --hold 1s --grace 5s")
   wait(2s)
@@ -1890,7 +1865,7 @@ test "a stop is a success only if every feed was read and nothing is uncorrected
   with_services(() => {
     var rng = random.new(seed), model = Model { hold: 1h, read_at: Clock.monotonic() }
     var worker = start_command("final --hold 1h --grace 400ms")
-    log_events(edit model, [0, 1], [logs(1, layup), ends(1)])
+    log_events(edit model, [0, 1], basket_in(1))
     wait(1s)
     play_moves(edit rng, edit model, count: 3)
     is_restarted = rng.below(3) > 0

@@ -5,7 +5,7 @@ import ./figures { Earner }
 import ./model { Heard, Model }
 import ./plays { Action }
 import ./samples {
-  assist, draw_move, drawn_plays, ends, for_23, late_layup, layup, logs, retracts, three,
+  assist, basket_in, draw_move, drawn_plays, ends, for_23, late_layup, layup, logs, retracts, three,
 }
 
 const hold = 30s
@@ -52,13 +52,13 @@ test "a possession goes out once, as soon as two scorers agree" {
     ),
   ]
 
-  game.hear([1], [logs(1, three), ends(1)])
+  game.hear([1], basket_in(1, three))
   expect game.posts(after: 1h) == []
 }
 
 test "a scorer who repeats a play doesn't second it" {
   var game = Game.new()
-  game.hear([1], [logs(1, layup), ends(1), logs(1, layup), ends(1)])
+  game.hear([1], basket_in(1) + basket_in(1))
   expect game.posts(after: hold) == [
     for_23(Post { number: 1, possession: 1, status: :unresolved, plays: [] }, points: 0, score: 0),
   ]
@@ -67,7 +67,7 @@ test "a scorer who repeats a play doesn't second it" {
 test "a disputed possession holds up the next one until its deadline" {
   var game = Game.new()
   game.hear([0], [logs(1, assist)])
-  game.hear([0, 1], [logs(1, layup), ends(1), logs(2, three), ends(2)])
+  game.hear([0, 1], basket_in(1) + basket_in(2, three))
   expect game.posts(after: hold - 1ms) == []
   expect game.posts(after: 1ms) == [
     for_23(
@@ -108,7 +108,7 @@ test "a retracted end takes its deadline with it" {
 
 test "it takes two scorers in the same later possession to skip one" {
   var game = Game.new()
-  game.hear([0], [logs(999, layup), ends(999)])
+  game.hear([0], basket_in(999))
   expect game.posts(after: 1h) == []
 
   game.hear([1], [logs(3, layup)])
@@ -172,7 +172,7 @@ test "a play that loses its majority is withdrawn, and its replacement is added"
 
 test "an agreed possession stays agreed when only its figures are corrected" {
   var game = Game.new()
-  game.hear([0, 1], [logs(1, layup), ends(1)])
+  game.hear([0, 1], basket_in(1))
   expect game.posts().size == 1
 
   game.hear([0], [logs(1, Play { ..three, position: 2 })])
@@ -184,7 +184,7 @@ test "an agreed possession stays agreed when only its figures are corrected" {
 
 test "a retraction needs no correction while two others back the play" {
   var game = Game.new()
-  game.hear([0, 1], [logs(1, layup), ends(1)])
+  game.hear([0, 1], basket_in(1))
   expect game.posts().size == 1
 
   game.hear([2], [logs(1, layup), logs(1, assist)])
@@ -258,14 +258,14 @@ test "a restart withdraws nothing just because a feed can't be read" {
   var game = restarted_game()
   expect game.posts(after: 1h) == []
 
-  game.catch_up([0], [logs(1, layup), ends(1)])
+  game.catch_up([0], basket_in(1))
   game.catch_up([1], [ends(1)])
   expect game.posts(after: 1h) == []
 }
 
 test "a restart doesn't replay old mistakes" {
   var game = restarted_game()
-  game.hear([0, 1], [logs(1, three), ends(1)])
+  game.hear([0, 1], basket_in(1, three))
   expect game.posts() == []
 
   game.catch_up([0, 1], [logs(1, layup)])
@@ -282,20 +282,20 @@ test "after a restart, two scorers can correct and publish without the third" {
 test "after a restart, a retraction waits for the third feed, but only for so long" {
   var game = restarted_game()
   game.catch_up([0], [logs(1, layup), ends(1), retracts(1)])
-  game.catch_up([1], [logs(1, layup), ends(1)])
+  game.catch_up([1], basket_in(1))
   expect game.reconciler.time_to_deadline(game.board, game.now) == hold
   expect game.reconciler.backlog(game.board, game.now) == Backlog { ..no_backlog, uncorrected: [1] }
   expect game.posts(after: hold - 1ms) == []
   expect game.posts(after: 1ms).map(post => post.plays) == [[]]
   expect game.reconciler.backlog(game.board, game.now) == no_backlog
 
-  game.catch_up([2], [logs(1, layup), ends(1)])
+  game.catch_up([2], basket_in(1))
   expect game.posts().map(post => post.plays) == [[layup]]
 }
 
 test "a dropping in a feed that's behind waits a hold from that feed's last entry" {
   var game = restarted_game()
-  game.catch_up([1], [logs(1, layup), ends(1)])
+  game.catch_up([1], basket_in(1))
   game.hear([0], [logs(1, layup), each(retracts(1), logs(1, three))])
   expect game.posts(after: hold - 1s) == []
 
@@ -326,7 +326,7 @@ test "a dropping in a feed that's behind doesn't take down a play that two other
 
 test "a correction that rests on feeds that are behind is reported, but a mere lack of entries isn't" {
   var game = restarted_game()
-  game.hear([0], [logs(1, layup), ends(1)])
+  game.hear([0], basket_in(1))
   expect game.reconciler.backlog(game.board, game.now) == no_backlog
 
   game.hear([0, 1], [each(retracts(1), logs(1, three), logs(1, assist))])

@@ -25,6 +25,11 @@ pub fn logs(possession: Possession, play: Play) -> Event { :play(LoggedPlay { po
 pub fn ends(possession: Possession) -> Event { :end(End { possession }) }
 pub fn retracts(entry: Int) -> Event { :retraction(Retraction { entry }) }
 
+// A whole possession, whose one play is this basket.
+pub fn basket_in(possession: Possession, basket: Play = layup) -> List<Event> {
+  [logs(possession, basket), ends(possession)]
+}
+
 // Gives the post these figures. Each pair has the home team's first.
 pub fn with_figures(
   post: Post,
