@@ -2,66 +2,36 @@
 import gzip
 import json
 import random { Rng }
+import shlex
+import time
+import web
 import server/scenarios {
   Behavior, Checkpoint, FakeResponse, HostProcess, PeerResponse, Peers, becomes_true, checkpoint,
   peer_address, run_command, set_peer, set_peer_behavior, set_peer_deadline, start_command, wait,
 }
-import shlex
-import time
-import web
 import ./board { Correction, Post }
 import ./fakes { Services, too_many_calls }
 import ./feed { Entry, Event }
 import ./model { Heard, Model }
-import ./plays { Action, Play, Position, Possession, Team }
+import ./plays { Action, Play, Position, Team }
 import ./samples {
-  assist, basket_in, draw_move, ends, for_23, late_layup, layup, logs, retracts, three,
-  with_figures,
+  assist, basket_in, buzzer_beater, draw_move, ends, for_23, late_layup, layup, logs, retracts,
+  three, with_figures,
+}
+import ./scenes/helpers {
+  agreed_basket, as_posts, empty_post, expect_posts, first_correction, publish_baskets, reported,
+  reports_doubt, start_brisk_worker, stop, unreadable_event, unresolved, withdrawal,
 }
 
 with scenarios
 with Peers = Services {}
 
-fn with_services(scene: fn()) {
+pub fn with_services(scene: fn()) {
   variables: [Str] = [
     "SCORING_URL={peer_address("scoring")}",
     "SCOREBOARD_URL={peer_address("scoreboard")}",
   ]
   scenarios.run(main, autostart: false, settings: variables, scene)
-}
-
-fn expect_posts(count: Int, within: Duration = 2s) {
-  expect becomes_true(within, () => Peers.posts.size == count)
-}
-
-fn start_brisk_worker(feeds: Str = "1,2,3") -> HostProcess {
-  start_command(shlex.join(["final", "--feeds", feeds, "--hold", "1s", "--grace", "1s"]))
-}
-
-// The first `backers` of these feeds log a basket in each of the first `count` possessions. Returns
-// the worker that posted them.
-fn publish_baskets(count: Possession, backers: Size, feeds: Str = "1,2,3") -> HostProcess {
-  names: List<Text> = feeds.split(',').map(name => "{name}")
-  for possession in 1..=count { Peers.log_named(names[..backers], basket_in(possession)) }
-  worker = start_brisk_worker(feeds)
-  expect_posts(count)
-  worker
-}
-
-// The worker can't read an entry with this event, since there's no such action.
-const unreadable_event = `{"type":"play","possession":1,`
-  + `"play":{"position":2,"team":"home","player":"23","action":"timeout"}}`
-
-// The body of an agreed possession with no plays, when only the home team has scored.
-fn empty_post(number: Int, possession: Int, score: Int) -> Text {
-  `{"number":`
-    + "{number}"
-    + `,"possession":`
-    + "{possession}"
-    + `,"status":"agreed","plays":[],`
-    + `"points":{"home":0,"away":0},"players":[],"score":{"home":`
-    + "{score}"
-    + `,"away":0}}`
 }
 
 // ## Following and posting
@@ -162,8 +132,6 @@ test "skipped possessions go out a hold after two scorers are in the same later 
     }
   })
 }
-
-const buzzer_beater = Play { position: 1, team: :away, player: "7", action: :made_three }
 
 test "a buzzer-beater that nobody ends goes out after four quiet holds" {
   with_services(() => {
@@ -378,11 +346,6 @@ test "a game id is refused just when no call can be made with it" (seed: u64) {
 
 // ## Shutting down
 
-fn stop(worker: HostProcess) -> Int? {
-  worker.signal(:term)
-  worker.wait_for_exit(11s)
-}
-
 test "a worker with nothing left stops at once" {
   with_services(() => {
     Peers.log([1, 2], [ends(1)])
@@ -411,15 +374,6 @@ test "a possession that's logged just before the signal is posted" {
       ),
     ]
   })
-}
-
-// The correction that follows when the first post's layup loses its majority.
-const withdrawal = Post {
-  number: 2,
-  possession: 1,
-  status: :unresolved,
-  plays: [],
-  correction: Correction { number: 1, amends: 1, withdrawn: [layup], added: [] },
 }
 
 test "a retraction that's logged just before the signal is posted" {
@@ -963,12 +917,6 @@ test "two workers at once, with flaky services, count each basket once" {
   })
 }
 
-fn reports_doubt(output: Str) -> Bool {
-  output.lines().any(line => {
-    line.cut(':').0 is "unknown" | "unread" | "unconfirmed" | "unsent" | "uncorrected"
-  })
-}
-
 test "whatever fails, the next run ends with the right score" {
   with_services(() => {
     set_peer_deadline("scoreboard", 2s)
@@ -1306,9 +1254,6 @@ fn play_at(position: Position, team: Team, player: Str, action: Action) -> Play 
   Play { position, team, player, action }
 }
 
-const unresolved = Post { number: 1, possession: 1, status: :unresolved, plays: [] }
-const first_correction = Correction { number: 1, amends: 1, withdrawn: [], added: [] }
-
 test "a post has its points, its players in order, and the score so far" {
   with_services(() => {
     _ = start_command("final --hold 1s")
@@ -1532,8 +1477,6 @@ test "an older post is corrected if the scorers give something else, and not jus
 
 // ## Named feeds
 
-const agreed_basket = Post { number: 1, possession: 1, status: :agreed, plays: [layup] }
-
 // The scoring service was asked for each of these feeds, and for nothing else.
 fn expect_asked_for(since: Checkpoint, feeds: [Str]) {
   calls = since.outgoing_calls("").filter(call => call.peer == "scoring")
@@ -1745,15 +1688,9 @@ fn play_moves(edit rng: Rng, edit model: Model, count: Int) {
 
 fn has_read_scoreboard(worker: HostProcess) -> Bool { worker.stderr().contains("scoreboard: read") }
 
-fn reported(worker: HostProcess, label: Str) -> List<Text> {
-  worker.stdout().lines().filter_map(line => line.strip_prefix(label))
-}
-
 fn reported_possessions(worker: HostProcess, label: Str) -> List<Int> {
   reported(worker, "{label}: possession ").map(number => number.to_int() else panic("{number}"))
 }
-
-fn as_posts(bodies: [Text]) -> List<Post> { bodies.map(body => json.decode<Post>(body)) }
 
 // `model` has the feeds' entries. Unless `has_caught_up`, some feeds may have had no say.
 fn expect_whole_report(worker: HostProcess, take model: Model, has_caught_up: Bool) {

@@ -8,6 +8,7 @@ pub const layup = Play { position: 1, team: :home, player: "23", action: :made_t
 pub const three = Play { position: 1, team: :home, player: "23", action: :made_three }
 pub const assist = Play { position: 2, team: :home, player: "00", action: :assist }
 pub const late_layup = Play { ..layup, position: 2 }
+pub const buzzer_beater = Play { position: 1, team: :away, player: "7", action: :made_three }
 
 // These are all that's drawn, in the order of their positions.
 pub const drawn_plays = [
