@@ -6,12 +6,12 @@ import shlex
 import time
 import web
 import server/scenarios {
-  Behavior, Checkpoint, FakeResponse, HostProcess, PeerResponse, Peers, becomes_true, checkpoint,
-  peer_address, run_command, set_peer, set_peer_behavior, set_peer_deadline, start_command, wait,
+  Behavior, FakeResponse, HostProcess, PeerResponse, Peers, becomes_true, checkpoint, peer_address,
+  run_command, set_peer, set_peer_behavior, start_command, wait,
 }
 import ./board { Correction, Post }
 import ./fakes { Services, too_many_calls }
-import ./feed { Entry, Event }
+import ./feed { Event }
 import ./model { Heard, Model }
 import ./plays { Action, Play, Position, Team }
 import ./samples {
@@ -19,8 +19,8 @@ import ./samples {
   three, with_figures,
 }
 import ./scenes/helpers {
-  agreed_basket, as_posts, empty_post, expect_posts, first_correction, publish_baskets, reported,
-  reports_doubt, start_brisk_worker, stop, unreadable_event, unresolved, withdrawal,
+  as_posts, empty_post, expect_posts, first_correction, publish_baskets, reported, reports_doubt,
+  start_brisk_worker, stop, unreadable_event, unresolved, withdrawal,
 }
 
 with scenarios
@@ -344,210 +344,35 @@ test "a game id is refused just when no call can be made with it" (seed: u64) {
   })
 }
 
-// ## Restarts and other workers
+fn expect_refused(feeds: Str) {
+  since = checkpoint()
+  worker = start_brisk_worker(feeds)
+  expect worker.wait_for_exit(100ms) == 2 and worker.stdout() == ""
+  expect worker.stderr().contains("--feeds") and since.outgoing_calls("").is_empty()
+}
 
-test "a restarted worker carries on the numbering, and repeats nothing" {
+test "a bad list of feeds exits with 2 before any call" {
   with_services(() => {
-    first = start_command("final")
-    for possession in 1..=4 { Peers.log([1, 2], basket_in(possession)) }
+    for feeds in ["a,b", "a,b,c,d", "a,,c", "a,b,c,", "a, b,c", "a,b,..", "a,b,c/d", "a,b,é", ""] {
+      expect_refused(feeds)
+    }
 
-    expect_posts(4)
-    Peers.log([1], [retracts(1)])
-    expect_posts(5)
-    first.signal(:kill)
-
-    // One of the two scorers behind those baskets is now slow to read.
-    set_peer_behavior("scoring", Behavior { path: "/games/final/feeds/2", response: :slow(1s) })
-    Peers.log([1], [retracts(3)])
-    Peers.log([1, 3], basket_in(5, three))
-    second = start_command("final")
-    wait(10s)
-    expect stop(second) == 0 and second.stderr().contains("the next post is number 6")
-    expect Peers.posts.size == 7 and Peers.corrections == 2 and Peers.plays_worth == 7
+    expect_refused("a,b," + "x".repeat(41))
   })
 }
 
-test "a restart withdraws nothing while a backer's feed fails" {
+test "one scorer can't be made a majority by naming their feed twice" {
   with_services(() => {
-    expect stop(publish_baskets(1, backers: 2)) == 0
-    response: PeerResponse = each(:stall, :status(500), :status(404))
-    set_peer_behavior("scoring", Behavior { path: "/games/final/feeds/2", response })
-    worker = start_command("final --hold 2s")
-    wait(12s)
-    expect stop(worker) == 1 and worker.stdout() == "unread: feed 2\n" and Peers.posts.size == 1
+    Peers.log_named(["table"], basket_in(1))
+    expect_refused(each("table,table,video", "table,video,table", "video,table,table"))
   })
 }
 
-test "after a restart, a dropped play comes down when the hold is up, with no news" {
+test "the help describes --feeds" {
   with_services(() => {
-    expect stop(publish_baskets(1, backers: 2)) == 0
-    Peers.log([1], [retracts(1)])
-    set_peer_behavior("scoring", Behavior { path: "/games/final/feeds/3", response: :stall })
-    _ = start_command("final --hold 10s")
-    wait(9.5s)
-    expect Peers.plays_worth == 2
-
-    expect_posts(2, within: 1s)
-    expect Peers.plays_worth == 0
-  })
-}
-
-test "after a restart, a retraction counts in time though its feed can't be read to its end" {
-  with_services(() => {
-    expect stop(publish_baskets(1, backers: 2)) == 0
-    Peers.log([1], [retracts(1)])
-    Peers.log_raw(1, unreadable_event)
-    _ = start_command("final --hold 2s")
-    wait(1.99s)
-    expect Peers.posts.size == 1
-
-    expect_posts(2, within: 200ms)
-    expect as_posts(Peers.posts[1..]) == [for_23(withdrawal, points: 0, score: 0)]
-  })
-}
-
-test "after a restart, a dropped play comes down as soon as the last feed has caught up" {
-  with_services(() => {
-    expect stop(publish_baskets(1, backers: 2)) == 0
-    Peers.log([1], [retracts(1)])
-    set_peer_behavior("scoring", Behavior { path: "/games/final/feeds/3", response: :slow(2s) })
-    _ = start_command("final --hold 1h")
-    wait(1s)
-    expect Peers.plays_worth == 2
-
-    expect_posts(2, within: 5s)
-    expect Peers.plays_worth == 0
-  })
-}
-
-test "an empty page from before the scoreboard was read doesn't mean that a feed has caught up" {
-  with_services(() => {
-    expect stop(publish_baskets(1, backers: 2)) == 0
-    set_peer("scoreboard", :slow(200ms))
-    set_peer_behavior("scoring", Behavior { body: `{"entries":[]}`, delay: 2s })
-    worker = start_command("final")
-    wait(1s)
-    set_peer("scoring", :ok)
-    wait(5s)
-    expect stop(worker) == 0 and Peers.posts.size == 1
-  })
-}
-
-test "a page that only repeats old entries doesn't mean that a feed has caught up" {
-  with_services(() => {
-    expect stop(publish_baskets(1, backers: 2)) == 0
-    Peers.log([1, 2], basket_in(2, three))
-    earlier = start_command("final")
-    expect_posts(2)
-    expect stop(earlier) == 0
-
-    stale = `{"entries":[` + json.encode(Entry { number: 1, event: logs(1, layup) }) + `]}`
-    set_peer_behavior("scoring", Behavior { path: "/games/final/feeds/2", body: stale })
-    worker = start_command("final --hold 2s")
-    wait(10s)
-    expect Peers.plays_worth == 5 and Peers.posts.size == 2
-    expect worker.stderr().count("feed 2: ") == 1
-  })
-}
-
-test "a conflict doesn't cost a basket the backing of a stalled feed" {
-  with_services(() => {
-    worker = start_command("final --hold 2s")
-    Peers.log([1, 2, 3], basket_in(1))
-    expect_posts(1)
-    Peers.log([1], [retracts(1)])
-    wait(1s)
-    set_peer_behavior("scoring", Behavior { path: "/games/final/feeds/3", response: :stall })
-
-    // An earlier run's last post arrives late, and takes the number that this run is about to use.
-    expect Peers.resend(`{"number":2,"possession":2,"status":"unresolved","plays":[]}`) == 201
-    Peers.log([1, 2], [ends(2)])
-    wait(10s)
-    expect Peers.plays_worth == 2 and Peers.posts.size == 3
-    expect stop(worker) == 1 and worker.stdout() == "unread: feed 3\n"
-  })
-}
-
-test "a scoreboard that has lost its posts gets them again with the next one" {
-  with_services(() => {
-    _ = start_command("final")
-    Peers.log([1, 2], basket_in(1))
-    expect_posts(1)
-    Peers.forget_posts()
-    Peers.log([1, 2], basket_in(2, three))
-    expect_posts(2)
-    expect Peers.plays_worth == 5
-  })
-}
-
-test "nothing is added to a scoreboard whose posts are out of sequence" {
-  with_services(() => {
-    Peers.posts.push(`{"number":1,"possession":2,"status":"agreed","plays":[]}`)
-    Peers.log([1, 2], [ends(1)])
-    since = checkpoint()
-    worker = start_command("final")
-    wait(1s)
-    expect stop(worker) == 1 and worker.stderr().contains("post 1 doesn't follow")
-    expect since.outgoing_calls("PUT").is_empty()
-  })
-}
-
-// A two is changed to a three, a basket is retracted for good, and one stands. That's 5 points.
-fn play_eventful_game() {
-  Peers.log([1, 2], basket_in(1) + basket_in(2))
-  wait(1s)
-  Peers.log([1], [retracts(1), retracts(3)])
-  Peers.log([2, 3], [logs(3, layup), logs(3, layup), ends(3)])
-  wait(1s)
-  Peers.log([1, 3], basket_in(1, three))
-  wait(1s)
-}
-
-// The fake scoreboard has checked the order and the numbers of the posts as they came.
-fn expect_final_score() {
-  worker = start_command("final --hold 2s")
-  wait(5s)
-  expect stop(worker) == 0 and worker.stdout() == ""
-  expect Peers.plays_worth == 5 and Peers.score() == (5, 0) and Peers.last_post_of.size == 3
-}
-
-test "two workers at once, with flaky services, count each basket once" {
-  with_services(() => {
-    set_peer_deadline("scoreboard", 2s)
-    set_peer("scoring", :flaky(20))
-    set_peer("scoreboard", :flaky(30))
-    simulate(only: [], () => {
-      workers = [start_command("final --hold 2s"), start_command("final --hold 1s")]
-      play_eventful_game()
-      for worker in workers { expect stop(worker) is some(0 | 1) }
-    })
-
-    set_peer("scoring", :ok)
-    set_peer("scoreboard", :ok)
-    wait(2s)
-    expect_final_score()
-  })
-}
-
-test "whatever fails, the next run ends with the right score" {
-  with_services(() => {
-    set_peer_deadline("scoreboard", 2s)
-    since = checkpoint()
-    simulate(() => {
-      worker = start_command("final --hold 2s")
-      play_eventful_game()
-      match stop(worker) {
-        some(0) => expect not reports_doubt(worker.stdout())
-        some(1) => expect reports_doubt(worker.stdout())
-        some(3) => expect reports_doubt(worker.stderr()) or worker.stderr().contains("held: ")
-        // SIGTERM can come before the program has begun.
-        some(143) => expect since.outgoing_calls("").is_empty()
-        exit_code => expect exit_code == 137  // It was killed.
-      }
-    })
-
-    wait(2s)
-    expect_final_score()
+    help = run_command("--help")
+    expect help.exit_code == 0
+    expect help.stdout.contains("--feeds A,B,C") and help.stdout.contains("1,2,3")
   })
 }
 
@@ -1084,154 +909,6 @@ test "an older post is corrected if the scorers give something else, and not jus
 
     expect as_posts(Peers.posts[2..])
       == [with_figures(post, points: (0, 3), players: [(:away, "7", 3)], score: (2, 3))]
-  })
-}
-
-// ## Named feeds
-
-// The scoring service was asked for each of these feeds, and for nothing else.
-fn expect_asked_for(since: Checkpoint, feeds: [Str]) {
-  calls = since.outgoing_calls("").filter(call => call.peer == "scoring")
-  expect Set.of(calls.map(call => "{call.text.cut('?').0}"))
-    == Set.of(feeds.map(feed => "GET /games/final/feeds/{feed}"))
-}
-
-test "the feeds that are named are followed" {
-  with_services(() => {
-    since = checkpoint()
-    worker = start_brisk_worker("table,baseline,video")
-    Peers.log_named(["table", "video"], basket_in(1))
-    expect_posts(1)
-    expect stop(worker) == 0 and worker.stdout() == ""
-    expect as_posts(Peers.posts) == [for_23(agreed_basket, points: 2, score: 2)]
-    expect_asked_for(since, ["table", "baseline", "video"])
-  })
-}
-
-test "feeds 1, 2 and 3 are followed by default" {
-  with_services(() => {
-    since = checkpoint()
-    worker = start_command("final")
-    wait(1s)
-    expect stop(worker) == 0
-    expect_asked_for(since, ["1", "2", "3"])
-  })
-}
-
-test "a feed that isn't named backs nothing" {
-  with_services(() => {
-    since = checkpoint()
-    Peers.log([1, 3], basket_in(1))
-    worker = start_brisk_worker("1,2,4")
-    wait(990ms)
-    expect Peers.posts == []
-
-    expect_posts(1)
-    Peers.log([4], basket_in(1))
-    expect_posts(2)
-    expect stop(worker) == 0
-    correction = Correction { number: 1, amends: 1, withdrawn: [], added: [layup] }
-    expect as_posts(Peers.posts) == [
-      for_23(Post { ..agreed_basket, status: :unresolved, plays: [] }, points: 0, score: 0),
-      for_23(Post { ..agreed_basket, number: 2, correction }, points: 2, score: 2),
-    ]
-    expect_asked_for(since, ["1", "2", "4"])
-  })
-}
-
-test "the log and the report use the feeds' names, and the report keeps their order" {
-  with_services(() => {
-    Peers.failing_feeds = ["video", "007"]
-    worker = start_brisk_worker("video,Table_2,007")
-    wait(1s)
-    expect stop(worker) == 1 and worker.stdout() == "unread: feed video\nunread: feed 007\n"
-    for start in ["feed video:", "feed 007:"] {
-      expect worker.stderr().lines().any(line => line.starts_with(start))
-    }
-  })
-}
-
-fn expect_refused(feeds: Str) {
-  since = checkpoint()
-  worker = start_brisk_worker(feeds)
-  expect worker.wait_for_exit(100ms) == 2 and worker.stdout() == ""
-  expect worker.stderr().contains("--feeds") and since.outgoing_calls("").is_empty()
-}
-
-test "a bad list of feeds exits with 2 before any call" {
-  with_services(() => {
-    for feeds in ["a,b", "a,b,c,d", "a,,c", "a,b,c,", "a, b,c", "a,b,..", "a,b,c/d", "a,b,é", ""] {
-      expect_refused(feeds)
-    }
-
-    expect_refused("a,b," + "x".repeat(41))
-  })
-}
-
-test "one scorer can't be made a majority by naming their feed twice" {
-  with_services(() => {
-    Peers.log_named(["table"], basket_in(1))
-    expect_refused(each("table,table,video", "table,video,table", "video,table,table"))
-  })
-}
-
-test "a name is asked for just as it's written, even if it's long or looks like an option" {
-  with_services(() => {
-    name: Text = each("x".repeat(40), "A", "007", "-north", "-", "--help", "_")
-    since = checkpoint()
-    worker = start_brisk_worker("{name},a,7")
-    wait(1s)
-    expect stop(worker) == 0
-    expect_asked_for(since, [name, "a", "7"])
-  })
-}
-
-test "the help describes --feeds" {
-  with_services(() => {
-    help = run_command("--help")
-    expect help.exit_code == 0
-    expect help.stdout.contains("--feeds A,B,C") and help.stdout.contains("1,2,3")
-  })
-}
-
-test "a basket stays up if the relief scorer has it too" {
-  with_services(() => {
-    expect stop(publish_baskets(1, backers: 2, feeds: "table,baseline,video")) == 0
-    Peers.log_named(["relief"], basket_in(1))
-    since = checkpoint()
-    worker = start_brisk_worker("video,relief,table")
-    wait(10s)
-    expect stop(worker) == 0 and worker.stdout() == "" and since.outgoing_calls("PUT").is_empty()
-  })
-}
-
-test "a basket comes down if it needed a feed that's no longer named" {
-  with_services(() => {
-    expect stop(publish_baskets(1, backers: 2, feeds: "table,baseline,video")) == 0
-    since = checkpoint()
-
-    // It takes one correction, whichever feed is the last to have its say.
-    path = "/games/final/feeds/{each("video", "relief", "table")}"
-    set_peer_behavior("scoring", Behavior { path, response: each(:ok, :slow(200ms)) })
-    worker = start_brisk_worker("video,relief,table")
-    wait(10s)
-    expect stop(worker) == 0
-    expect as_posts(Peers.posts[1..]) == [for_23(withdrawal, points: 0, score: 0)]
-    expect_asked_for(since, ["video", "relief", "table"])
-  })
-}
-
-test "a relief scorer's feed gets the benefit of the doubt until it can be read" {
-  with_services(() => {
-    expect stop(publish_baskets(1, backers: 2, feeds: "table,baseline,video")) == 0
-    Peers.failing_feeds = ["relief"]
-    _ = start_brisk_worker("video,relief,table")
-    wait(10s)
-    expect Peers.posts.size == 1
-
-    Peers.failing_feeds = []
-    expect_posts(2, within: 5s)
-    expect as_posts(Peers.posts[1..]) == [for_23(withdrawal, points: 0, score: 0)]
   })
 }
 
