@@ -11,11 +11,14 @@ import ../samples { basket_in, layup }
 with scenarios
 with Peers = Services {}
 
-// ## Entries and posts
+// ## Entries, pages and posts
 
 // The worker can't read an entry with this event, since there's no such action.
 pub const unreadable_event = `{"type":"play","possession":1,`
   + `"play":{"position":2,"team":"home","player":"23","action":"timeout"}}`
+
+// To either service, this is a page with nothing more on it.
+pub const empty_page = `{"entries":[],"posts":[]}`
 
 pub const agreed_basket = Post { number: 1, possession: 1, status: :agreed, plays: [layup] }
 pub const unresolved = Post { number: 1, possession: 1, status: :unresolved, plays: [] }
