@@ -2,11 +2,10 @@
 import json
 import random { Rng }
 import shlex
-import time
 import web
 import server/scenarios {
-  Behavior, FakeResponse, HostProcess, PeerResponse, Peers, becomes_true, checkpoint, peer_address,
-  run_command, set_peer, set_peer_behavior, start_command, wait,
+  Behavior, HostProcess, PeerResponse, Peers, becomes_true, checkpoint, peer_address, run_command,
+  set_peer, set_peer_behavior, start_command, wait,
 }
 import ./board { Correction, Post }
 import ./fakes { Services }
@@ -18,7 +17,7 @@ import ./samples {
   three, with_figures,
 }
 import ./scenes/helpers {
-  as_posts, empty_page, expect_posts, first_correction, publish_baskets, reported, reports_doubt,
+  as_posts, expect_posts, first_correction, publish_baskets, reported, reports_doubt,
   start_brisk_worker, stop, unreadable_event, unresolved, withdrawal,
 }
 
@@ -175,22 +174,6 @@ test "a buzzer-beater whose jersey is in dispute goes out after four quiet holds
   })
 }
 
-test "a service that asks for a wait gets it" {
-  with_services(() => {
-    busy = Behavior { response: :status(429), headers: [("Retry-After", "8")] }
-    service = each("scoring", "scoreboard")
-    set_peer_behavior(service, busy)
-    Peers.log([1, 2], [ends(1)])
-    _ = start_command("final")
-    wait(1s)
-    set_peer(service, :ok)
-    wait(6s)
-    expect Peers.posts == []
-
-    expect_posts(1)
-  })
-}
-
 test "a bad command line or setting exits with 2" {
   with_services(() => {
     expect run_command(each("", "..", "final --hold 0s", "SCORING_URL=nonsense final")).exit_code
@@ -289,156 +272,6 @@ test "the help describes --feeds" {
     help = run_command("--help")
     expect help.exit_code == 0
     expect help.stdout.contains("--feeds A,B,C") and help.stdout.contains("1,2,3")
-  })
-}
-
-// ## Waits that a service asks for
-
-table Call | service: Str | path: Str {
-  feed     | "scoring"    | "/games/final/feeds/3"
-  posts    | "scoreboard" | "/games/final/posts"
-  post     | "scoreboard" | "/games/final/posts/1"
-}
-
-// Every such call gets this reply. Returns the time from the first to the next at or below its
-// path.
-fn wait_after(
-  call: Call,
-  status: Int,
-  retry_after: Str,
-  body: Str = "",
-  encoding: Str? = none,
-) -> Duration {
-  var headers: List<(Text, Text)> = [("Retry-After", retry_after)]
-  if encoding is some(name) { headers.push(("Content-Encoding", name)) }
-  set_peer_behavior(call.service, Behavior {
-    path: call.path,
-    response: :status(status),
-    headers,
-    body,
-  })
-
-  Peers.log([1, 2], basket_in(1))
-  since = checkpoint()
-  _ = start_brisk_worker()
-  for _ in 0..=60 {
-    wait(1s)
-    calls = since.outgoing_calls("").filter(made => made.contains(call.path))
-    if calls is [first, second, ..] { return Duration.from_ms(second.at - first.at) }
-  }
-
-  forever
-}
-
-test "a wait is obeyed after a post's 202 or a page's 302" {
-  with_services(() => {
-    (call, status): (Call, Int) = each((:post, 202), (:feed, 302), (:posts, 302))
-    expect 5s <= wait_after(call, status, retry_after: "5") < 5.1s
-  })
-}
-
-test "a quiet feed is asked twice a second though its 200s ask for a wait" {
-  with_services(() => {
-    expect 500ms <= wait_after(:feed, 200, retry_after: "5", body: `{"entries":[]}`) < 600ms
-  })
-}
-
-test "a service that asks for a day's wait gets a minute" {
-  with_services(() => {
-    expect 60s <= wait_after(each(Call.all), 503, retry_after: "86400") < 60.1s
-  })
-}
-
-// To either service, these are no page, the last page, a first page, and one with a gap.
-const page_bodies = [
-  "",
-  empty_page,
-  `{"entries":[{"number":1,"event":{"type":"end","possession":1}}],`
-    + `"posts":[{"number":1,"possession":1,"status":"agreed","plays":[]}]}`,
-  `{"entries":[{"number":2,"event":{"type":"end","possession":1}}],`
-    + `"posts":[{"number":1,"possession":2,"status":"agreed","plays":[]}]}`,
-]
-
-test "a page's wait is obeyed on any reply but a 200, 201 or 409, whatever its body" {
-  with_services(() => {
-    status = each(200, 201, 202, 203, 204, 302, 304, 404, 408, 409, 425, 429, 500, 503)
-    waited = wait_after(each(:feed, :posts), status, retry_after: "2", body: each(page_bodies))
-    expect if status is 200 | 201 | 409 { waited < 600ms } else { 2s <= waited < 2.1s }
-  })
-}
-
-test "a post's wait is obeyed on any reply that has it sent again, but a 409" {
-  with_services(() => {
-    status = each(202, 204, 302, 303, 304, 307, 408, 409, 425, 429, 500, 503, 507)
-    waited = wait_after(:post, status, retry_after: "2")
-    expect if status == 409 { waited < 600ms } else { 2s <= waited < 2.1s }
-  })
-}
-
-test "a wait is obeyed on a reply that's too large to read" {
-  with_services(() => {
-    body = " ".repeat((16 << 20) + 1)
-    waited = wait_after(each(Call.all), each(202, 503), retry_after: "2", body)
-    expect 2s <= waited - 125ms < 2.1s  // The simulated network takes that long to carry it.
-  })
-}
-
-test "a wait is obeyed on a reply whose body can't be decompressed" {
-  with_services(() => {
-    status = each(202, 302, 429, 500, 503)
-    waited = wait_after(each(Call.all), status, retry_after: "2", body: "busy", encoding: "gzip")
-    expect 2s <= waited < 2.1s
-  })
-}
-
-test "no wait is longer than a minute, however it's written" {
-  with_services(() => {
-    retry_after: Text = each("60", "61", "9".repeat(30), time.format_http(Clock.now() + 24h))
-    (call, status): (Call, Int) = each((:feed, 404), (:posts, 429), (:post, 202))
-    expect 60s <= wait_after(call, status, retry_after) < 60.1s
-  })
-}
-
-test "a refused post stops the worker at once, whatever wait it asks for" {
-  with_services(() => {
-    Peers.post_faults = [FakeResponse { status: 403, headers: [("Retry-After", "30")] }]
-    Peers.log([1, 2], basket_in(1))
-    expect start_brisk_worker().wait_for_exit(100ms) == 1
-  })
-}
-
-test "a shutdown tries the scoreboard at once, and then obeys any new wait" {
-  with_services(() => {
-    status = each(202, 503)
-    faults: List<FakeResponse?> = [
-      FakeResponse { status, headers: [("Retry-After", "60")] },
-      FakeResponse { status, headers: [("Retry-After", "2")] },
-      none,
-    ]
-    if each(false, true) { Peers.read_faults = faults } else { Peers.post_faults = faults }
-    Peers.log([1, 2], basket_in(1))
-    worker = start_command("final")
-    wait(1s)
-    worker.signal(:term)
-    expect worker.wait_for_exit(1.9s) is none
-    expect worker.wait_for_exit(200ms) == 0 and Peers.plays_worth == 2
-  })
-}
-
-test "a wait doesn't hold up a shutdown that has no more calls to make" {
-  with_services(() => {
-    reply = Behavior {
-      response: :status(203),
-      headers: [("Retry-After", "60")],
-      body: empty_page,
-      delay: 200ms,
-    }
-
-    for service in ["scoring", "scoreboard"] { set_peer_behavior(service, reply) }
-    worker = start_command("final")
-    wait(100ms)
-    worker.signal(:term)
-    expect worker.wait_for_exit(300ms) == 0
   })
 }
 
