@@ -5,9 +5,10 @@ import server/scenarios {
 }
 import ../fakes { Services }
 import ../main { with_services }
-import ../samples { basket_in, ends, layup, logs, retracts, three }
+import ../samples { basket_in, ends, for_23, layup, logs, retracts, three }
 import ./helpers {
-  as_posts, empty_post, expect_posts, publish_baskets, reported, stop, unreadable_event,
+  agreed_basket, as_posts, empty_post, expect_posts, publish_baskets, reported, start_brisk_worker,
+  stop, unreadable_event,
 }
 
 with scenarios
@@ -47,6 +48,19 @@ test "what was only ever turned away is reported as unsent" {
     expect second == "unsent: {empty_post(3, 2, score: 0)}"
     expect third == "unsent: {empty_post(4, 3, score: 0)}"
     expect held == "held: possession 4"
+  })
+}
+
+test "a 507 only turns a post away if it asks for a wait" {
+  with_services(() => {
+    (headers, label): (List<(Text, Text)>, Str) =
+      each(([("Retry-After", "30")], "unsent: "), ([], "unconfirmed: "))
+    Peers.post_faults = [FakeResponse { status: 507, headers }]
+    Peers.log([1, 2], basket_in(1))
+    worker = start_brisk_worker()
+    wait(2s)
+    expect stop(worker) == 1 and worker.stdout().lines().size == 1
+    expect as_posts(reported(worker, label)) == [for_23(agreed_basket, points: 2, score: 2)]
   })
 }
 

@@ -9,7 +9,8 @@ import ../feed { Entry }
 import ../main { with_services }
 import ../samples { basket_in, ends, for_23, layup, logs, retracts, three }
 import ./helpers {
-  as_posts, expect_posts, publish_baskets, reports_doubt, stop, unreadable_event, withdrawal,
+  as_posts, expect_posts, publish_baskets, reports_doubt, stop, unreadable_event, unresolved,
+  withdrawal,
 }
 
 with scenarios
@@ -33,6 +34,22 @@ test "a restarted worker carries on the numbering, and repeats nothing" {
     wait(10s)
     expect stop(second) == 0 and second.stderr().contains("the next post is number 6")
     expect Peers.posts.size == 7 and Peers.corrections == 2 and Peers.plays_worth == 7
+  })
+}
+
+test "a restart begins a held possession's deadline again" {
+  with_services(() => {
+    Peers.log([1], basket_in(1))
+    earlier = start_command("final --hold 4s --grace 1s")
+    wait(3s)
+    expect stop(earlier) == 0 and earlier.stdout() == "held: possession 1\n"
+
+    _ = start_command("final --hold 4s --grace 1s")
+    wait(3.99s)
+    expect Peers.posts == []
+
+    expect_posts(1, within: 200ms)
+    expect as_posts(Peers.posts) == [for_23(unresolved, points: 0, score: 0)]
   })
 }
 

@@ -10,7 +10,8 @@ import ../samples {
   with_figures,
 }
 import ./helpers {
-  as_posts, expect_posts, first_correction, start_brisk_worker, stop, unresolved, withdrawal,
+  agreed_basket, as_posts, expect_posts, first_correction, start_brisk_worker, stop, unresolved,
+  withdrawal,
 }
 
 with scenarios
@@ -90,6 +91,28 @@ test "a possession is corrected when only its figures change" {
     expect as_posts(Peers.posts) == [
       with_figures(unresolved, points: (2, 0), players: [], score: (2, 0)),
       with_figures(correction, points: (3, 0), players: [(:home, "32", 2)], score: (3, 0)),
+    ]
+  })
+}
+
+test "jerseys 0 and 00 are different players" {
+  with_services(() => {
+    layup_by_00 = Play { ..layup, player: "00" }
+    Peers.log([1], basket_in(1, Play { ..layup, player: "0" }))
+    Peers.log([2], basket_in(1, layup_by_00))
+    worker = start_brisk_worker()
+    wait(990ms)
+    expect Peers.posts == []
+
+    expect_posts(1)
+    Peers.log([3], basket_in(1, layup_by_00))
+    expect_posts(2)
+    expect stop(worker) == 0 and worker.stdout() == ""
+    correction = Correction { ..first_correction, added: [layup_by_00] }
+    post = Post { ..agreed_basket, number: 2, plays: [layup_by_00], correction }
+    expect as_posts(Peers.posts) == [
+      with_figures(unresolved, points: (2, 0), players: [], score: (2, 0)),
+      with_figures(post, points: (2, 0), players: [(:home, "00", 2)], score: (2, 0)),
     ]
   })
 }
@@ -240,5 +263,33 @@ test "with a dead feed, a basket that comes down takes its points with it" {
     Peers.log([1], [retracts(1), retracts(2)])
     correction = Correction { ..first_correction, withdrawn: [layup] }
     expect_one_correction(worker, [assist_by_5], correction, points: 0)
+  })
+}
+
+test "with a dead feed, a basket that a correction adds counts among those that stay listed" {
+  with_services(() => {
+    late_three = Play { ..three, position: 2 }
+    Peers.log([1, 3], [logs(1, layup), logs(1, late_three), ends(1)])
+    earlier = start_brisk_worker()
+    expect_posts(1)
+    expect stop(earlier) == 0
+
+    Peers.failing_feeds = ["3"]
+    worker = start_brisk_worker()
+    wait(3s)
+    layup_by_7 = Play { ..late_layup, player: "7" }
+    Peers.log([2], [logs(1, layup_by_7)])
+    wait(2s)
+    first = Post { ..agreed_basket, plays: [layup, late_three] }
+    expect as_posts(Peers.posts) == [for_23(first, points: 5, score: 5)]
+
+    Peers.log([1], [logs(1, layup_by_7)])
+    wait(5s)
+    expect stop(worker) == 1 and worker.stdout() == "unread: feed 3\n"
+    correction = Correction { ..first_correction, withdrawn: [late_three], added: [layup_by_7] }
+    post = Post { ..unresolved, number: 2, plays: [layup, layup_by_7], correction }
+    players: List<(Team, Text, Int)> = [(:home, "23", 2), (:home, "7", 2)]
+    expect as_posts(Peers.posts[1..])
+      == [with_figures(post, points: (4, 0), players, score: (4, 0))]
   })
 }

@@ -1,12 +1,13 @@
 // The waits that a service asks for with Retry-After.
+import json
 import time
 import server/scenarios {
   Behavior, FakeResponse, Peers, checkpoint, set_peer, set_peer_behavior, start_command, wait,
 }
 import ../fakes { Services }
 import ../main { with_services }
-import ../samples { basket_in, ends }
-import ./helpers { empty_page, expect_posts, start_brisk_worker }
+import ../samples { basket_in, ends, for_23 }
+import ./helpers { agreed_basket, as_posts, empty_page, expect_posts, start_brisk_worker, stop }
 
 with scenarios
 with Peers = Services {}
@@ -121,6 +122,45 @@ test "a wait is obeyed on a reply whose body can't be decompressed" {
     status = each(202, 302, 429, 500, 503)
     waited = wait_after(each(Call.all), status, retry_after: "2", body: "busy", encoding: "gzip")
     expect 2s <= waited < 2.1s
+  })
+}
+
+test "a good page that asks for a wait counts at once" {
+  with_services(() => {
+    Peers.log([1, 2], basket_in(1))
+    set_peer_behavior("scoring", Behavior {
+      path: "/games/final/feeds/2",
+      response: :status(203),
+      headers: [("Retry-After", "5")],
+      body: json.object().raw_list("entries", Peers.feeds["2"]).finish(),
+    })
+
+    since = checkpoint()
+    _ = start_brisk_worker()
+    expect_posts(1, within: 1s)
+    expect as_posts(Peers.posts) == [for_23(agreed_basket, points: 2, score: 2)]
+
+    wait(6s)
+    [first, second] = since.outgoing_calls("GET /games/final/feeds/2") else panic("not two calls")
+    expect 5s <= Duration.from_ms(second.at - first.at) < 5.1s
+  })
+}
+
+test "a wait is obeyed on a 429 that's cut short" {
+  with_services(() => {
+    headers: List<(Text, Text)> = [
+      ("Retry-After", "5"),
+      ("Content-Length", "100"),
+      ("Connection", "close"),
+    ]
+    Peers.post_faults = [FakeResponse { status: 429, headers, body: "busy" }, none]
+    Peers.log([1, 2], basket_in(1))
+    since = checkpoint()
+    worker = start_brisk_worker()
+    expect_posts(1, within: 6s)
+    [first, second] = since.outgoing_calls("PUT") else panic("not two calls")
+    expect 5s <= Duration.from_ms(second.at - first.at) < 5.1s
+    expect stop(worker) == 0 and worker.stdout() == "" and Peers.score() == (2, 0)
   })
 }
 
