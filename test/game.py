@@ -1,18 +1,16 @@
 #!/usr/bin/env python3
 # Runs the built worker over real sockets, through the largest game that's allowed.
 # One feed hangs, some of the scoreboard's replies are lost, and the worker is killed at half time.
-import http.server
-import json
-import os
-import subprocess
 import threading
 import time
-import urllib.parse
+
+from stand_ins import Handler, serve, start_worker, wait_until
 
 POSSESSIONS = 999
 HALF_TIME = 500
 PLAYS = 99
 PAGE = 500
+OPTIONS = ["--hold", "10m", "--grace", "3s"]
 
 feeds = {"1": [], "2": []}
 posts = []
@@ -32,11 +30,9 @@ def log_possessions(first, last):
             log(feed, type="end", possession=possession)
 
 
-class Services(http.server.BaseHTTPRequestHandler):
+class Services(Handler):
     def do_GET(self):
-        url = urllib.parse.urlparse(self.path)
-        after = int(urllib.parse.parse_qs(url.query)["after"][0])
-        name = url.path.split("/")[-1]
+        name, after = self.asked_page()
         if name == "posts":
             self.reply(200, {"posts": posts[after:after + PAGE]})
         elif name in feeds:
@@ -45,7 +41,7 @@ class Services(http.server.BaseHTTPRequestHandler):
             time.sleep(60)
 
     def do_PUT(self):
-        post = json.loads(self.rfile.read(int(self.headers["Content-Length"])))
+        post = self.sent_post()
         number = int(self.path.split("/")[-1])
         with lock:
             if number != len(posts) + 1:
@@ -54,44 +50,21 @@ class Services(http.server.BaseHTTPRequestHandler):
         if number % 100 != 0:
             self.reply(201, {})
 
-    def reply(self, status, value):
-        body = json.dumps(value).encode()
-        self.send_response(status)
-        self.send_header("Content-Length", str(len(body)))
-        self.end_headers()
-        self.wfile.write(body)
-
-    def log_message(self, *_):
-        pass
-
 
 def wait_for_posts(worker, count):
-    deadline = time.monotonic() + 300
-    while len(posts) < count:
-        assert worker.poll() is None, f"the worker exited with {worker.returncode}"
-        assert time.monotonic() < deadline, f"only {len(posts)} of {count} posts came"
-        time.sleep(0.02)
+    wait_until(worker, lambda: len(posts) >= count, f"{count} posts")
 
 
-def start_worker():
-    url = f"http://127.0.0.1:{server.server_port}"
-    settings = {**os.environ, "SCORING_URL": url, "SCOREBOARD_URL": url}
-    command = [os.environ["PROGRAM"], "final", "--hold", "10m", "--grace", "3s"]
-    return subprocess.Popen(command, env=settings, stdout=subprocess.PIPE, text=True)
-
-
-server = http.server.ThreadingHTTPServer(("127.0.0.1", int(os.environ["PORT"])), Services)
-threading.Thread(target=server.serve_forever, daemon=True).start()
-
+server = serve(Services)
 log_possessions(1, HALF_TIME)
-worker = start_worker()
+worker = start_worker(server, *OPTIONS)
 try:
     wait_for_posts(worker, HALF_TIME)
     worker.kill()
     worker.wait()
 
     log_possessions(HALF_TIME + 1, POSSESSIONS)
-    worker = start_worker()
+    worker = start_worker(server, *OPTIONS)
     wait_for_posts(worker, POSSESSIONS)
 
     # One retraction withdraws a play that this run published. A play from the first half could

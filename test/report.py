@@ -1,12 +1,9 @@
 #!/usr/bin/env python3
 # Stops the built worker with the largest backlog of each kind, and times its report.
-import http.server
 import json
-import os
-import subprocess
-import threading
 import time
-import urllib.parse
+
+from stand_ins import Handler, serve, start_worker, wait_until
 
 POSSESSIONS = range(1, 1000)
 POSITIONS = range(1, 100)
@@ -36,11 +33,9 @@ def ends():
 
 
 # The scoreboard can be read, but turns every post away.
-class Services(http.server.BaseHTTPRequestHandler):
+class Services(Handler):
     def do_GET(self):
-        url = urllib.parse.urlparse(self.path)
-        after = int(urllib.parse.parse_qs(url.query)["after"][0])
-        name = url.path.split("/")[-1]
+        name, after = self.asked_page()
         if name == "posts":
             page = self.server.posts[after:after + PAGE // len(POSITIONS)]
             self.reply(200, {"posts": page})
@@ -52,37 +47,17 @@ class Services(http.server.BaseHTTPRequestHandler):
             self.server.finished.add(name)
 
     def do_PUT(self):
-        self.rfile.read(int(self.headers["Content-Length"]))
-        self.reply(429, {})
-
-    def reply(self, status, value):
-        body = json.dumps(value).encode()
-        self.send_response(status)
-        self.send_header("Content-Length", str(len(body)))
-        if status == 429:
-            # A retry that was under way at the signal would leave its post in doubt.
-            self.send_header("Retry-After", "3600")
-        self.end_headers()
-        self.wfile.write(body)
-
-    def log_message(self, *_):
-        pass
+        self.sent_post()
+        # A retry that was under way at the signal would leave its post in doubt.
+        self.reply(429, {}, {"Retry-After": "3600"})
 
 
 # Returns the report's lines, each as its label and the rest.
 def report(feeds, posts=[], hold="1h"):
     server.feeds, server.posts, server.finished = feeds, posts, set()
-    url = f"http://127.0.0.1:{server.server_port}"
-    settings = {**os.environ, "SCORING_URL": url, "SCOREBOARD_URL": url}
-    command = [os.environ["PROGRAM"], "final", "--hold", hold, "--grace", f"{GRACE}s"]
-    worker = subprocess.Popen(command, env=settings, stdout=subprocess.PIPE, text=True)
+    worker = start_worker(server, "--hold", hold, "--grace", f"{GRACE}s")
     try:
-        deadline = time.monotonic() + 300
-        while server.finished != {"posts", "1", "2", "3"}:
-            assert worker.poll() is None, f"the worker exited with {worker.returncode}"
-            assert time.monotonic() < deadline, "the services weren't read"
-            time.sleep(0.02)
-
+        wait_until(worker, lambda: server.finished == {"posts", "1", "2", "3"}, "the last pages")
         time.sleep(1)
         signaled_at = time.monotonic()
         worker.terminate()
@@ -111,8 +86,7 @@ def expect_unsent(lines, status, plays, worth, earlier=0):
         assert post["score"] == {"home": score, "away": 0}, body
 
 
-server = http.server.ThreadingHTTPServer(("127.0.0.1", int(os.environ["PORT"])), Services)
-threading.Thread(target=server.serve_forever, daemon=True).start()
+server = serve(Services)
 twos, threes = logs("made_two"), logs("made_three")
 published = [
     {"number": possession, "possession": possession, "status": "agreed", "plays": plays("made_two")}
