@@ -1,5 +1,25 @@
-// Facts about the rules, which the reconciler's proofs use.
+// Facts about the rules. The first is a promise of its own, and the reconciler's proofs use the
+// rest.
 part of reconciler
+
+// A worker with nothing to post can sleep for `time_to_deadline`, and be late with nothing.
+pub proof fn nothing_falls_due_in_sleep(
+  reconciler: Reconciler,
+  board: Board,
+  now: MonotonicTime,
+  later: MonotonicTime,
+) {
+  require reconciler.next_post(board, now) is none
+  require now <= later, later - now < reconciler.time_to_deadline(board, now)
+
+  claim reconciler.next_post(board, later) is none
+
+  prove every index in 0..board.published.size {
+    reconciler.is_up_to_date(board, index + 1, later)
+  } by {
+    same_figures_are_due(reconciler, board, index + 1, now, later)
+  }
+}
 
 proof fn equal_if_same_plays(one: Set<Play>, other: Set<Play>) {
   claim (one == other) == every play: Play { one.has(play) == other.has(play) }

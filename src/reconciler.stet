@@ -1,6 +1,6 @@
 // Decides what to post next, from the three feeds, the scoreboard and the time. It keeps no queue
 // of posts, so a play that's retracted before its turn never goes out.
-part rules, lemmas
+part deadlines, backlog, rules, lemmas
 
 import ./agreement {
   Accounts, Verdict, figures_of, judge, needs_correction, scorer_count, two_scorers_agree,
@@ -17,9 +17,6 @@ import ./plays { Play, Possession, Team }
 pub type Scorer = Int where 0 <= it < scorer_count
 
 const scorers: [Scorer; scorer_count] = [0, 1, 2]
-
-// A game is quiet after this many holds with no new entry. That's longer than an ordinary timeout.
-const holds_until_quiet = 4
 
 // `hold` is how long a possession that's over may wait for agreement.
 pub type Reconciler {
@@ -446,80 +443,6 @@ fn Reconciler.catch_up_deadline(self, scorer: Scorer) -> MonotonicTime? {
   }
 }
 
-// Returns how long it is until a post could fall due with no news from any feed.
-pub fn Reconciler.time_to_deadline(self, board: Board, now: MonotonicTime) -> Duration {
-  claim result > 0s
-  claim every later: MonotonicTime {
-    if now <= later and later - now < result { not @passes_deadline(board, now, later) }
-  }
-
-  // The worker doesn't wake for nothing.
-  claim result == forever or @passes_deadline(board, now, now + result)
-
-  deadlines = [
-    @deadline(board),
-    @catch_up_deadline(0),
-    @catch_up_deadline(1),
-    @catch_up_deadline(2),
-  ].filter_map(deadline => deadline)
-  soonest = deadlines.filter(deadline => deadline > now).min() else return forever
-  soonest - now
-}
-
-// Returns when the next possession goes out even without agreement, if it has a deadline yet.
-fn Reconciler.deadline(self, board: Board) -> MonotonicTime? {
-  claim every now: MonotonicTime {
-    (result is some(deadline) and deadline <= now)
-      == (board.next_possession() is some(next) and @has_run_out(next, now))
-  }
-
-  possession = try board.next_possession()
-  earliest([@over_at(possession).map(at => at + @hold), @quiet_deadline(possession)])
-}
-
-// Nobody may ever end a game's last possession, so its plays and points go out once the game is
-// quiet.
-fn Reconciler.quiet_deadline(self, possession: Possession) -> MonotonicTime? {
-  claim every now: MonotonicTime {
-    (result is some(deadline) and deadline <= now) == @is_left_open(possession, now)
-  }
-
-  verdict = judge(@accounts(possession))
-  prove every play: Play { verdict.plays.has(play) == @two_back(possession, play) }
-  prove verdict.plays.is_empty() == not any play: Play { @two_back(possession, play) }
-  prove every team: Team {
-    verdict.figures.of(Earner { team }) == @two_give(possession, Earner { team }, 0)
-  }
-
-  if verdict.plays.is_empty() and not verdict.figures.has_points() { return none }
-  [a, b, c] = @feeds
-  max(a.last_heard_at, max(b.last_heard_at, c.last_heard_at)) + @hold * holds_until_quiet
-}
-
-// A possession is over once one scorer ends it, or two go on to the same later one. It takes that
-// much, or mistyped numbers would close every possession up to them before they'd been played.
-fn Reconciler.over_at(self, possession: Possession) -> MonotonicTime? {
-  claim every time: MonotonicTime {
-    (result is some(at) and at <= time) == @was_over_by(possession, time)
-  }
-
-  [a, b, c] = @feeds
-  two_moved_on = earliest([
-    a.moved_on_with(b, possession),
-    a.moved_on_with(c, possession),
-    b.moved_on_with(c, possession),
-  ])
-  earliest([earliest(@feeds.map(feed => feed.ended_at(possession))), two_moved_on])
-}
-
-fn earliest(times: [MonotonicTime?]) -> MonotonicTime? {
-  claim every time: MonotonicTime {
-    (result is some(at) and at <= time) == times.any(each => each is some(at) and at <= time)
-  }
-
-  times.filter_map(time => time).min()
-}
-
 // Returns none if nothing is due. Corrections come first, since the scoreboard is wrong until then.
 pub fn Reconciler.next_post(self, board: Board, now: MonotonicTime) -> Post? {
   @choose_post(board, now, settled: 0)
@@ -784,169 +707,4 @@ fn Reconciler.amendment(
   proof equal_if_same_figures(shown.figures, verdict.figures)
   proof equal_if_same_plays(shown.plays, verdict.plays)
   if needs_correction(shown, verdict) { verdict.amending(shown) } else { none }
-}
-
-// A worker with nothing to post can sleep for `time_to_deadline`, and be late with nothing.
-pub proof fn nothing_falls_due_in_sleep(
-  reconciler: Reconciler,
-  board: Board,
-  now: MonotonicTime,
-  later: MonotonicTime,
-) {
-  require reconciler.next_post(board, now) is none
-  require now <= later, later - now < reconciler.time_to_deadline(board, now)
-
-  claim reconciler.next_post(board, later) is none
-
-  prove every index in 0..board.published.size {
-    reconciler.is_up_to_date(board, index + 1, later)
-  } by {
-    same_figures_are_due(reconciler, board, index + 1, now, later)
-  }
-}
-
-fn Reconciler.is_overdue(self, board: Board, now: MonotonicTime) -> Bool {
-  @deadline(board) is some(deadline) and now >= deadline
-}
-
-// `posts` are due, in this order. After those, the `uncorrected` possessions would still be waiting
-// for a feed to catch up, and the `held` ones to be published.
-pub data Backlog { posts: List<Post>, uncorrected: List<Possession>, held: List<Possession> }
-
-pub fn Reconciler.backlog(self, take board: Board, now: MonotonicTime) -> Backlog {
-  claim result.posts.first() == @next_post(old board, now)
-
-  // Every possession that a scorer has begun is published or reported.
-  claim every possession: Possession {
-    if @is_begun(possession) and possession > old board.published.size {
-      has_post_for(result.posts, possession) or result.held.has(possession)
-    }
-  }
-
-  // Every correction that's due is reported.
-  claim every index in 0..old board.published.size {
-    @is_up_to_date(old board, index + 1, now) or has_post_for(result.posts, index + 1)
-  }
-
-  // So is every retraction that costs a play its majority, even in a feed that has no say yet.
-  claim every index, published in old board.published {
-    if any play in published.verdict.plays { @is_lost_as_read(index + 1, play) } {
-      has_post_for(result.posts, index + 1) or result.uncorrected.has(index + 1)
-    }
-  }
-
-  // And so is every one that leaves a figure higher than two scorers are seen to give, and than its
-  // listed baskets are worth.
-  claim every index, published in old board.published {
-    if any earner: Earner { @is_too_high_as_read(index + 1, published.verdict, earner) } {
-      has_post_for(result.posts, index + 1) or result.uncorrected.has(index + 1)
-    }
-  }
-
-  // A published possession is never merely held, and it's only uncorrected while a feed has no say.
-  claim every possession in result.held {
-    @is_begun(possession) and possession > old board.published.size
-  }
-
-  claim every possession in result.uncorrected { @is_any_behind(possession) }
-
-  // Reviewing the whole scoreboard for each post would make a long report overrun the grace period.
-  var posts = List<Post>(), settled = 0
-  while @choose_post(board, now, settled) is some(post) {
-    invariant 0 <= settled <= board.published.size
-    invariant every index in 0..settled { @is_up_to_date(board, index + 1, now) }
-    invariant if posts.is_empty() {
-      identical(board, old board) and settled == 0
-    } else {
-      posts.first() == @next_post(old board, now)
-    }
-
-    invariant board.published.size >= old board.published.size
-    invariant every index in 0..board.published.size {
-      has_post_for(posts, index + 1)
-        or (index < old board.published.size
-          and identical(board.published[index], (old board).published[index]))
-    }
-
-    board.apply(post) catch _ { panic("each post is made to follow the last") }
-    settled = post.possession - 1
-    posts.push(post)
-  }
-
-  begun = Set.of(@feeds.flat_map(feed => feed.possessions())).keys().sorted()
-  held = begun.filter(possession => possession > board.published.size)
-  Backlog { posts, uncorrected: @awaiting_catch_up(board), held }
-}
-
-// Returns the published possessions whose correction is only waiting for a feed that's behind:
-// either for its time to run out, or for it to be read to its end.
-fn Reconciler.awaiting_catch_up(self, board: Board) -> List<Possession> {
-  claim every index, published in board.published {
-    if @is_any_behind(index + 1)
-        and any play in published.verdict.plays { @is_lost_as_read(index + 1, play) } {
-      result.has(index + 1)
-    }
-  }
-
-  claim every index, published in board.published {
-    if @is_any_behind(index + 1)
-        and any earner: Earner { @is_too_high_as_read(index + 1, published.verdict, earner) } {
-      result.has(index + 1)
-    }
-  }
-
-  claim every possession in result { @is_any_behind(possession) }
-
-  var waiting = List<Possession>()
-  for index, published in board.published {
-    shown = published.verdict
-    if @is_any_behind(index + 1) and needs_correction(shown, @review_as_read(index + 1, shown)) {
-      waiting.push(index + 1)
-    }
-  }
-
-  waiting
-}
-
-// Like `review`, but every feed has its say. A play that no scorer is seen to have dropped stays,
-// since its backers' entries may be unread. So does a figure, and after a dropping, so does as
-// much of it as the baskets that are shown are worth.
-fn Reconciler.review_as_read(self, possession: Possession, shown: Verdict) -> Verdict {
-  claim every play in result.plays { not @is_lost_as_read(possession, play) }
-  claim every earner: Earner {
-    if @is_too_high_as_read(possession, shown, earner) {
-      result.figures.of(earner) < shown.figures.of(earner)
-    }
-  }
-
-  accounts = @accounts_as_read(possession)
-  undropped = shown.plays.filter(play => scorers.all(scorer => {
-    accounts[scorer].plays.has(play) or not @feeds[scorer].ever_logged(possession, play)
-  }))
-
-  var figures = figures_of(accounts)
-  dropped = @dropped_from(shown, possession, scorers)
-  prove every earner: Earner {
-    if @is_too_high_as_read(possession, shown, earner) {
-      dropped.any(play => earner.scores_by(play))
-    }
-  }
-
-  listed_worth = worth_of(shown.plays)
-  for earner in shown.figures.earners() {
-    invariant every other: Earner {
-      if dropped.any(play => other.scores_by(play)) {
-        figures.of(other) <= max(@two_give_as_read(possession, other), listed_worth.of(other))
-      }
-    }
-
-    var kept = shown.figures.of(earner)
-    if dropped.any(play => earner.scores_by(play)) { kept = min(kept, listed_worth.of(earner)) }
-    figures.set(earner, max(figures.of(earner), kept))
-  }
-
-  verdict = judge(accounts)
-  prove every play in verdict.plays { @two_back_as_read(possession, play) }
-  prove every play in undropped { not @is_lost_as_read(possession, play) }
-  Verdict { ..verdict.keeping(undropped), figures: figures.within_team_points() }
 }
