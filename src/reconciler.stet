@@ -1,6 +1,13 @@
 // Decides what to post next, from the three feeds, the scoreboard and the time. It keeps no queue
 // of posts, so a play that's retracted before its turn never goes out.
-part choosing, deadlines, backlog, rules, lemmas
+//
+// This file keeps what the feeds have said, and each part has one job:
+// - choosing: the next post, with the claims that say what it must be
+// - deadlines: when a possession goes out without agreement
+// - catching_up: what a published possession keeps while a feed is behind
+// - backlog: what's reported at a shutdown
+// - rules and lemmas: the terms that the claims use, and facts about them
+part choosing, deadlines, catching_up, backlog, rules, lemmas
 
 import ./agreement {
   Accounts, Verdict, figures_of, judge, needs_correction, scorer_count, two_scorers_agree,
@@ -25,10 +32,6 @@ pub type Reconciler {
   takeover: Takeover? = none,
   shutdown: Shutdown? = none,
 }
-
-// The scoreboard was read at `at`, and had this many possessions. They rest on entries that this
-// run may not have read, so a feed is behind until it has been read to its end since then.
-data Takeover { possessions: Size, at: MonotonicTime, is_behind: [Bool; scorer_count] }
 
 // A signal came by `at`. A feed is unread until it has been read to its end since then.
 data Shutdown { at: MonotonicTime, is_unread: [Bool; scorer_count] }
@@ -63,25 +66,6 @@ pub fn Reconciler.record(edit self, scorer: Scorer, entry: Entry, now: Monotonic
   claim identical(self, Reconciler { ..old self, feeds: @feeds })
 
   @feeds[scorer].record(entry, now)
-}
-
-// Call this on reading the scoreboard, which may have another run's posts.
-pub fn Reconciler.take_over(edit self, board: Board, now: MonotonicTime) {
-  // Each feed loses its say about what's on the scoreboard, and about nothing else.
-  claim every scorer: Scorer {
-    every possession: Possession {
-      @has_say(scorer, possession) == (possession > board.published.size)
-    }
-  }
-
-  claim @takeover?.at == now
-  claim identical(self, Reconciler { ..old self, takeover: @takeover })
-
-  @takeover = Takeover {
-    possessions: board.published.size,
-    at: now,
-    is_behind: [true; scorer_count],
-  }
 }
 
 // Call this after a signal to stop, since any feed may have entries that no poll has fetched.
@@ -153,16 +137,6 @@ pub fn Reconciler.unread(self) -> List<Scorer> {
   scorers.filter(scorer => @is_unread(scorer) or @is_behind(scorer, 1))
 }
 
-fn Reconciler.is_behind(self, scorer: Scorer, possession: Possession) -> Bool {
-  @takeover is some(takeover) and possession <= takeover.possessions and takeover.is_behind[scorer]
-}
-
-fn Reconciler.is_any_behind(self, possession: Possession) -> Bool {
-  claim result == not every scorer: Scorer { @has_say(scorer, possession) }
-
-  @is_behind(0, possession) or @is_behind(1, possession) or @is_behind(2, possession)
-}
-
 // A feed that's behind backs nothing, since what's been read of it may be retracted further on.
 fn Reconciler.account(self, scorer: Scorer, possession: Possession) -> Account {
   claim every play: Play { result.plays.has(play) == @backs(scorer, possession, play) }
@@ -223,222 +197,4 @@ fn Reconciler.accounts_as_read(self, possession: Possession) -> Accounts {
 
   [a, b, c] = @feeds
   [a.account(possession), b.account(possession), c.account(possession)]
-}
-
-// Returns what should be shown in place of `shown`.
-fn Reconciler.review(self, possession: Possession, shown: Verdict, now: MonotonicTime) -> Verdict {
-  proved require has_one_play_per_position(shown.plays)
-
-  claim (result.status == :agreed) == @two_agree(possession)
-  claim has_one_play_per_position(result.plays)
-  claim every play: Play {
-    result.plays.has(play)
-      == (@two_back(possession, play)
-        or (shown.plays.has(play) and @may_stay(possession, play, now)))
-  }
-
-  claim @should_give(possession, shown, result.figures, now)
-  claim every team: Team {
-    result.figures.players_total(team) <= result.figures.of(Earner { team })
-  }
-
-  accounts = @accounts(possession)
-  verdict = judge(accounts)
-  if verdict.status == :agreed or not @is_any_behind(possession) { return verdict }
-
-  prove every play: Play { verdict.plays.has(play) == @two_back(possession, play) }
-  in_doubt = @plays_in_doubt(accounts, possession, shown.plays.difference(verdict.plays), now)
-
-  // A play in doubt never competes with one that has a majority, as that would take four scorers.
-  prove every play in in_doubt {
-    every other in verdict.plays { other.position != play.position }
-  }
-
-  kept = verdict.keeping(in_doubt)
-  proof listed_worth_is_total(self, possession, shown, kept.plays, now)
-  figures = @figures_in_doubt(accounts, possession, shown, kept.plays, now).within_team_points()
-  Verdict { ..kept, figures }
-}
-
-// A feed that's behind counts as giving what's published, until a dropped basket casts doubt on it.
-// That doubt doesn't reach the baskets that stay `listed`.
-fn Reconciler.figures_in_doubt(
-  self,
-  accounts: Accounts,
-  possession: Possession,
-  shown: Verdict,
-  listed: Set<Play>,
-  now: MonotonicTime,
-) -> Figures {
-  proved require every earner: Earner {
-    earner.total(listed) == @listed_worth(possession, shown, earner, now)
-  }
-
-  proved require every scorer: Scorer {
-    every earner: Earner {
-      if @has_say(scorer, possession) {
-        earner.total(accounts[scorer].plays) == @gives_as_read(scorer, possession, earner)
-      }
-    }
-  }
-
-  claim every earner: Earner { result.of(earner) == @figure(possession, shown, earner, now) }
-
-  [a, b, c] = accounts
-  var figures = second_highest([
-    if @is_behind(0, possession) { shown.figures } else { worth_of(a.plays) },
-    if @is_behind(1, possession) { shown.figures } else { worth_of(b.plays) },
-    if @is_behind(2, possession) { shown.figures } else { worth_of(c.plays) },
-  ])
-
-  dropped = @dropped_from(shown, possession, scorers.filter(scorer => @is_out_of_time(scorer, now)))
-  prove every earner: Earner {
-    figures.of(earner) == @two_give(possession, earner, shown.figures.of(earner))
-  }
-
-  prove every play: Play {
-    dropped.has(play)
-      == ((shown.plays.has(play) or not shown.rests_on_its_plays())
-        and @is_dropped(possession, play, now))
-  }
-
-  prove every earner: Earner {
-    dropped.any(play => earner.scores_by(play)) == @is_shaken(possession, shown, earner, now)
-  }
-
-  if dropped.is_empty() { return figures }
-
-  seen = figures_of(@accounts_as_read(possession))
-  listed_worth = worth_of(listed)
-  earners = figures.earners()
-  spec before = figures
-  for at, earner in earners {
-    invariant every other: Earner {
-      figures.of(other)
-        == if earners[..at].has(other) and dropped.any(play => other.scores_by(play)) {
-          min(before.of(other), max(seen.of(other), listed_worth.of(other)))
-        } else {
-          before.of(other)
-        }
-    }
-
-    if dropped.any(play => earner.scores_by(play)) {
-      figures.set(earner, min(figures.of(earner), max(seen.of(earner), listed_worth.of(earner))))
-    }
-  }
-
-  figures
-}
-
-// Returns the plays that these scorers have dropped, and that may have counted toward what's shown.
-fn Reconciler.dropped_from(
-  self,
-  shown: Verdict,
-  possession: Possession,
-  droppers: [Scorer],
-) -> Set<Play> {
-  claim every play: Play {
-    result.has(play)
-      == ((shown.plays.has(play) or not shown.rests_on_its_plays())
-        and any scorer in droppers { @feeds[scorer].has_dropped(possession, play) })
-  }
-
-  var dropped = Set<Play>()
-  for at, scorer in droppers {
-    invariant every play: Play {
-      dropped.has(play) == any done in droppers[..at] { @feeds[done].has_dropped(possession, play) }
-    }
-
-    dropped.add_all(@feeds[scorer].dropped(possession))
-  }
-
-  if not dropped.is_empty() and shown.rests_on_its_plays() {
-    dropped.intersection(shown.plays)
-  } else {
-    dropped
-  }
-}
-
-// A published play stays while feeds that are behind could give it a majority, or else a restart
-// would wipe the scoreboard.
-fn Reconciler.plays_in_doubt(
-  self,
-  accounts: Accounts,
-  possession: Possession,
-  unbacked: Set<Play>,
-  now: MonotonicTime,
-) -> Set<Play> {
-  proved require has_one_play_per_position(unbacked)
-  proved require every scorer: Scorer {
-    every play: Play {
-      accounts[scorer].plays.has(play) == @backs(scorer, possession, play)
-    }
-  }
-
-  claim every play: Play {
-    result.has(play) == (unbacked.has(play) and @may_stay(possession, play, now))
-  }
-
-  claim has_one_play_per_position(result)
-
-  could_stay = unbacked.filter(play => {
-    scorers.count(scorer => @is_behind(scorer, possession) or accounts[scorer].plays.has(play)) >= 2
-  })
-
-  prove every play: Play {
-    could_stay.has(play)
-      == (unbacked.has(play)
-        and two_scorers(
-          scorer => @backs(scorer, possession, play) or not @has_say(scorer, possession)
-        ))
-  }
-
-  if could_stay.is_empty() or not scorers.any(scorer => @is_out_of_time(scorer, now)) {
-    return could_stay
-  }
-
-  as_read = @accounts_as_read(possession)
-  could_stay.filter(play => not @has_lapsed(as_read, possession, play, now))
-}
-
-// Whether a scorer's dropping of this play counts by now, and no two others are seen to back it.
-fn Reconciler.has_lapsed(
-  self,
-  as_read: Accounts,
-  possession: Possession,
-  play: Play,
-  now: MonotonicTime,
-) -> Bool {
-  proved require every scorer: Scorer {
-    as_read[scorer].plays.has(play) == @feeds[scorer].backs(possession, play)
-  }
-
-  claim result == (@is_dropped(possession, play, now) and not @two_back_as_read(possession, play))
-
-  as_read.count(account => account.plays.has(play)) < 2 and scorers.any(scorer => {
-    @is_out_of_time(scorer, now)
-      and not as_read[scorer].plays.has(play)
-      and @feeds[scorer].ever_logged(possession, play)
-  })
-}
-
-fn Reconciler.is_out_of_time(self, scorer: Scorer, now: MonotonicTime) -> Bool {
-  claim result == @is_catch_up_over(scorer, now)
-
-  @catch_up_deadline(scorer) is some(deadline) and now >= deadline
-}
-
-// Returns when this scorer's dropping of a published play counts without the feeds that are behind.
-// If their own feed is behind and still giving entries, they may yet log the play again.
-fn Reconciler.catch_up_deadline(self, scorer: Scorer) -> MonotonicTime? {
-  claim every now: MonotonicTime {
-    (result is some(deadline) and deadline <= now) == @is_catch_up_over(scorer, now)
-  }
-
-  takeover = try @takeover
-  if takeover.is_behind[scorer] {
-    max(takeover.at, @feeds[scorer].last_heard_at) + @hold
-  } else {
-    takeover.at + @hold
-  }
 }
