@@ -112,12 +112,9 @@ fn Reconciler.review_as_read(self, possession: Possession, shown: Verdict) -> Ve
   }
 
   accounts = @accounts_as_read(possession)
-  undropped = shown.plays.filter(play => scorers.all(scorer => {
-    accounts[scorer].plays.has(play) or not @feeds[scorer].ever_logged(possession, play)
-  }))
-
-  var figures = figures_of(accounts)
   dropped = @dropped_from(shown, possession, scorers)
+  undropped = shown.plays.difference(dropped)
+  var figures = figures_of(accounts)
   prove every earner: Earner {
     if @is_too_high_as_read(possession, shown, earner) {
       dropped.any(play => earner.scores_by(play))

@@ -58,7 +58,15 @@ fn Reconciler.review(self, possession: Possession, shown: Verdict, now: Monotoni
   if verdict.status == :agreed or not @is_any_behind(possession) { return verdict }
 
   prove every play: Play { verdict.plays.has(play) == @two_back(possession, play) }
-  in_doubt = @plays_in_doubt(accounts, possession, shown.plays.difference(verdict.plays), now)
+  dropped = @dropped_from(shown, possession, scorers.filter(scorer => @is_out_of_time(scorer, now)))
+  prove every play: Play {
+    dropped.has(play)
+      == ((shown.plays.has(play) or not shown.rests_on_its_plays())
+        and @is_dropped(possession, play, now))
+  }
+
+  unbacked = shown.plays.difference(verdict.plays)
+  in_doubt = @plays_in_doubt(accounts, possession, unbacked, dropped, now)
 
   // A play in doubt never competes with one that has a majority, as that would take four scorers.
   prove every play in in_doubt {
@@ -67,8 +75,8 @@ fn Reconciler.review(self, possession: Possession, shown: Verdict, now: Monotoni
 
   kept = verdict.keeping(in_doubt)
   proof listed_worth_is_total(self, possession, shown, kept.plays, now)
-  figures = @figures_in_doubt(accounts, possession, shown, kept.plays, now).within_team_points()
-  Verdict { ..kept, figures }
+  figures = @figures_in_doubt(accounts, possession, shown, kept.plays, dropped, now)
+  Verdict { ..kept, figures: figures.within_team_points() }
 }
 
 // A feed that's behind counts as giving what's published, until a dropped basket casts doubt on it.
@@ -79,8 +87,13 @@ fn Reconciler.figures_in_doubt(
   possession: Possession,
   shown: Verdict,
   listed: Set<Play>,
+  dropped: Set<Play>,
   now: MonotonicTime,
 ) -> Figures {
+  proved require every earner: Earner {
+    dropped.any(play => earner.scores_by(play)) == @is_shaken(possession, shown, earner, now)
+  }
+
   proved require every earner: Earner {
     earner.total(listed) == @listed_worth(possession, shown, earner, now)
   }
@@ -102,19 +115,8 @@ fn Reconciler.figures_in_doubt(
     if @is_behind(2, possession) { shown.figures } else { worth_of(c.plays) },
   ])
 
-  dropped = @dropped_from(shown, possession, scorers.filter(scorer => @is_out_of_time(scorer, now)))
   prove every earner: Earner {
     figures.of(earner) == @two_give(possession, earner, shown.figures.of(earner))
-  }
-
-  prove every play: Play {
-    dropped.has(play)
-      == ((shown.plays.has(play) or not shown.rests_on_its_plays())
-        and @is_dropped(possession, play, now))
-  }
-
-  prove every earner: Earner {
-    dropped.any(play => earner.scores_by(play)) == @is_shaken(possession, shown, earner, now)
   }
 
   if dropped.is_empty() { return figures }
@@ -171,15 +173,17 @@ fn Reconciler.dropped_from(
 }
 
 // A published play stays while feeds that are behind could give it a majority, or else a restart
-// would wipe the scoreboard.
+// would wipe the scoreboard. Once it's `dropped`, two scorers have to be seen to back it.
 fn Reconciler.plays_in_doubt(
   self,
   accounts: Accounts,
   possession: Possession,
   unbacked: Set<Play>,
+  dropped: Set<Play>,
   now: MonotonicTime,
 ) -> Set<Play> {
   proved require has_one_play_per_position(unbacked)
+  proved require every play in unbacked { dropped.has(play) == @is_dropped(possession, play, now) }
   proved require every scorer: Scorer {
     every play: Play {
       accounts[scorer].plays.has(play) == @backs(scorer, possession, play)
@@ -204,32 +208,11 @@ fn Reconciler.plays_in_doubt(
         ))
   }
 
-  if could_stay.is_empty() or not scorers.any(scorer => @is_out_of_time(scorer, now)) {
-    return could_stay
-  }
+  if not could_stay.has_any(dropped) { return could_stay }
 
   as_read = @accounts_as_read(possession)
-  could_stay.filter(play => not @has_lapsed(as_read, possession, play, now))
-}
-
-// Whether a scorer's dropping of this play counts by now, and no two others are seen to back it.
-fn Reconciler.has_lapsed(
-  self,
-  as_read: Accounts,
-  possession: Possession,
-  play: Play,
-  now: MonotonicTime,
-) -> Bool {
-  proved require every scorer: Scorer {
-    as_read[scorer].plays.has(play) == @feeds[scorer].backs(possession, play)
-  }
-
-  claim result == (@is_dropped(possession, play, now) and not @two_back_as_read(possession, play))
-
-  as_read.count(account => account.plays.has(play)) < 2 and scorers.any(scorer => {
-    @is_out_of_time(scorer, now)
-      and not as_read[scorer].plays.has(play)
-      and @feeds[scorer].ever_logged(possession, play)
+  could_stay.filter(play => {
+    not dropped.has(play) or as_read.count(account => account.plays.has(play)) >= 2
   })
 }
 

@@ -124,11 +124,6 @@ pub fn Feed.account(self, possession: Possession) -> Account {
   account
 }
 
-// It's true even if the scorer has since retracted or replaced the play.
-pub fn Feed.ever_logged(self, possession: Possession, play: Play) -> Bool {
-  @logged.get(possession) is some(plays) and plays.has(play)
-}
-
 // Returns the plays that the scorer logged, and has since retracted or replaced.
 pub fn Feed.dropped(self, possession: Possession) -> Set<Play> {
   claim every play: Play { result.has(play) == @has_dropped(possession, play) }
@@ -225,6 +220,12 @@ pub spec fn Feed.backs(self, possession: Possession, play: Play) -> Bool {
   }
 }
 
+// It's true even if the scorer has since retracted or replaced the play.
+spec fn Feed.ever_logged(self, possession: Possession, play: Play) -> Bool {
+  @logged.get(possession) is some(plays) and plays.has(play)
+}
+
+// Whether the scorer logged this play, and has since retracted or replaced it.
 pub spec fn Feed.has_dropped(self, possession: Possession, play: Play) -> Bool {
   opaque
   @ever_logged(possession, play) and not @backs(possession, play)

@@ -64,8 +64,7 @@ spec fn Reconciler.has_run_out(self, possession: Possession, now: MonotonicTime)
     or any time: MonotonicTime { @was_over_by(possession, time) and time + @hold <= now }
 }
 
-// Whether a scorer whose time to catch up is over logged this play, and has since retracted or
-// replaced it.
+// Whether a scorer whose time to catch up is over has dropped this play.
 spec fn Reconciler.is_dropped(
   self,
   possession: Possession,
@@ -73,9 +72,7 @@ spec fn Reconciler.is_dropped(
   now: MonotonicTime,
 ) -> Bool {
   any scorer: Scorer {
-    @is_catch_up_over(scorer, now)
-      and @feeds[scorer].ever_logged(possession, play)
-      and not @feeds[scorer].backs(possession, play)
+    @is_catch_up_over(scorer, now) and @feeds[scorer].has_dropped(possession, play)
   }
 }
 
@@ -306,8 +303,7 @@ spec fn Reconciler.is_begun(self, possession: Possession) -> Bool {
 
 // Whether a scorer has dropped this play and no two back it, counting feeds that have no say.
 spec fn Reconciler.is_lost_as_read(self, possession: Possession, play: Play) -> Bool {
-  @feeds.any(feed => feed.ever_logged(possession, play) and not feed.backs(possession, play))
-    and not @two_back_as_read(possession, play)
+  @feeds.any(feed => feed.has_dropped(possession, play)) and not @two_back_as_read(possession, play)
 }
 
 // Whether a scorer has dropped a basket that may have counted toward this figure, no two are seen
@@ -321,10 +317,7 @@ spec fn Reconciler.is_too_high_as_read(
   opaque
   floor = max(@two_give_as_read(possession, earner), earner.total(shown.plays))
   shown.figures.of(earner) > floor and any play: Play {
-    may_have_counted(shown, earner, play)
-      and @feeds.any(
-        feed => feed.ever_logged(possession, play) and not feed.backs(possession, play)
-      )
+    may_have_counted(shown, earner, play) and @feeds.any(feed => feed.has_dropped(possession, play))
   }
 }
 
