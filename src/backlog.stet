@@ -92,7 +92,7 @@ fn Reconciler.awaiting_catch_up(self, board: Board) -> List<Possession> {
   var waiting = List<Possession>()
   for index, published in board.published {
     shown = published.verdict
-    if @is_any_behind(index + 1) and needs_correction(shown, @review_as_read(index + 1, shown)) {
+    if @is_any_behind(index + 1) and needs_correction(shown, @review_for_report(index + 1, shown)) {
       waiting.push(index + 1)
     }
   }
@@ -100,10 +100,10 @@ fn Reconciler.awaiting_catch_up(self, board: Board) -> List<Possession> {
   waiting
 }
 
-// Like `review`, but every feed has its say. A play that no scorer is seen to have dropped stays,
-// since its backers' entries may be unread. So does a figure, and after a dropping, so does as
-// much of it as the baskets that are shown are worth.
-fn Reconciler.review_as_read(self, possession: Possession, shown: Verdict) -> Verdict {
+// Like `review`, but as if no feed were behind and every dropping counted at once. It only says
+// what's reported as uncorrected, and no post is made from it. A play or a figure that no scorer is
+// seen to have dropped stays, since its backers' entries may be unread.
+fn Reconciler.review_for_report(self, possession: Possession, shown: Verdict) -> Verdict {
   claim every play in result.plays { not @is_lost_as_read(possession, play) }
   claim every earner: Earner {
     if @is_too_high_as_read(possession, shown, earner) {
@@ -114,26 +114,14 @@ fn Reconciler.review_as_read(self, possession: Possession, shown: Verdict) -> Ve
   accounts = @accounts_as_read(possession)
   dropped = @dropped_from(shown, possession, scorers)
   undropped = shown.plays.difference(dropped)
-  var figures = figures_of(accounts)
   prove every earner: Earner {
     if @is_too_high_as_read(possession, shown, earner) {
       dropped.any(play => earner.scores_by(play))
     }
   }
 
-  listed_worth = worth_of(shown.plays)
-  for earner in shown.figures.earners() {
-    invariant every other: Earner {
-      if dropped.any(play => other.scores_by(play)) {
-        figures.of(other) <= max(@two_give_as_read(possession, other), listed_worth.of(other))
-      }
-    }
-
-    var kept = shown.figures.of(earner)
-    if dropped.any(play => earner.scores_by(play)) { kept = min(kept, listed_worth.of(earner)) }
-    figures.set(earner, max(figures.of(earner), kept))
-  }
-
+  seen = figures_of(accounts)
+  figures = lowered(shown.figures, dropped, seen, listed: shown.plays).at_least(seen)
   verdict = judge(accounts)
   prove every play in verdict.plays { @two_back_as_read(possession, play) }
   prove every play in undropped { not @is_lost_as_read(possession, play) }

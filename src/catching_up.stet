@@ -109,7 +109,7 @@ fn Reconciler.figures_in_doubt(
   claim every earner: Earner { result.of(earner) == @figure(possession, shown, earner, now) }
 
   [a, b, c] = accounts
-  var figures = second_highest([
+  figures = second_highest([
     if @is_behind(0, possession) { shown.figures } else { worth_of(a.plays) },
     if @is_behind(1, possession) { shown.figures } else { worth_of(b.plays) },
     if @is_behind(2, possession) { shown.figures } else { worth_of(c.plays) },
@@ -121,10 +121,24 @@ fn Reconciler.figures_in_doubt(
 
   if dropped.is_empty() { return figures }
 
-  seen = figures_of(@accounts_as_read(possession))
+  lowered(figures, dropped, seen: figures_of(@accounts_as_read(possession)), listed)
+}
+
+// Lowers each figure that a `dropped` basket may have counted toward, to what two scorers are
+// `seen` to give, but no lower than the worth of the baskets that are `listed`.
+fn lowered(take figures: Figures, dropped: Set<Play>, seen: Figures, listed: Set<Play>) -> Figures {
+  spec before = old figures
+  claim every earner: Earner {
+    result.of(earner)
+      == if dropped.any(play => earner.scores_by(play)) {
+        min(before.of(earner), max(seen.of(earner), earner.total(listed)))
+      } else {
+        before.of(earner)
+      }
+  }
+
   listed_worth = worth_of(listed)
   earners = figures.earners()
-  spec before = figures
   for at, earner in earners {
     invariant every other: Earner {
       figures.of(other)

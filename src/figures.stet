@@ -109,6 +109,19 @@ pub fn second_highest(given: [Figures; 3]) -> Figures {
   figures
 }
 
+// Raises each figure that's lower than in `floor`.
+pub fn Figures.at_least(take self, floor: Figures) -> Figures {
+  claim every earner: Earner {
+    result.of(earner) == max((old self).of(earner), floor.of(earner))
+  }
+
+  for earner, points in floor.by_earner {
+    if points > @of(earner) { @set(earner, points) }
+  }
+
+  self
+}
+
 // Leaves out all of a team's players if they add up to more than the team, since there's no telling
 // which of them is wrong.
 pub fn Figures.within_team_points(self) -> Figures {
