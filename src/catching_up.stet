@@ -30,6 +30,9 @@ fn Reconciler.is_behind(self, scorer: Scorer, possession: Possession) -> Bool {
   @takeover is some(takeover) and possession <= takeover.possessions and takeover.is_behind[scorer]
 }
 
+// Possessions are published from 1 up, so a feed that's behind on any is behind on the first.
+fn Reconciler.is_behind_on_any_possession(self, scorer: Scorer) -> Bool { @is_behind(scorer, 1) }
+
 fn Reconciler.is_any_behind(self, possession: Possession) -> Bool {
   claim result == not every scorer: Scorer { @has_say(scorer, possession) }
 

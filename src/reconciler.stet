@@ -33,8 +33,8 @@ pub type Reconciler {
   shutdown: Shutdown? = none,
 }
 
-// A signal came by `at`. A feed is unread until it has been read to its end since then.
-data Shutdown { at: MonotonicTime, is_unread: [Bool; scorer_count] }
+// A signal came by `at`. Each feed needs to be read to its end once more, since then.
+data Shutdown { at: MonotonicTime, needs_last_read: [Bool; scorer_count] }
 
 pub fn Reconciler.new(hold: Duration) -> Reconciler {
   claim result.hold == hold and result.takeover is none and result.shutdown is none
@@ -70,15 +70,15 @@ pub fn Reconciler.record(edit self, scorer: Scorer, entry: Entry, now: Monotonic
 
 // Call this after a signal to stop, since any feed may have entries that no poll has fetched.
 pub fn Reconciler.begin_shutdown(edit self, now: MonotonicTime) {
-  claim every scorer: Scorer { @is_unread(scorer) }
+  claim every scorer: Scorer { @needs_last_read(scorer) }
   claim @shutdown?.at == now
   claim identical(self, Reconciler { ..old self, shutdown: @shutdown })
 
-  @shutdown = Shutdown { at: now, is_unread: [true; scorer_count] }
+  @shutdown = Shutdown { at: now, needs_last_read: [true; scorer_count] }
 }
 
-// Notes that a feed had nothing more when it was asked. Returns true if it was behind or unread
-// until now.
+// Notes that a feed had nothing more when it was asked. Returns true if it was behind until now, or
+// needed its last read.
 pub fn Reconciler.reach_end(edit self, scorer: Scorer, asked_at: MonotonicTime) -> Bool {
   // This feed gets its say back if it was asked since the scoreboard was read, and no other does.
   claim every other: Scorer {
@@ -89,10 +89,10 @@ pub fn Reconciler.reach_end(edit self, scorer: Scorer, asked_at: MonotonicTime) 
     }
   }
 
-  // It counts as read if it was asked since the signal, and no other does.
+  // It has had its last read if it was asked since the signal, and no other has.
   claim every other: Scorer {
-    @is_unread(other)
-      == ((old self).is_unread(other)
+    @needs_last_read(other)
+      == ((old self).needs_last_read(other)
         and not (other == scorer and old @shutdown is some(shutdown) and asked_at >= shutdown.at))
   }
 
@@ -106,23 +106,24 @@ pub fn Reconciler.reach_end(edit self, scorer: Scorer, asked_at: MonotonicTime) 
   }
 
   if edit @shutdown is some(shutdown) and asked_at >= shutdown.at {
-    if replace(edit shutdown.is_unread[scorer], false) { has_changed = true }
+    if replace(edit shutdown.needs_last_read[scorer], false) { has_changed = true }
   }
 
   has_changed
 }
 
-fn Reconciler.is_unread(self, scorer: Scorer) -> Bool {
-  @shutdown is some(shutdown) and shutdown.is_unread[scorer]
+fn Reconciler.needs_last_read(self, scorer: Scorer) -> Bool {
+  @shutdown is some(shutdown) and shutdown.needs_last_read[scorer]
 }
 
-// Returns the feeds that a shutdown still has to read, and none before one begins. One that it has
-// read is wanted again if the scoreboard is read after it, to give it its say.
+// Returns the feeds that a shutdown still has to read, and none before one begins. They're those
+// that need their last read, and those that are behind. A feed can be behind after its last read,
+// if the scoreboard is read later.
 pub fn Reconciler.unread(self) -> List<Scorer> {
   claim every scorer: Scorer {
     result.has(scorer)
       == (@shutdown is not none
-        and (@is_unread(scorer)
+        and (@needs_last_read(scorer)
           or not every possession: Possession { @has_say(scorer, possession) }))
   }
 
@@ -134,7 +135,7 @@ pub fn Reconciler.unread(self) -> List<Scorer> {
   }
 
   if @shutdown is none { return [] }
-  scorers.filter(scorer => @is_unread(scorer) or @is_behind(scorer, 1))
+  scorers.filter(scorer => @needs_last_read(scorer) or @is_behind_on_any_possession(scorer))
 }
 
 // A feed that's behind backs nothing, since what's been read of it may be retracted further on.
