@@ -1,6 +1,7 @@
-// The rules that the reconciler's claims are stated in. They read the feeds themselves, and call
-// none of the code that chooses a post, so that one slip can't change both. The two exceptions,
-// `Feed.account` and `Verdict.rests_on_its_plays`, claim exactly what they return.
+// The rules that the reconciler's claims are stated in. They read the feeds and the board
+// themselves, so that one slip can't change both them and the code that chooses a post. They share
+// only lookups with that code, and three functions that claim exactly what they return:
+// `Feed.account`, `Verdict.rests_on_its_plays` and `Board.next_possession`.
 part of reconciler
 
 // A feed has no say about what was on the scoreboard until it has been read to its end since.
@@ -243,9 +244,10 @@ spec fn Reconciler.should_first_give(self, possession: Possession, figures: Figu
 // a feed has no say. Nor does a team lack any that two scorers with a say give it.
 spec fn Reconciler.is_fair(self, board: Board, possession: Possession, figures: Figures) -> Bool {
   opaque
+  is_in_doubt = not every scorer: Scorer { @has_say(scorer, possession) }
   is_backed = every earner: Earner {
     two_scorers(scorer => @gives_as_read(scorer, possession, earner) >= figures.of(earner))
-      or (@is_any_behind(possession) and figures.of(earner) <= board.gives(possession, earner))
+      or (is_in_doubt and figures.of(earner) <= board.gives(possession, earner))
   }
 
   is_backed and every team: Team {
