@@ -20,7 +20,7 @@ pub fn Reconciler.backlog(self, take board: Board, now: MonotonicTime) -> Backlo
     @is_up_to_date(old board, index + 1, now) or has_post_for(result.posts, index + 1)
   }
 
-  // So is every retraction that costs a play its majority, even in a feed that has no say yet.
+  // So is every retraction that costs a play its majority, even in a feed that's behind.
   claim every index, published in old board.published {
     if any play in published.verdict.plays { @is_lost_as_read(index + 1, play) } {
       has_post_for(result.posts, index + 1) or result.uncorrected.has(index + 1)
@@ -35,7 +35,7 @@ pub fn Reconciler.backlog(self, take board: Board, now: MonotonicTime) -> Backlo
     }
   }
 
-  // A published possession is never merely held, and it's only uncorrected while a feed has no say.
+  // A published possession is never merely held, and it's only uncorrected while a feed is behind.
   claim every possession in result.held {
     @is_begun(possession) and possession > old board.published.size
   }

@@ -9,7 +9,7 @@ data Takeover { possessions: Size, at: MonotonicTime, is_behind: [Bool; scorer_c
 
 // Call this on reading the scoreboard, which may have another run's posts.
 pub fn Reconciler.take_over(edit self, board: Board, now: MonotonicTime) {
-  // Each feed loses its say about what's on the scoreboard, and about nothing else.
+  // Each feed is now behind on what's on the scoreboard, and on nothing else.
   claim every scorer: Scorer {
     every possession: Possession {
       @has_say(scorer, possession) == (possession > board.published.size)

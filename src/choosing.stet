@@ -43,7 +43,7 @@ fn Reconciler.choose_post(self, board: Board, now: MonotonicTime, settled: Size)
     }
   }
 
-  // No play comes down while the entries that were read show two backers, whoever has a say.
+  // No play comes down while the entries that were read show two backers, whoever is behind.
   claim if result is some(post) {
     every play: Play {
       if board.shows(post.possession, play) and @two_back_as_read(post.possession, play) {
@@ -74,7 +74,8 @@ fn Reconciler.choose_post(self, board: Board, now: MonotonicTime, settled: Size)
     }
   }
 
-  // A basket that stays listed keeps its team's points, unless two scorers with a say give less.
+  // A basket that stays listed keeps its team's points, unless two scorers who aren't behind give
+  // less.
   claim if result is some(post) { @keeps_listed_points(board, post) }
 
   // A team's players never have more points than the team.

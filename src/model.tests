@@ -46,8 +46,8 @@ pub fn Model.unpublished(self) -> List<Int> {
   Set.of(begun).keys().sorted().filter(possession => possession > @published_count())
 }
 
-// Returns the published possessions that the entries read so far show to be wrong, with or without
-// a say. A play or a figure that merely lacks backers isn't wrong until one of them drops a play.
+// Returns the published possessions that the entries read so far show to be wrong, whoever is
+// behind. A play or a figure that merely lacks backers isn't wrong until one of them drops a play.
 // Even then, the points that its listed baskets are worth aren't.
 pub fn Model.uncorrected(self) -> List<Int> {
   as_read = Model { ..self, is_behind: [false; 3] }
@@ -77,7 +77,7 @@ pub fn Model.uncorrected(self) -> List<Int> {
   wrong
 }
 
-// Whether a possession's latest post has the figures that the scorers give, with or without a say.
+// Whether a possession's latest post has the figures that the scorers give, whoever is behind.
 pub fn Model.has_right_figures(self, possession: Int) -> Bool {
   latest = @latest_post(possession)
   has_same_figures(latest, @with_totals(latest, (team, player) => @seen(possession, team, player)))
@@ -165,7 +165,7 @@ fn Model.figure(
   now: MonotonicTime,
 ) -> Int {
   latest = @latest_post(possession)
-  totals = scorers.map(scorer => if @with_say(possession).has(scorer) {
+  totals = scorers.map(scorer => if @not_behind(possession).has(scorer) {
     worth(@backed(scorer, possession), team, player)
   } else {
     gives(latest, team, player)
@@ -199,7 +199,7 @@ fn baskets_behind(post: Post, team: Team, player: Text?) -> List<Play> {
   )
 }
 
-// Returns what two scorers are seen to give, with or without a say.
+// Returns what two scorers are seen to give, whoever is behind.
 fn Model.seen(self, possession: Int, team: Team, player: Text?) -> Int {
   scorers.map(scorer => worth(@backed(scorer, possession), team, player)).sorted()[1]
 }
@@ -233,7 +233,7 @@ fn worth(plays: [Play], team: Team, player: Text?) -> Int {
 fn Model.may_stay(self, possession: Int, play: Play, now: MonotonicTime) -> Bool {
   if scorers.count(scorer => @backed(scorer, possession).has(play)) >= 2 { return true }
 
-  against = @with_say(possession).filter(scorer => not @backed(scorer, possession).has(play))
+  against = @not_behind(possession).filter(scorer => not @backed(scorer, possession).has(play))
   if against.size >= 2 { return false }
 
   now < @read_at + @hold or not scorers.any(scorer => {
@@ -248,18 +248,18 @@ fn Model.has_dropped(self, scorer: Int, possession: Int, play: Play) -> Bool {
   })
 }
 
-fn Model.with_say(self, possession: Int) -> List<Int> {
+fn Model.not_behind(self, possession: Int) -> List<Int> {
   scorers.filter(scorer => possession > @inherited or not @is_behind[scorer])
 }
 
 fn Model.majority(self, possession: Int) -> List<Play> {
   drawn_plays.filter(play => {
-    @with_say(possession).count(scorer => @backed(scorer, possession).has(play)) >= 2
+    @not_behind(possession).count(scorer => @backed(scorer, possession).has(play)) >= 2
   })
 }
 
 fn Model.status(self, possession: Int) -> Status {
-  ended = @with_say(possession).filter(scorer => {
+  ended = @not_behind(possession).filter(scorer => {
     @standing(scorer).any(heard => heard.event is :end(end) and end.possession == possession)
   })
 

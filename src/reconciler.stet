@@ -80,7 +80,7 @@ pub fn Reconciler.begin_shutdown(edit self, now: MonotonicTime) {
 // Notes that a feed had nothing more when it was asked. Returns true if it was behind until now, or
 // needed its last read.
 pub fn Reconciler.reach_end(edit self, scorer: Scorer, asked_at: MonotonicTime) -> Bool {
-  // This feed gets its say back if it was asked since the scoreboard was read, and no other does.
+  // This feed has caught up if it was asked since the scoreboard was read, and no other has.
   claim every other: Scorer {
     every possession: Possession {
       @has_say(other, possession)
@@ -127,7 +127,7 @@ pub fn Reconciler.unread(self) -> List<Scorer> {
           or not every possession: Possession { @has_say(scorer, possession) }))
   }
 
-  // A shutdown with no feed unread has given each its say on every possession.
+  // In a shutdown with no feed unread, none is behind on any possession.
   claim if @shutdown is not none and result.is_empty() {
     every scorer: Scorer {
       every possession: Possession { @has_say(scorer, possession) }
@@ -184,7 +184,7 @@ fn Reconciler.accounts(self, possession: Possession) -> Accounts {
   accounts
 }
 
-// Like `accounts`, but every feed has its say.
+// Like `accounts`, but as if no feed were behind.
 fn Reconciler.accounts_as_read(self, possession: Possession) -> Accounts {
   claim every scorer: Scorer {
     every play: Play {

@@ -374,7 +374,7 @@ fn Game.figures(edit self, after: Duration = 0s) -> (Int, Int) {
   (figures.of(Earner { team: :home }), figures.of(Earner { team: :home, player: "23" }))
 }
 
-test "it takes two scorers with a say to move a figure" {
+test "it takes two scorers who aren't behind to move a figure" {
   var game = restarted_after_dispute()
   (events, moved): (List<Event>, Int) = each(([], 0), ([logs(1, three)], 3))
   game.catch_up([0], events)
@@ -449,7 +449,7 @@ test "a listed basket limits how far a figure is lowered, but never raises it" {
   expect game.figures(after: hold) == (kept, kept)
 }
 
-test "listed baskets don't outweigh two scorers who have a say" {
+test "listed baskets don't outweigh two scorers who aren't behind" {
   var game = Game.new()
   game.board.apply(Post {
     number: 1,
@@ -465,7 +465,7 @@ test "listed baskets don't outweigh two scorers who have a say" {
     == [([layup, late_layup], TeamPoints { home: 2, away: 0 })]
 }
 
-test "two scorers can put back a player whom the limit left out, until the third has a say" {
+test "two scorers can put back a player whom the limit left out, until the third has caught up" {
   var game = Game.new()
   rival = Play { ..late_layup, player: "7" }
   accounts: List<List<Event>> = [
@@ -679,7 +679,7 @@ test "each post has the model's plays, figures and status, and goes out when the
   }
 }
 
-// The games above seldom have a listed basket and a dropped one together while a feed has no say.
+// The games above seldom have a listed basket and a dropped one together while a feed is behind.
 test "a possession that's changed again and again behind a dead feed has the model's figures" (
   seed: u64,
 ) {

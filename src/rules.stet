@@ -4,7 +4,8 @@
 // `Feed.account`, `Verdict.rests_on_its_plays` and `Board.next_possession`.
 part of reconciler
 
-// A feed has no say about what was on the scoreboard until it has been read to its end since.
+// Whether this feed isn't behind on this possession. A feed is behind on what was on the scoreboard
+// until it has been read to its end since.
 spec fn Reconciler.has_say(self, scorer: Scorer, possession: Possession) -> Bool {
   takeover = @takeover else return true
   possession > takeover.possessions or not takeover.is_behind[scorer]
@@ -22,7 +23,7 @@ spec fn Reconciler.two_back(self, possession: Possession, play: Play) -> Bool {
   two_scorers(scorer => @backs(scorer, possession, play))
 }
 
-// Like `two_back`, but it counts feeds that have no say.
+// Like `two_back`, but it counts feeds that are behind.
 spec fn Reconciler.two_back_as_read(self, possession: Possession, play: Play) -> Bool {
   two_scorers(scorer => @feeds[scorer].backs(possession, play))
 }
@@ -115,7 +116,7 @@ spec fn Reconciler.should_show(
     or (board.shows(possession, play) and @may_stay(possession, play, now))
 }
 
-// What this scorer's feed is seen to give this team or player, with or without a say.
+// What this scorer's feed is seen to give this team or player, even if it's behind.
 spec fn Reconciler.gives_as_read(
   self,
   scorer: Scorer,
@@ -133,7 +134,7 @@ spec fn Reconciler.two_give_as_read(self, possession: Possession, earner: Earner
   )
 }
 
-// The second highest total, where a feed with no say counts as giving `assumed`.
+// The second highest total, where a feed that's behind counts as giving `assumed`.
 spec fn Reconciler.two_give(self, possession: Possession, earner: Earner, assumed: Int) -> Int {
   middle(
     if @has_say(0, possession) { @gives_as_read(0, possession, earner) } else { assumed },
@@ -241,7 +242,7 @@ spec fn Reconciler.should_first_give(self, possession: Possession, figures: Figu
 }
 
 // Whether nobody has points that two scorers don't each give, unless they're published already and
-// a feed has no say. Nor does a team lack any that two scorers with a say give it.
+// a feed is behind. Nor does a team lack any that two scorers who aren't behind give it.
 spec fn Reconciler.is_fair(self, board: Board, possession: Possession, figures: Figures) -> Bool {
   opaque
   is_in_doubt = not every scorer: Scorer { @has_say(scorer, possession) }
@@ -256,7 +257,7 @@ spec fn Reconciler.is_fair(self, board: Board, possession: Possession, figures: 
 }
 
 // Whether each team keeps the published points that this post's plays are worth, unless two scorers
-// with a say give it no more than the post does.
+// who aren't behind give it no more than the post does.
 spec fn Reconciler.keeps_listed_points(self, board: Board, post: Post) -> Bool {
   opaque
   post.points is some(points) and every team: Team {
@@ -303,13 +304,13 @@ spec fn Reconciler.is_begun(self, possession: Possession) -> Bool {
   @feeds.any(feed => not feed.standing(possession).is_empty())
 }
 
-// Whether a scorer has dropped this play and no two back it, counting feeds that have no say.
+// Whether a scorer has dropped this play and no two back it, counting feeds that are behind.
 spec fn Reconciler.is_lost_as_read(self, possession: Possession, play: Play) -> Bool {
   @feeds.any(feed => feed.has_dropped(possession, play)) and not @two_back_as_read(possession, play)
 }
 
 // Whether a scorer has dropped a basket that may have counted toward this figure, no two are seen
-// to give that much, counting feeds that have no say, and the listed baskets are worth less.
+// to give that much, counting feeds that are behind, and the listed baskets are worth less.
 spec fn Reconciler.is_too_high_as_read(
   self,
   possession: Possession,

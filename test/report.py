@@ -103,8 +103,8 @@ expect_unsent(report([twos] * 3, hold="1ms"), "unresolved", plays("made_two"), 2
 lines = report([threes + ends()] * 2 + [[]], published)
 expect_unsent(lines, "agreed", plays("made_three"), 3, earlier=2 * len(POSITIONS))
 
-# No feed has a say, and the first scorer has dropped every play. Each one then waits for the feeds,
-# or has had its time and comes down, or stays up because the other two are seen to back it.
+# Every feed is behind, and the first scorer has dropped every play. Each one then waits for the
+# feeds, or has had its time and comes down, or stays up because the other two are seen to back it.
 dropped, backed = twos + threes + UNREADABLE, twos + UNREADABLE
 unread = [("unread", f"feed {feed}") for feed in (1, 2, 3)]
 uncorrected = [("uncorrected", f"possession {possession}") for possession in POSSESSIONS]

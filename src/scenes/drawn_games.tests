@@ -52,7 +52,7 @@ fn reported_possessions(worker: HostProcess, label: Str) -> List<Int> {
   reported(worker, "{label}: possession ").map(number => number.to_int() else panic("{number}"))
 }
 
-// `model` has the feeds' entries. Unless `has_caught_up`, some feeds may have had no say.
+// `model` has the feeds' entries. Unless `has_caught_up`, some feeds may have been behind.
 fn expect_whole_report(worker: HostProcess, take model: Model, has_caught_up: Bool) {
   now = Clock.monotonic()
   exit_code = stop(worker)

@@ -104,7 +104,7 @@ test "a basket comes down if it needed a feed that's no longer named" {
     expect stop(publish_baskets(1, backers: 2, feeds: "table,baseline,video")) == 0
     since = checkpoint()
 
-    // It takes one correction, whichever feed is the last to have its say.
+    // It takes one correction, whichever feed is the last to catch up.
     path = "/games/final/feeds/{each("video", "relief", "table")}"
     set_peer_behavior("scoring", Behavior { path, response: each(:ok, :slow(200ms)) })
     worker = start_brisk_worker("video,relief,table")

@@ -123,7 +123,7 @@ test "a post that's refused ends the worker, and is reported" {
   })
 }
 
-test "a post that's refused before any signal leaves no feed unread, even one with no say" {
+test "a post that's refused before any signal leaves no feed unread, even one that's behind" {
   with_services(() => {
     expect stop(publish_baskets(1, backers: 2)) == 0
     Peers.failing_feeds = ["3"]

@@ -195,7 +195,7 @@ fn stop_before_scoreboard_recovers() -> HostProcess {
   worker
 }
 
-test "a feed that a shutdown can't read again, to give it its say, is unread" {
+test "a feed that falls behind during a shutdown, and can't be read again, is unread" {
   with_services(() => {
     worker = stop_before_scoreboard_recovers()
     Peers.failing_feeds = ["relief"]
