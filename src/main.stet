@@ -20,7 +20,7 @@ import ./scoring { Scoring }
 claim never uses follower.Game.record except [follower.read_page]
 claim never uses follower.Game.reach_end except [follower.read_to_end]
 claim never uses Scoreboard.put except [Publisher.step]
-claim never uses network except [Scoring.entries, Scoreboard.read, Scoreboard.put]
+claim never uses network except [Scoring.entries, Scoreboard.read_page, Scoreboard.put]
 
 // Every reply passes the one place that reads its Retry-After.
 claim never uses network except [Pace.send]

@@ -117,17 +117,17 @@ fn Publisher.read_page(edit self) {
   // The scoreboard is only known once it has no more posts, and the reconciler is told what it had.
   claim if @is_board_known() {
     identical(old @reading, @board)
-      and (any Scoreboard.read(_, after, _) returned page {
+      and (any Scoreboard.read_page(_, after, _) returned page {
         after == @board.post_count() and page.is_empty()
       })
       and any Game.take_over(told, _) returned _ { identical(told, @board) }
   }
 
   // A call that fails costs none of the pages that were read.
-  claim if Scoreboard.read failed { identical(@reading, old @reading) }
+  claim if Scoreboard.read_page failed { identical(@reading, old @reading) }
 
   edit so_far = @reading else panic("a page is only read while the scoreboard isn't known")
-  page = @scoreboard.read(after: so_far.post_count(), edit @pace) catch e {
+  page = @scoreboard.read_page(after: so_far.post_count(), edit @pace) catch e {
     return @page_outage.wait("{e}")
   }
 

@@ -3,20 +3,19 @@ import error
 import json { Json }
 import web
 import ./board { OutOfSequence, Post }
+import ./client
 import ./pace { Pace }
 
 pub type Scoreboard { api: web.Client, game: Text }
 
-pub fn at(url: Url, game: Str) -> Scoreboard {
-  Scoreboard { api: web.Client { site: web.site(url), timeout: 5s }, game }
-}
+pub fn at(url: Url, game: Str) -> Scoreboard { Scoreboard { api: client.at(url), game } }
 
 data Page is Json { posts: List<Post> }
 
 // Returns the next few posts, or an empty list if there are no more. It fails if the page skips or
 // repeats one.
-pub fn Scoreboard.read(self, after: Int, edit pace: Pace) -> List<Post> {
-  page = pace.get_json<Page>(@api, "/games/{@game}/posts?after={after}")
+pub fn Scoreboard.read_page(self, after: Int, edit pace: Pace) -> List<Post> {
+  page = client.get_page<Page>(@api, "/games/{@game}/posts?after={after}", edit pace)
   for index, post in page.posts {
     if post.number != after + index + 1 {
       fail error.other("{OutOfSequence { post: post.number }}")

@@ -2,6 +2,7 @@
 import error
 import json { Json }
 import web
+import ./client
 import ./feed { Entry }
 import ./feed_names { FeedNames }
 import ./pace { Pace }
@@ -10,7 +11,7 @@ import ./reconciler { Scorer }
 pub type Scoring { api: web.Client, game: Text, pub readonly names: FeedNames }
 
 pub fn at(url: Url, game: Str, take names: FeedNames) -> Scoring {
-  Scoring { api: web.Client { site: web.site(url), timeout: 5s }, game, names }
+  Scoring { api: client.at(url), game, names }
 }
 
 data Page is Json { entries: List<json.RawJson> }
@@ -25,7 +26,7 @@ pub fn Scoring.entries(self, scorer: Scorer, after: Int, edit pace: Pace) -> Lis
 
   claim never uses network except [web.Client.send]
 
-  page = pace.get_json<Page>(@api, page_path(@game, @names.of(scorer), after))
+  page = client.get_page<Page>(@api, page_path(@game, @names.of(scorer), after), edit pace)
   var entries = List<Entry>()
   for raw in page.entries {
     entry = raw.decode<Entry>() catch e {
