@@ -63,14 +63,17 @@ fn read_to_end(scoring: Scoring, scorer: Scorer, edit pace: Pace) {
 
   var outage = Outage.new("feed {scoring.names.of(scorer)}")
   while not tasks.is_canceled() {
-    if pace.wait() { continue }
+    if not pace.is_ready() {
+      pace.sleep_until_ready()
+      continue
+    }
 
     heard = Game.heard(scorer)
     asked_at = Clock.monotonic()
     is_empty = read_page(scoring, scorer, edit pace) catch e {
       match e {
-        error.Error(failure) => outage.wait("{failure}")
-        MissingEntry(gap) => outage.wait("{gap}")
+        error.Error(failure) => outage.back_off("{failure}")
+        MissingEntry(gap) => outage.back_off("{gap}")
       }
 
       continue
@@ -81,7 +84,7 @@ fn read_to_end(scoring: Scoring, scorer: Scorer, edit pace: Pace) {
       if Game.reach_end(scorer, asked_at) { news.wake_all() }
       return
     } else if Game.heard(scorer) == heard {
-      outage.wait("it only sent entries that were read before")
+      outage.back_off("it only sent entries that were read before")
     } else {
       outage.end()
     }

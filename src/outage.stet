@@ -7,8 +7,8 @@ pub type Outage { service: Text, failures: Int = 0, last_reason: Text = "" }
 
 pub fn Outage.new(service: Str) -> Outage { Outage { service } }
 
-// Waits before the next attempt.
-pub fn Outage.wait(edit self, reason: LogLine) {
+// Notes a failure, and sleeps before the next attempt, for longer each time.
+pub fn Outage.back_off(edit self, reason: LogLine) {
   if tasks.is_canceled() { return }  // The service isn't to blame for this failure.
 
   if "{reason}" != @last_reason {

@@ -10,13 +10,11 @@ pub type Pace { next_call_at: MonotonicTime = MonotonicTime.distant_past() }
 
 pub fn Pace.new() -> Pace { Pace {} }
 
-// Call this before each call. Returns false, without waiting, if it can be made now.
-pub fn Pace.wait(self) -> Bool {
-  now = Clock.monotonic()
-  if now >= @next_call_at { return false }
-  _ = tasks.sleep(@next_call_at - now)
-  true
-}
+// Whether a call can be made now. Ask before each one.
+pub fn Pace.is_ready(self) -> Bool { Clock.monotonic() >= @next_call_at }
+
+// It returns early if the task is canceled.
+pub fn Pace.sleep_until_ready(self) { _ = tasks.sleep(@next_call_at - Clock.monotonic()) }
 
 pub fn Pace.send(edit self, api: web.Client, path: Url, call: web.Request) -> web.SendResult {
   // Without `truncate_body`, the client drops the headers along with a body that it can't read.

@@ -104,10 +104,10 @@ fn Publisher.step(edit self, now: MonotonicTime) -> Bool {
   }
 
   if not @is_board_known() {
-    if not @pace.wait() { @read_page() }
+    if @pace.is_ready() { @read_page() } else { @pace.sleep_until_ready() }
   } else {
     post = @unconfirmed else Game.next_post(@board, now) else return false
-    if not @pace.wait() { @send(post) }
+    if @pace.is_ready() { @send(post) } else { @pace.sleep_until_ready() }
   }
 
   true
@@ -128,7 +128,7 @@ fn Publisher.read_page(edit self) {
 
   edit so_far = @reading else panic("a page is only read while the scoreboard isn't known")
   page = @scoreboard.read_page(after: so_far.post_count(), edit @pace) catch e {
-    return @page_outage.wait("{e}")
+    return @page_outage.back_off("{e}")
   }
 
   @page_outage.end()
@@ -136,7 +136,7 @@ fn Publisher.read_page(edit self) {
     so_far.apply(post) catch e {
       // The earlier pages may have been lost or replaced since they were read.
       so_far = Board.new()
-      return @outage.wait("{e}")
+      return @outage.back_off("{e}")
     }
   }
 
@@ -177,13 +177,13 @@ fn Publisher.send(edit self, post: Post) {
       // Another worker got there first, or an earlier run's last post arrived late.
       @unconfirmed = none
       @reading = Board.new()
-      @outage.wait("its posts have changed, and have to be read again")
+      @outage.back_off("its posts have changed, and have to be read again")
     }
     :turned_away(e) => {
       @unconfirmed = earlier
-      @outage.wait("{e}")
+      @outage.back_off("{e}")
     }
-    :in_doubt(e) => @outage.wait("{e}")
+    :in_doubt(e) => @outage.back_off("{e}")
     :refused(e) => fail e
   }
 }
