@@ -5,37 +5,37 @@ import ./follower { Game, news }
 import ./leftovers { Leftovers }
 import ./outage { Outage }
 import ./pace { Pace }
+import ./reading { Reading }
 import ./scoreboard { Scoreboard }
 
-// `unconfirmed` is a post that may have reached the scoreboard. It's sent again unchanged until
-// that's settled, even if the scorers have changed their minds.
-//
-// While the scoreboard is being read, `reading` has the pages so far. A page that comes ends
-// `page_outage`, but only a stored post ends `outage`, so that endless conflicts still back off.
 pub type Publisher {
   scoreboard: Scoreboard,
-  board: Board,
-  reading: Board?,
-  unconfirmed: Post? = none,
-  outage: Outage,
-  page_outage: Outage,
   pace: Pace,
+
+  // The scoreboard as it was last known. While `reading` is set it may be out of date: it's empty
+  // at the start, and as it was before the conflict after one. So nothing is posted meanwhile.
+  board: Board,
+  reading: Reading?,
+
+  // A post that may have reached the scoreboard. It's sent again unchanged until that's settled,
+  // even if the scorers have changed their minds.
+  unconfirmed: Post? = none,
+
+  // Only a stored post ends this, and not a good page, so that endless conflicts still back off.
+  outage: Outage,
 }
 
 pub fn Publisher.new(take scoreboard: Scoreboard) -> Publisher {
-  claim not result.is_board_known() and result.unconfirmed is none
+  claim result.reading is not none and result.unconfirmed is none
 
   Publisher {
     scoreboard,
-    board: Board.new(),
-    reading: Board.new(),
-    outage: Outage.new("scoreboard"),
-    page_outage: Outage.new("scoreboard"),
     pace: Pace.new(),
+    board: Board.new(),
+    reading: Reading.new(),
+    outage: Outage.new("scoreboard"),
   }
 }
-
-fn Publisher.is_board_known(self) -> Bool { @reading is none }
 
 // Runs until it's canceled, and fails if the scoreboard refuses a post.
 pub fn Publisher.run(edit self) {
@@ -58,9 +58,11 @@ pub fn Publisher.finish(edit self) {
   }
 }
 
-// Returns all that the scoreboard isn't known to have.
+// Returns all that the scoreboard isn't known to have. It goes by `board` even during a reading,
+// whose pages may be only the start of the scoreboard, since a guess is more use than no report.
+// The report then says that it may be out of date.
 pub fn Publisher.leftovers(self) -> Leftovers {
-  claim result.unconfirmed == @unconfirmed and result.is_board_known == @is_board_known()
+  claim result.unconfirmed == @unconfirmed and result.is_board_known == (@reading is none)
   claim last Game.unread() returned unread and result.unread == unread
 
   // The backlog is the reconciler's, for the scoreboard as it is once the post in doubt is stored.
@@ -80,7 +82,7 @@ pub fn Publisher.leftovers(self) -> Leftovers {
 
   backlog = Game.backlog(board, Clock.monotonic())
   Leftovers {
-    is_board_known: @is_board_known(),
+    is_board_known: @reading is none,
     unread: Game.unread(),
     unconfirmed: @unconfirmed,
     backlog,
@@ -93,7 +95,7 @@ fn Publisher.step(edit self, now: MonotonicTime) -> Bool {
   // Nothing is posted until the scoreboard has been read. A post in doubt is sent again unchanged,
   // and any other is the one that the reconciler chose for this board.
   claim before Scoreboard.put(_, sent, _) {
-    old @is_board_known()
+    old @reading is none
       and if old @unconfirmed is some(post) {
         sent == post
       } else {
@@ -103,7 +105,7 @@ fn Publisher.step(edit self, now: MonotonicTime) -> Bool {
       }
   }
 
-  if not @is_board_known() {
+  if @reading is not none {
     if @pace.is_ready() { @read_page() } else { @pace.sleep_until_ready() }
   } else {
     post = @unconfirmed else Game.next_post(@board, now) else return false
@@ -115,8 +117,8 @@ fn Publisher.step(edit self, now: MonotonicTime) -> Bool {
 
 fn Publisher.read_page(edit self) {
   // The scoreboard is only known once it has no more posts, and the reconciler is told what it had.
-  claim if @is_board_known() {
-    identical(old @reading, @board)
+  claim if @reading is none {
+    identical(old @reading?.so_far, @board)
       and (any Scoreboard.read_page(_, after, _) returned page {
         after == @board.post_count() and page.is_empty()
       })
@@ -124,25 +126,13 @@ fn Publisher.read_page(edit self) {
   }
 
   // A call that fails costs none of the pages that were read.
-  claim if Scoreboard.read_page failed { identical(@reading, old @reading) }
+  claim if Scoreboard.read_page failed { identical(@reading?.so_far, old @reading?.so_far) }
 
-  edit so_far = @reading else panic("a page is only read while the scoreboard isn't known")
-  page = @scoreboard.read_page(after: so_far.post_count(), edit @pace) catch e {
-    return @page_outage.back_off("{e}")
-  }
+  edit reading = @reading else panic("a page is only read during a reading")
+  is_whole = reading.advance(@scoreboard, edit @pace) catch e { return @outage.back_off("{e}") }
+  if not is_whole { return }
 
-  @page_outage.end()
-  for post in page {
-    so_far.apply(post) catch e {
-      // The earlier pages may have been lost or replaced since they were read.
-      so_far = Board.new()
-      return @outage.back_off("{e}")
-    }
-  }
-
-  if not page.is_empty() { return }
-
-  @board = so_far
+  @board = reading.so_far
   @reading = none
   Game.take_over(@board, Clock.monotonic())
   news.wake_all()
@@ -158,7 +148,7 @@ fn Publisher.send(edit self, post: Post) {
   claim if Scoreboard.put returned :stored {
     @unconfirmed is none and @board.post_count() == post.number
   } else if Scoreboard.put returned :conflict {
-    @unconfirmed is none and @reading?.post_count() == 0
+    @unconfirmed is none and @reading?.so_far.post_count() == 0
   } else if Scoreboard.put returned :turned_away(_) {
     @unconfirmed == old @unconfirmed and identical(@board, old @board)
   } else {
@@ -176,7 +166,7 @@ fn Publisher.send(edit self, post: Post) {
     :conflict => {
       // Another worker got there first, or an earlier run's last post arrived late.
       @unconfirmed = none
-      @reading = Board.new()
+      @reading = Reading.new()
       @outage.back_off("its posts have changed, and have to be read again")
     }
     :turned_away(e) => {
