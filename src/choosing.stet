@@ -7,13 +7,90 @@ pub fn Reconciler.next_post(self, board: Board, now: MonotonicTime) -> Post? {
 }
 
 // The first `settled` possessions are known to need no correction, and aren't reviewed again.
+//
+// The claims are grouped by subject, and each is marked as one of three kinds:
+// - *Exact* claims together give the one right answer, in the terms of rules.stet.
+// - A *rule* is the direct statement of one that must always hold, from NOTES.md.
+// - A *covered* claim follows from the exact ones. Like a rule, it's kept because it's worded
+//   differently, and so would catch a mistake in their terms.
 fn Reconciler.choose_post(self, board: Board, now: MonotonicTime, settled: Size) -> Post? {
   proved require settled <= board.published.size
   proved require every index in 0..settled { @is_up_to_date(board, index + 1, now) }
 
+  // ## Which correction is due
+
+  // Exact: only a possession that's wrong is corrected.
+  claim if result is some(post) { not @is_up_to_date(board, post.possession, now) }
+
+  // Exact: corrections go out in the order of their possessions.
+  claim if result is some(post) {
+    every index in 0..post.possession - 1 { @is_up_to_date(board, index + 1, now) }
+  }
+
+  // Exact: none is left out, or waits behind a new possession, even one for late agreement.
+  claim if result?.correction is none {
+    every index in 0..board.published.size { @is_up_to_date(board, index + 1, now) }
+  }
+
+  // Covered by the exact claims together: a correction always changes something.
+  claim if result is some(post) and post.correction is some(correction) {
+    not correction.withdrawn.is_empty()
+      or not correction.added.is_empty()
+      or (any figures: Figures {
+        post.carries(figures) and board.published[post.possession - 1].verdict.figures != figures
+      })
+      or (board.published[post.possession - 1].verdict.status == :unresolved
+        and post.status == :agreed)
+  }
+
+  // ## When a new possession is due
+
+  // Exact, and a rule: it's held until two scorers agree or its deadline passes.
+  claim if result is some(post) and post.correction is none and post.status == :unresolved {
+    @has_run_out(post.possession, now)
+  }
+
+  // Exact, and a rule: it's held no longer than that, whatever the third feed does.
+  claim if result is none and board.next_possession() is some(next) {
+    not @two_agree(next) and not @has_run_out(next, now)
+  }
+
+  // Rule: none goes out that nobody has ended, unless two scorers agree that play has got there.
+  claim if result is some(post) and post.correction is none {
+    @feeds.any(feed => feed.has_ended(post.possession)) or @two_have_reached(post.possession)
+  }
+
+  // Rule: no play that two scorers back is held for good, whatever they leave unsaid, and even
+  // behind possessions that nobody logged.
+  claim if result is none and now == MonotonicTime.distant_future() {
+    every possession: Possession {
+      every play: Play {
+        possession <= board.published.size or not @two_back(possession, play)
+      }
+    }
+  }
+
+  // Covered by the deadline: nor are points that two scorers give.
+  claim if result is none and now == MonotonicTime.distant_future() {
+    not (board.next_possession() is some(next) and @has_points(next))
+  }
+
+  // ## The post's numbers and status
+
+  // Exact: it's the next post that the scoreboard can take.
   claim if result is some(post) { board.can_take(post) }
 
-  // Possessions go out in order, and corrections take the next number and name what they amend.
+  // Exact: it's agreed if two scorers agree, or if it was agreed and its plays don't change.
+  claim if result is some(post) {
+    (post.status == :agreed)
+      == (@two_agree(post.possession)
+        or (board.published.get(post.possession - 1) is some(published)
+          and published.verdict.status == :agreed
+          and every play: Play { post.plays.has(play) == published.verdict.plays.has(play) }))
+  }
+
+  // Rule: possessions go out in order, and corrections take the next number and name what they
+  // amend.
   claim if result is some(post) {
     if post.correction is some(correction) {
       correction.number == board.correction_count + 1
@@ -23,8 +100,24 @@ fn Reconciler.choose_post(self, board: Board, now: MonotonicTime, settled: Size)
     }
   }
 
-  // A post has just the plays that two different scorers back. While a feed is behind, a correction
-  // may also leave up a play that's there already.
+  // ## Its plays
+
+  // Exact: it has those that two scorers back, and published ones that get the benefit of the
+  // doubt.
+  claim if result is some(post) {
+    every play: Play {
+      post.plays.has(play) == @should_show(board, post.possession, play, now)
+    }
+  }
+
+  // Exact: each list has a position once, so no basket is listed twice, and no shot as both a two
+  // and a three. A correction names just the plays that it changes.
+  claim if result is some(post) {
+    lists_each_position_once(post) and board.is_change_named(post)
+  }
+
+  // Rule: it has just the plays that two different scorers back. While a feed is behind, a
+  // correction may also leave up a play that's there already.
   claim if result is some(post) {
     every play: Play {
       if @two_back(post.possession, play) {
@@ -36,112 +129,7 @@ fn Reconciler.choose_post(self, board: Board, now: MonotonicTime, settled: Size)
     }
   }
 
-  // Such a play is left up exactly when it gets the benefit of the doubt.
-  claim if result is some(post) {
-    every play: Play {
-      post.plays.has(play) == @should_show(board, post.possession, play, now)
-    }
-  }
-
-  // No play comes down while the entries that were read show two backers, whoever is behind.
-  claim if result is some(post) {
-    every play: Play {
-      if board.shows(post.possession, play) and @two_back_as_read(post.possession, play) {
-        post.plays.has(play)
-      }
-    }
-  }
-
-  // One shot never counts as both a two and a three.
-  claim if result is some(post) { has_one_play_per_position(Set.of(post.plays)) }
-
-  // No basket is listed twice, and a correction names exactly the plays that it changes.
-  claim if result is some(post) {
-    lists_each_position_once(post) and board.is_change_named(post)
-  }
-
-  // A post has the figures that the rules give, and lists its players in order.
-  claim if result is some(post) {
-    any figures: Figures {
-      post.carries(figures) and @are_due(board, post.possession, figures, now)
-    }
-  }
-
-  // Nobody gets points unless two scorers each give that many, and no team loses any that two do.
-  claim if result is some(post) {
-    any figures: Figures {
-      post.carries(figures) and @is_fair(board, post.possession, figures)
-    }
-  }
-
-  // A basket that stays listed keeps its team's points, unless two scorers who aren't behind give
-  // less.
-  claim if result is some(post) { @keeps_listed_points(board, post) }
-
-  // A team's players never have more points than the team.
-  claim if result is some(post) {
-    post.points is some(points)
-      and post.players_total(:home) <= points.home
-      and post.players_total(:away) <= points.away
-  }
-
-  // The score has each possession's latest points, once.
-  claim if result is some(post) { board.has_right_score(post) }
-
-  // A correction always changes something.
-  claim if result is some(post) and post.correction is some(correction) {
-    not correction.withdrawn.is_empty()
-      or not correction.added.is_empty()
-      or (any figures: Figures {
-        post.carries(figures) and board.published[post.possession - 1].verdict.figures != figures
-      })
-      or (board.published[post.possession - 1].verdict.status == :unresolved
-        and post.status == :agreed)
-  }
-
-  // A possession is held until two scorers agree or its deadline passes.
-  // Once it's agreed, it stays so while its plays don't change.
-  claim if result is some(post) {
-    (post.status == :agreed)
-      == (@two_agree(post.possession)
-        or (board.published.get(post.possession - 1) is some(published)
-          and published.verdict.status == :agreed
-          and every play: Play { post.plays.has(play) == published.verdict.plays.has(play) }))
-  }
-
-  claim if result is some(post) and post.correction is none and post.status == :unresolved {
-    @has_run_out(post.possession, now)
-  }
-
-  // No possession goes out that nobody has ended, unless two scorers agree that play has got there.
-  claim if result is some(post) and post.correction is none {
-    @feeds.any(feed => feed.has_ended(post.possession)) or @two_have_reached(post.possession)
-  }
-
-  // It's held no longer than that, whatever the third feed does.
-  claim if result is none and board.next_possession() is some(next) {
-    not @two_agree(next) and not @has_run_out(next, now)
-  }
-
-  // No play that two scorers back is held for good, whatever they leave unsaid, and even behind
-  // possessions that nobody logged.
-  claim if result is none and now == MonotonicTime.distant_future() {
-    every possession: Possession {
-      every play: Play {
-        possession <= board.published.size or not @two_back(possession, play)
-      }
-    }
-  }
-
-  // Nor are points that two scorers give.
-  claim if result is none and now == MonotonicTime.distant_future() {
-    not (board.next_possession() is some(next) and @has_points(next))
-  }
-
-  // Only a possession that's wrong is corrected.
-  claim if result is some(post) { not @is_up_to_date(board, post.possession, now) }
-
-  // No correction is left out.
+  // Rule: no correction is left out for a play that has lost its majority, or gained one.
   claim if result is none {
     every index, published in board.published {
       every play: Play {
@@ -154,17 +142,18 @@ fn Reconciler.choose_post(self, board: Board, now: MonotonicTime, settled: Size)
     }
   }
 
-  // Nor does one wait behind a new possession. That includes one for late agreement.
-  claim if result?.correction is none {
-    every index in 0..board.published.size { @is_up_to_date(board, index + 1, now) }
-  }
-
-  // Corrections go out in the order of their possessions.
+  // Covered by `should_show`: no play comes down while the entries that were read show two backers,
+  // whoever is behind.
   claim if result is some(post) {
-    every index in 0..post.possession - 1 { @is_up_to_date(board, index + 1, now) }
+    every play: Play {
+      if board.shows(post.possession, play) and @two_back_as_read(post.possession, play) {
+        post.plays.has(play)
+      }
+    }
   }
 
-  // A feed that never comes back can't keep up a dropped play that it wasn't seen to back.
+  // Covered by `is_up_to_date`: a feed that never comes back can't keep up a dropped play that it
+  // wasn't seen to back.
   claim if result is none {
     every index, published in board.published {
       every play in published.verdict.plays {
@@ -173,14 +162,47 @@ fn Reconciler.choose_post(self, board: Board, now: MonotonicTime, settled: Size)
     }
   }
 
-  // No retraction that has been read is ignored for good, whichever feeds never come back.
+  // Covered by `is_up_to_date`: no retraction that has been read is ignored for good, whichever
+  // feeds never come back.
   claim if result is none and now == MonotonicTime.distant_future() {
     every index, published in board.published {
       every play in published.verdict.plays { not @is_lost_as_read(index + 1, play) }
     }
   }
 
-  // Nor does it keep up points for good.
+  // ## Its points, players and score
+
+  // Exact: it has the figures that are due, and lists its players in order.
+  claim if result is some(post) {
+    any figures: Figures {
+      post.carries(figures) and @are_due(board, post.possession, figures, now)
+    }
+  }
+
+  // Exact, and a rule: the score has each possession's latest points, once.
+  claim if result is some(post) { board.has_right_score(post) }
+
+  // Rule: nobody gets points unless two scorers each give that many, and no team loses any that two
+  // do.
+  claim if result is some(post) {
+    any figures: Figures {
+      post.carries(figures) and @is_fair(board, post.possession, figures)
+    }
+  }
+
+  // Rule: a team's players never have more points than the team.
+  claim if result is some(post) {
+    post.points is some(points)
+      and post.players_total(:home) <= points.home
+      and post.players_total(:away) <= points.away
+  }
+
+  // Covered by `are_due`: a basket that stays listed keeps its team's points, unless two scorers
+  // who aren't behind give less.
+  claim if result is some(post) { @keeps_listed_points(board, post) }
+
+  // Covered by `is_up_to_date`: a feed that never comes back can't keep up a dropped basket's
+  // points for good.
   claim if result is none and now == MonotonicTime.distant_future() {
     every index, published in board.published {
       every earner: Earner {
@@ -188,6 +210,8 @@ fn Reconciler.choose_post(self, board: Board, now: MonotonicTime, settled: Size)
       }
     }
   }
+
+  // ## The choice itself
 
   for index in settled..board.published.size {
     invariant every earlier in 0..index { @is_up_to_date(board, earlier + 1, now) }
