@@ -228,6 +228,10 @@ fn Reconciler.plays_in_doubt(
   if not could_stay.has_any(dropped) { return could_stay }
 
   as_read = @accounts_as_read(possession)
+  prove every play: Play {
+    (as_read.count(account => account.plays.has(play)) >= 2) == @two_back_as_read(possession, play)
+  }
+
   could_stay.filter(play => {
     not dropped.has(play) or as_read.count(account => account.plays.has(play)) >= 2
   })
