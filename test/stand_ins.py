@@ -8,6 +8,10 @@ import threading
 import time
 import urllib.parse
 
+# `stet test --scripts` sets both. By hand, it's what `stet build` wrote, and any free port.
+PROGRAM = os.environ.get("PROGRAM", os.path.join(os.path.dirname(__file__), "..", "tmp", "main"))
+PORT = int(os.environ.get("PORT", 0))
+
 
 # A script's own handler adds do_GET and do_PUT.
 class Handler(http.server.BaseHTTPRequestHandler):
@@ -32,16 +36,16 @@ class Handler(http.server.BaseHTTPRequestHandler):
 
 
 def serve(handler):
-    server = http.server.ThreadingHTTPServer(("127.0.0.1", int(os.environ["PORT"])), handler)
+    server = http.server.ThreadingHTTPServer(("127.0.0.1", PORT), handler)
     threading.Thread(target=server.serve_forever, daemon=True).start()
     return server
 
 
-def start_worker(server, *options):
+def start_worker(server, *options, stderr=None):
     url = f"http://127.0.0.1:{server.server_port}"
     settings = {**os.environ, "SCORING_URL": url, "SCOREBOARD_URL": url}
-    command = [os.environ["PROGRAM"], "final", *options]
-    return subprocess.Popen(command, env=settings, stdout=subprocess.PIPE, text=True)
+    command = [PROGRAM, "final", *options]
+    return subprocess.Popen(command, env=settings, stdout=subprocess.PIPE, stderr=stderr, text=True)
 
 
 def wait_until(worker, is_done, what):
