@@ -12,8 +12,8 @@ pub type Publisher {
   scoreboard: Scoreboard,
   pace: Pace,
 
-  // The scoreboard as it was last known. While `reading` is set it may be out of date: it's empty
-  // at the start, and as it was before the conflict after one. So nothing is posted meanwhile.
+  // The scoreboard as it was last known, which is empty at the start. While `reading` is set, at
+  // the start or after a conflict, it may be out of date, and so nothing is posted.
   board: Board,
   reading: Reading?,
 
